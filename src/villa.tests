@@ -1,0 +1,41 @@
+import random
+
+fn villa_from(seed: u32) -> Villa {
+  var rng = random.new(seed)
+  Villa.generate(edit rng, Point { x: 40, y: 30 })
+}
+
+fn is_built_on(villa: Villa, square: Point) -> Bool {
+  villa.remains_at(square) is :wall | :floor | :mosaic
+}
+
+// Of the nine squares around a corner, the building covers four at an outer one, and eight at an
+// inner one.
+fn looks_like_corner(villa: Villa, square: Point) -> Bool {
+  villa.remains_at(square) is :wall
+    and Rect.around(square, 1).squares().count(near => is_built_on(villa, near)) is 4 | 8
+}
+
+test "the corners are exactly where the buried outline turns" (seed: u32) {
+  villa = villa_from(seed)
+  found = villa.yard().squares().filter(square => looks_like_corner(villa, square))
+  expect Set.of(found) == Set.of(villa.corners())
+}
+
+test "a straight wall joins each corner to the next" (seed: u32) {
+  villa = villa_from(seed)
+  corners = villa.corners()
+  for i, corner in corners {
+    next = corners[(i + 1) % corner_count]
+    expect corner.x == next.x or corner.y == next.y
+    expect Rect.between(corner, next).squares().all(square => villa.remains_at(square) is :wall)
+  }
+}
+
+test "the mosaic is in the middle of the one largest room" (seed: u32) {
+  villa = villa_from(seed)
+  [largest, second, ..] = villa.rooms().sorted_by(room => -room.squares().size) else panic("rooms")
+  expect largest.squares().size > second.squares().size
+  expect villa.mosaic() == largest.grown(-3)
+  expect villa.yard().squares().count(square => villa.remains_at(square) is :mosaic) == 9
+}
