@@ -168,9 +168,9 @@ fn Land.hang_gate(edit self, at: Point) {
   @landmarks.push(Landmark { name: "{epithets[count]} gatepost", kind: :gatepost, at })
 }
 
+// Does nothing if there's already a landmark there.
 pub fn Land.plant_tree(edit self, at: Point) {
-  require @landmark_at(at) is none
-
+  if @landmark_at(at) is not none { return }
   count = @landmarks.count(landmark => landmark.kind is not :gatepost)
   tree = species[count % species.size]
   name = "{epithets[count * 10 % epithets.size]} {tree}"

@@ -25,9 +25,8 @@ test "a hedge always parts two crops" {
 
 test "no two landmarks share a name or a square, even with many more trees" {
   var land = land_from(each(0..10))
-  for square in Rect.around(heart, 4).squares() {
-    if land.landmark_at(square) is none { land.plant_tree(square) }
-  }
+  for square in Rect.around(heart, 4).squares() { land.plant_tree(square) }
+  land.plant_tree(heart)
 
   expect Set.of(land.landmarks.map(landmark => landmark.name)).size == land.landmarks.size
   expect Set.of(land.landmarks.map(landmark => landmark.at)).size == land.landmarks.size
