@@ -6,6 +6,7 @@ import ./grid { Heading, Point, Rect }
 const field_columns = 5
 const field_rows = 4
 const hedgerow_trees = 46
+const pond_count = 3
 const pond_dampness = 50
 
 // Beyond this many paces, marks are lost in the haze.
@@ -68,7 +69,7 @@ pub fn Land.generate(edit rng: Rng, heart: Point) -> Land {
   viewpoints = place_viewpoints(edit rng)
   var land = Land {
     fields: sow_fields(edit rng, heart),
-    ponds: List.filled_by(3, _ => random_square(edit rng, 10)),
+    ponds: dig_ponds(edit rng, heart),
     viewpoints,
   }
 
@@ -99,6 +100,16 @@ fn place_viewpoints(edit rng: Rng) -> List<Point> {
       :east => Point { x: 2, y }
     }
   })
+}
+
+fn dig_ponds(edit rng: Rng, heart: Point) -> List<Point> {
+  var ponds = List<Point>()
+  while ponds.size < pond_count {
+    pond = random_square(edit rng, 8)
+    if not pond.is_within(12, heart) { ponds.push(pond) }
+  }
+
+  ponds
 }
 
 fn sow_fields(edit rng: Rng, heart: Point) -> List<Field> {

@@ -1,0 +1,60 @@
+// What the notes say of marks, written out apart from the game's own tables.
+fn expected_mark(parish: Parish, square: Point, week: Week) -> Mark? {
+  limit = match (parish.land.cover_at(square), week) {
+    (:crop(:barley), 1) => 50
+    (:crop(:peas), 2) => 48
+    (:crop(:wheat), 3) => 44
+    (:crop(:oats), 4) => 42
+    (:crop(:beet), 5) => 38
+    else => return none
+  }
+
+  rain = [30, 26, 22, 18, 14][week - 1] + if week == parish.weather.storm_week { 14 } else { 0 }
+  if rain + parish.land.dampness_at(square) >= limit { return none }
+  match parish.remains_at(square) {
+    :wall => :pale
+    :ditch => :green
+    else => none
+  }
+}
+
+test "every square shows what its remains, crop and moisture call for, in every week" {
+  parish = Parish.generate(each(1..=5))
+  for week in 1..=crops.last_week {
+    for square in grid.all_squares() {
+      expect parish.mark_at(square, week) == expected_mark(parish, square, week)
+    }
+  }
+}
+
+test "damp ground hides some walls that would otherwise show" {
+  expect List.filled_by(10, number => Parish.generate(number)).any(parish => {
+    parish.villa.yard().squares().any(square => {
+      parish.remains_at(square) is :wall
+        and parish.land.cover_at(square) is :crop(crop)
+        and crop is not :pasture
+        and parish.week_showing(square) is none
+    })
+  })
+}
+
+test "a number always gives the same parish, and another number another" {
+  expect Parish.generate(7) == Parish.generate(7)
+  expect Parish.generate(7).villa != Parish.generate(8).villa
+}
+
+test "the extreme numbers give parishes too" {
+  expect Parish.generate(each(0, -1, Int.min_value(), Int.max_value())).is_fair()
+}
+
+test "ring ditches never cut into the villa's yard" {
+  parish = Parish.generate(each(1..=10))
+  for square in parish.villa.yard().squares() {
+    expect parish.remains_at(square) == parish.villa.remains_at(square)
+  }
+}
+
+test "enough proposals are fair that a game starts at once" {
+  var rng = random.new(1)
+  expect List.filled_by(100, _ => Parish.propose(edit rng)).count(parish => parish.is_fair()) >= 10
+}
