@@ -1,0 +1,123 @@
+// One summer's play. The parish is private, so the screen learns what's buried only through
+// `visible_mark`, until the game is over.
+import ./crops { Mark, Week }
+import ./grid { Heading, Point }
+import ./land { Cover, Land, Viewpoint }
+import ./parish { Parish }
+
+// The player has one day in each week, from 9:00 to 18:00.
+pub const day_start = 9 * 60
+pub const day_minutes = 9 * 60
+
+const climb_minutes = 15
+
+table step_minutes(cover: Cover) -> Size {
+  :hedge or :pond            => 5
+  :crop(_) or :gate or :hill => 1
+}
+
+pub table Refusal | message: Str {
+  game_over       | "The summer is over."
+  no_daylight     | "There isn't enough daylight left for that. Press w to come back next week."
+  boundary        | "That's the parish boundary."
+  up_high         | "You'll have to come down first."
+}
+
+pub type Ending = harvested
+
+pub type Game {
+  parish: Frozen<Parish>,
+  pub readonly number: Int,
+  pub readonly week: Week = 1,
+  pub readonly minutes_left: Size = day_minutes,
+  pub readonly at: Point,
+  // The viewpoint that the player is on top of.
+  pub readonly lookout: Viewpoint? = none,
+  pub readonly ending: Ending? = none,
+}
+  claim @at.is_in_parish()
+  // The villa never moves, and nor does anything else in the parish.
+  claim every method { identical(@parish, old @parish) }
+  // Nothing can be changed once the game has ended, and what's refused costs nothing.
+  claim every method {
+    if old @ending is not none or fails { identical(self, old self) }
+  }
+
+pub fn Game.new(number: Int) -> Game {
+  parish = Parish.generate(number)
+  at = parish.land.foot_of(:church).plus(Heading.north.forward())
+  if not at.is_in_parish() { panic("the church is outside the parish") }
+  Game { parish: Frozen.of(parish), number, at }
+}
+
+pub fn Game.land(self) -> read Land { @parish.land }
+
+pub fn Game.is_after_storm(self) -> Bool { @week == @parish.weather.storm_week }
+
+pub fn Game.visible_mark(self, square: Point) -> Mark? {
+  claim if @lookout is none { result is none }
+  claim if @lookout is some(viewpoint) and @parish.land.is_in_sight(viewpoint, square) {
+    result == @parish.mark_at(square, @week)
+  } else {
+    result is none
+  }
+
+  viewpoint = try @lookout
+  if @parish.land.is_in_sight(viewpoint, square) { @parish.mark_at(square, @week) } else { none }
+}
+
+fn Game.check_playing(self) {
+  if @ending is not none { fail Refusal.game_over }
+}
+
+fn Game.check_on_ground(self) {
+  @check_playing()
+  if @lookout is not none { fail Refusal.up_high }
+}
+
+// Each action calls this after its other checks, so that a refusal never costs time.
+fn Game.spend(edit self, minutes: Int) {
+  @check_playing()
+  @minutes_left = Size.of(@minutes_left - minutes) else fail Refusal.no_daylight
+}
+
+fn Game.move(edit self, to: Point, minutes: Int) {
+  if not to.is_in_parish() { fail Refusal.boundary }
+  @spend(minutes)
+  (@at, @lookout) = (to, none)
+}
+
+pub fn Game.step(edit self, heading: Heading) {
+  @check_on_ground()
+  to = @at.plus(heading.forward())
+  if not to.is_in_parish() { fail Refusal.boundary }
+  @move(to, step_minutes(@land().cover_at(to)))
+}
+
+// A long walk goes by the field paths, which take a minute for each pace.
+pub fn Game.walk_to(edit self, to: Point) { @move(to, @at.steps_to(to)) }
+
+pub fn Game.minutes_to_climb(self, viewpoint: Viewpoint) -> Int {
+  if @lookout == viewpoint { return 0 }
+  @at.steps_to(@land().foot_of(viewpoint)) + climb_minutes
+}
+
+pub fn Game.climb(edit self, viewpoint: Viewpoint) {
+  @move(@land().foot_of(viewpoint), @minutes_to_climb(viewpoint))
+  @lookout = viewpoint
+}
+
+pub fn Game.descend(edit self) {
+  @check_playing()
+  @lookout = none
+}
+
+// The player starts the next week where they left off. After the last week comes the harvest.
+pub fn Game.wait_a_week(edit self) {
+  @check_playing()
+  if Week.of(@week + 1) is some(next) {
+    (@week, @minutes_left) = (next, day_minutes)
+  } else {
+    @ending = :harvested
+  }
+}
