@@ -1,15 +1,23 @@
 // One summer's play. The parish is private, so the screen learns what's buried only through
 // `visible_mark`, until the game is over.
+import ./alignment { Alignment, Note }
 import ./crops { Mark, Week }
-import ./grid { Heading, Point }
+import ./grid { Heading, Point, Rect }
 import ./land { Cover, Land, Viewpoint }
 import ./parish { Parish }
+import ./score { Score }
+import ./villa { Remains }
 
 // The player has one day in each week, from 9:00 to 18:00.
 pub const day_start = 9 * 60
 pub const day_minutes = 9 * 60
 
 const climb_minutes = 15
+const note_minutes = 10
+const peg_minutes = 5
+
+// Noting a line also sketches the marks within this many squares of its mark.
+const sketch_reach = 7
 
 table step_minutes(cover: Cover) -> Size {
   :hedge or :pond            => 5
@@ -21,9 +29,12 @@ pub table Refusal | message: Str {
   no_daylight     | "There isn't enough daylight left for that. Press w to come back next week."
   boundary        | "That's the parish boundary."
   up_high         | "You'll have to come down first."
+  not_in_line     | "There's no such line to be seen from here."
+  already_noted   | "That line is already in your notebook."
+  no_pegs         | "All twelve pegs are in the ground. Stand on one and press p to pull it up."
 }
 
-pub type Ending = harvested
+pub type Ending = dug(center: Point) | harvested
 
 pub type Game {
   parish: Frozen<Parish>,
@@ -33,9 +44,13 @@ pub type Game {
   pub readonly at: Point,
   // The viewpoint that the player is on top of.
   pub readonly lookout: Viewpoint? = none,
+  pub readonly notes: List<Note> = [],
+  pub readonly sketch: Map<Point, Mark> = Map(),
+  pub readonly pegs: List<Point> = [],
   pub readonly ending: Ending? = none,
 }
   claim @at.is_in_parish()
+  claim @pegs.size <= villa.corner_count
   // The villa never moves, and nor does anything else in the parish.
   claim every method { identical(@parish, old @parish) }
   // Nothing can be changed once the game has ended, and what's refused costs nothing.
@@ -119,5 +134,89 @@ pub fn Game.wait_a_week(edit self) {
     (@week, @minutes_left) = (next, day_minutes)
   } else {
     @ending = :harvested
+  }
+}
+
+// The lines that can be noted through a mark, from where the player is now.
+pub fn Game.lines_through(self, square: Point) -> List<Alignment> {
+  viewpoint = @lookout else return []
+  if @visible_mark(square) is none { [] } else { @parish.lines_from(viewpoint, square) }
+}
+
+pub fn Game.find_note(self, mark: Point) -> Size? { @notes.find_where(note => note.mark() == mark) }
+
+// Returns the position of the mark's entry in `notes`.
+pub fn Game.note(edit self, line: Alignment) -> Size {
+  @check_playing()
+  if not @lines_through(line.mark).has(line) { fail Refusal.not_in_line }
+  existing = @find_note(line.mark)
+  if existing is some(index) and @notes[index].has(line) { fail Refusal.already_noted }
+  @spend(note_minutes)
+
+  for square in Rect.around(line.mark, sketch_reach).squares() {
+    if @visible_mark(square) is some(mark) { @sketch[square] = mark }
+  }
+
+  if existing is some(index) {
+    @notes[index].add(line)
+    return index
+  }
+
+  @notes.push(Note.new(line))
+  @notes.size - 1
+}
+
+// Puts in a peg where the player stands, or pulls up the one that's there.
+pub fn Game.toggle_peg(edit self) {
+  claim if succeeds { @pegs.has(@at) != (old @pegs).has(@at) }
+  claim every square: Point {
+    if square != @at { @pegs.has(square) == (old @pegs).has(square) }
+  }
+
+  @check_on_ground()
+  here = @at
+  if @pegs.has(here) {
+    @pegs.retain(peg => peg != here)
+    return
+  }
+
+  if @pegs.size == villa.corner_count { fail Refusal.no_pegs }
+  @spend(peg_minutes)
+  @pegs.push(here)
+}
+
+// Choosing the trench takes no daylight, so running out of it never costs the player their dig.
+pub fn Game.dig(edit self) {
+  claim succeeds == (old @ending is none and old @lookout is none)
+  claim if succeeds { @ending == :dug(old @at) }
+
+  @check_on_ground()
+  @ending = :dug(@at)
+}
+
+// The whole parish, buried parts included, once the game is over.
+pub fn Game.revealed(self) -> read Parish? {
+  claim (result is none) == (@ending is none)
+
+  if @ending is none { return none }
+  @parish.value
+}
+
+pub fn Game.score(self) -> Score? {
+  claim (result is none) == (@ending is none)
+  claim if result is some(earned) {
+    earned.corners.size == villa.corner_count and every i in 0..villa.corner_count {
+      earned.corners[i] == score.corner_points(@parish.villa.corners()[i], @pegs)
+    }
+  }
+
+  finds: List<Remains> = match try @ending {
+    :dug(center) => score.trench_at(center).squares().map(square => @parish.remains_at(square))
+    :harvested => []
+  }
+
+  Score {
+    corners: @parish.villa.corners().map(corner => score.corner_points(corner, @pegs)),
+    finds,
   }
 }

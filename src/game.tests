@@ -60,3 +60,139 @@ test "the harvest comes after the sixth week" {
   expect game.ending == :harvested
   expect game.step(:north) fails :game_over
 }
+
+// Climbs the first viewpoint that offers a line through a corner.
+fn first_line(edit game: Game) -> Alignment {
+  for viewpoint in Viewpoint.all {
+    game.climb(viewpoint)
+    for corner in game.parish.villa.corners() {
+      if game.lines_through(corner).first() is some(line) { return line }
+    }
+  }
+
+  panic("no corner has a line in the first week")
+}
+
+test "a line is noted once, and sketches only marks that show" {
+  var game = Game.new(1)
+  line = first_line(edit game)
+  before = game.minutes_left
+  expect game.note(line) == 0 and game.minutes_left == before - 10
+  expect game.note(line) fails :already_noted
+  expect game.sketch.get(line.mark) == :pale
+  expect game.sketch.all((square, mark) => game.visible_mark(square) == mark)
+}
+
+test "a line can't be noted from the ground, or after its week" {
+  var game = Game.new(1)
+  line = first_line(edit game)
+  if each(true, false) { game.descend() } else { game.wait_a_week() }
+  expect game.note(line) fails :not_in_line
+}
+
+test "there are twelve pegs, and one that's pulled up can be used again" {
+  var game = Game.new(1)
+  for _ in 0..12 {
+    game.step(:north)
+    game.toggle_peg()
+  }
+
+  game.step(:north)
+  expect game.toggle_peg() fails :no_pegs
+  game.step(:south)
+  game.toggle_peg()
+  game.step(:north)
+  game.toggle_peg()
+  expect game.pegs.size == 12 and game.pegs.has(game.at)
+}
+
+test "there's one trench, and none after the harvest" {
+  var game = Game.new(1)
+  expect game.score() is none and game.revealed() is none
+  if each(true, false) {
+    game.dig()
+  } else {
+    for _ in 0..6 { game.wait_a_week() }
+  }
+
+  expect game.dig() fails :game_over
+  expect game.score()?.total() == 0
+}
+
+test "a trench that's one square out finds two thirds of the mosaic" {
+  var game = Game.new(1)
+  game.walk_to(game.parish.villa.mosaic().center().plus(each(Heading.all).forward()))
+  game.dig()
+  expect game.score()?.for_trench() == 6 * 40 + 3 * 5
+}
+
+fn step_to(edit game: Game, to: Point) {
+  while game.at != to {
+    game.step(
+      Heading.all.min_by(heading => game.at.plus(heading.forward()).steps_to(to)) else :north
+    )
+  }
+}
+
+// Starts at the near landmark, and backs along the first line until the second closes. It doesn't
+// look at where the mark is.
+fn walk_the_lines(edit game: Game, note: Note) {
+  direction = note.first.direction()
+  parts = direction.x.gcd(direction.y)
+  back = Point { x: -direction.x / parts, y: -direction.y / parts }
+  game.walk_to(note.first.near.at)
+  while not note.is_fixed_at(game.at) { step_to(edit game, game.at.plus(back)) }
+}
+
+fn next_line(game: Game, corner: Point) -> Alignment? {
+  index = game.find_note(corner) else return game.lines_through(corner).first()
+  note = game.notes[index]
+  if note.second is not none { return none }
+  game.lines_through(corner).first_where(line => not note.has(line))
+}
+
+// Climbs all four viewpoints, as a player who didn't know where to look would, and notes corners.
+fn survey(edit game: Game) {
+  for viewpoint in [Viewpoint.church, Viewpoint.knoll, Viewpoint.beacon, Viewpoint.windmill] {
+    game.climb(viewpoint)
+    for corner in game.parish.villa.corners() {
+      while next_line(game, corner) is some(line) { _ = game.note(line) }
+    }
+  }
+}
+
+// Pegs the marks that have been fixed, for as long as the daylight lasts.
+fn peg_out(edit game: Game) {
+  for note in copy game.notes {
+    if note.second is none or game.pegs.has(note.mark()) { continue }
+    (walk_the_lines(edit game, note)) catch :no_daylight { return }
+    game.toggle_peg() catch :no_daylight { return }
+  }
+}
+
+test "a careful player can get every point before the harvest" {
+  var game = Game.new(each(1..=60))
+  corners = game.parish.villa.corners()
+  for _ in 1..crops.last_week {
+    survey(edit game)
+    peg_out(edit game)
+    game.wait_a_week()
+  }
+
+  peg_out(edit game)
+
+  // A corner that never showed is where the walls from the pegs on either side of it meet.
+  for i, corner in corners {
+    if game.pegs.has(corner) { continue }
+    (before, after) = (corners[(i + 11) % 12], corners[(i + 1) % 12])
+    expect game.pegs.has(before) and game.pegs.has(after)
+    expect corner == Point { x: before.x, y: after.y }
+      or corner == Point { x: after.x, y: before.y }
+    game.walk_to(corner)
+    game.toggle_peg()
+  }
+
+  game.walk_to(game.parish.villa.mosaic().center())
+  game.dig()
+  expect game.score()?.total() == score.best_total
+}
