@@ -16,6 +16,8 @@ pub table Crop | title: Str | week: Week? | thirsty_below: Int {
   pasture      | "pasture"  | none        | 0
 }
 
+pub fn turning_in(week: Week) -> Crop? { Crop.all.first_where(crop => crop.week == week) }
+
 pub type Mark = pale | green
 
 // The soil dries out week by week, apart from one week's thunderstorm.

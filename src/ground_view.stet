@@ -1,0 +1,89 @@
+// The fields around the player, seen on foot. It's drawn from the Land alone, so no mark can show.
+import extra/tui { Frame, Style }
+import ./crops { Crop }
+import ./game { Game }
+import ./grid { Point }
+import ./land { Cover, LandmarkKind }
+import ./palette { Rgb }
+
+// A square is two columns wide, which makes it about as wide as it's tall.
+data Tile { text: Str, ink: Rgb, paper: Rgb }
+
+table stalks(crop: Crop) -> [Str; 2] {
+  :barley  => ["' ", " '"]
+  :peas    => [", ", " ,"]
+  :wheat   => ["! ", " !"]
+  :oats    => ["; ", " ;"]
+  :beet    => ["v ", " v"]
+  :pasture => ["  ", " ."]
+}
+
+table symbol(kind: LandmarkKind) -> Str {
+  :tree     => "♣ "
+  :poplar   => "♠ "
+  :gatepost => "╥ "
+}
+
+pub fn draw(edit frame: Frame, current: Game, has_color: Bool) {
+  (across, down) = (frame.columns / 2, frame.rows)
+  corner = current.at.minus(Point { x: across / 2, y: down / 2 })
+  for y in 0..down {
+    for x in 0..across {
+      tile = tile_at(current, corner.plus(Point { x, y }))
+      style = Style { color: tile.ink.color(), background: tile.paper.color() }
+      frame.put(2 * x, y, tile.text, if has_color { style } else { palette.plain })
+    }
+  }
+}
+
+fn tile_at(current: Game, square: Point) -> Tile {
+  if not square.is_in_parish() {
+    text = if palette.speckle(square) < 0.4 { "♣♣" } else { "::" }
+    return Tile { text, ink: palette.foliage, paper: palette.foliage.darker(0.4) }
+  }
+
+  land = current.land()
+  paper = palette.ground_color(land, square, current.week)
+  if square == current.at {
+    return Tile { text: "@ ", ink: palette.black, paper: palette.white }
+  }
+
+  if land.viewpoint_at(square) is some(viewpoint) {
+    text = if viewpoint.is_tower { "▐▌" } else { "▲ " }
+    return Tile { text, ink: palette.black, paper }
+  }
+
+  if land.landmark_at(square) is some(landmark) {
+    backing = if landmark.kind is :gatepost { paper } else { palette.foliage }
+    return Tile {
+      text: symbol(landmark.kind),
+      ink: palette.white.toward(paper, 0.2),
+      paper: backing,
+    }
+  }
+
+  Tile { text: texture(land.cover_at(square), square), ink: paper.darker(0.25), paper }
+}
+
+fn texture(cover: Cover, square: Point) -> Str {
+  match cover {
+    :crop(crop) => stalks(crop)[if palette.speckle(square) < 0.5 { 0 } else { 1 }]
+    :hedge => "▒▒"
+    :gate => "  "
+    :pond => "~~"
+    :hill => "^ "
+  }
+}
+
+// Where the player is, in words.
+pub fn whereabouts(current: Game) -> Text {
+  land = current.land()
+  if land.landmark_at(current.at) is some(landmark) { return "At the {landmark.name}" }
+  if land.viewpoint_at(current.at) is some(viewpoint) { return "Below {viewpoint.title}" }
+  match land.cover_at(current.at) {
+    :crop(crop) => "In the {crop.title}"
+    :hedge | :gate => "In a hedge"
+    :pond => "Wading in a pond"
+    :hill => "On rough grass"
+  }
+}
