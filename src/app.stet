@@ -1,9 +1,19 @@
 // The state of the interface, and what each command does to it.
+import ./camera { Zoom }
 import ./game { Game }
-import ./grid { Heading }
+import ./grid { Heading, Point }
+import ./land { Viewpoint }
 import ./crops
 
-pub type Command = move(Heading, paces: Int) | wait | quit | yes | other
+pub type Command =
+  | move(Heading, paces: Int)
+  | climb(Viewpoint)
+  | descend
+  | zoom
+  | wait
+  | quit
+  | yes
+  | other
 
 // What can't be undone is asked about first.
 pub type Question = wait | quit
@@ -13,6 +23,9 @@ pub data App {
   // False on a terminal with too few colors for pictures, which are then drawn in letters.
   has_color: Bool = true,
   question: Question? = none,
+  // The square that the player is looking at from a viewpoint.
+  crosshair: Point = Point { x: grid.width / 2, y: grid.height / 2 },
+  zoom: Zoom = :wide,
   message: Text = "",
   has_quit: Bool = false,
 }
@@ -34,11 +47,27 @@ fn App.obey(edit self, command: Command) {
   }
 
   match command {
-    :move(heading, paces) => for _ in 0..paces { @game.step(heading) }
+    :move(arrow, paces) => for _ in 0..paces { @move(arrow) }
+    :climb(viewpoint) => @climb(viewpoint)
+    :descend => @game.descend()
+    :zoom => @zoom = @zoom.next()
     :wait => @question = :wait
     :quit => @question = :quit
     :yes | :other => {}
   }
+}
+
+// The arrows move the player on the ground, and the crosshair from a viewpoint.
+fn App.move(edit self, arrow: Heading) {
+  viewpoint = @game.lookout else return @game.step(arrow)
+  target = @crosshair.plus(viewpoint.facing.turned(arrow).forward())
+  if target.is_in_parish() { @crosshair = target }
+}
+
+fn App.climb(edit self, viewpoint: Viewpoint) {
+  @game.climb(viewpoint)
+  @zoom = :wide
+  @message = week_news(@game)
 }
 
 fn App.confirm(edit self, question: Question) {

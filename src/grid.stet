@@ -58,6 +58,9 @@ pub fn Heading.forward(self) -> Point { Point { x: @dx, y: @dy } }
 // One step to the right of someone who faces this way.
 pub fn Heading.rightward(self) -> Point { Point { x: -@dy, y: @dx } }
 
+// The way that an arrow key points on the ground, for someone who faces this way.
+pub fn Heading.turned(self, arrow: Heading) -> Heading { Heading.all[(Int(self) + Int(arrow)) % 4] }
+
 // A rectangle that includes its edges.
 pub data Rect { left: Int, top: Int, right: Int, bottom: Int }
 
@@ -96,6 +99,7 @@ pub fn Rect.squares(self) -> List<Point> {
 
 expect Heading.north.rightward() == Heading.east.forward()
 expect Heading.east.rightward() == Heading.south.forward()
+expect Heading.west.turned(:north) == :west and Heading.west.turned(:east) == :north
 expect Rect.around(Point { x: 5, y: 5 }, 1).squares().size == 9
 
 test "a square's index finds it again" {

@@ -78,6 +78,7 @@ fn texture(cover: Cover, square: Point) -> Str {
 // Where the player is, in words.
 pub fn whereabouts(current: Game) -> Text {
   land = current.land()
+  if current.lookout is some(viewpoint) { return "Up {viewpoint.title}" }
   if land.landmark_at(current.at) is some(landmark) { return "At the {landmark.name}" }
   if land.viewpoint_at(current.at) is some(viewpoint) { return "Below {viewpoint.title}" }
   match land.cover_at(current.at) {

@@ -32,9 +32,11 @@ pub const hedge = hex(0x35492a)
 pub const foliage = hex(0x1f3d24)
 pub const woods = hex(0x465c3c)
 pub const peg = hex(0xe0301e)
+pub const pale_mark = hex(0xfff3bd)
+pub const green_mark = hex(0x17753a)
 
 const water = hex(0x4f8fbf)
-const turf = hex(0x86a86a)
+pub const turf = hex(0x86a86a)
 const track = hex(0x9a8058)
 const rushes = hex(0x4f8a72)
 

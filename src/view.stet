@@ -5,6 +5,7 @@ import ./app { App, Command }
 import ./game { Game }
 import ./grid { Heading }
 import ./ground_view
+import ./lookout_view
 import ./palette
 import ./crops
 
@@ -41,6 +42,12 @@ fn command_for(key: Key, has_shift: Bool) -> Command {
   }
 
   match key {
+    :char('1') => :climb(:beacon)
+    :char('2') => :climb(:windmill)
+    :char('3') => :climb(:church)
+    :char('4') => :climb(:knoll)
+    :char('d') => :descend
+    :char('z') => :zoom
     :char('w') => :wait
     :char('q') => :quit
     :char('y') => :yes
@@ -57,7 +64,11 @@ fn draw(edit frame: Frame, state: App) {
 
   draw_header(edit frame, state.game)
   var body = Frame.new((frame.columns, frame.rows - 3))
-  ground_view.draw(edit body, state.game, state.has_color)
+  match state.game.lookout {
+    some(viewpoint) => lookout_view.draw(edit body, state, viewpoint)
+    none => ground_view.draw(edit body, state.game, state.has_color)
+  }
+
   frame.put_frame(0, 1, body)
   draw_footer(edit frame, state)
 }
@@ -83,5 +94,13 @@ fn draw_footer(edit frame: Frame, state: App) {
     frame.put(1, frame.rows - 2, state.message, palette.heading)
   }
 
-  frame.put(1, frame.rows - 1, "arrows walk  w next week  q quit", palette.faint)
+  frame.put(1, frame.rows - 1, key_help(state), palette.faint)
+}
+
+fn key_help(state: App) -> Str {
+  if state.game.lookout is none {
+    "arrows walk  1-4 climb  w next week  q quit"
+  } else {
+    "arrows aim  z zoom  d down  1-4 climb  w next week  q quit"
+  }
 }

@@ -34,3 +34,25 @@ test "a small terminal is asked to grow" {
   var state = App.new(1)
   expect type_keys(edit state, "", (79, 24)).text().contains("Enlarge")
 }
+
+fn letters_after(keys: Str) -> Text {
+  var state = App { ..App.new(1), has_color: false }
+  type_keys(edit state, keys).text()
+}
+
+test "walls show from a viewpoint, but not on the ground, nor once the crops are past it" {
+  expect ["1", "2", "3", "4"].any(key => letters_after(key).contains("###"))
+  for key in ["1", "2", "3", "4"] {
+    expect not letters_after("{key}d").contains("#")
+    expect not letters_after("{key}wywywywywy").contains("#")
+  }
+}
+
+test "the up arrow moves the crosshair away from the viewpoint, and it stays in the parish" {
+  var state = App.new(1)
+  start = state.crosshair
+  _ = type_keys(edit state, "2kkl")
+  expect state.crosshair.minus(start) == grid.Point { x: -2, y: -1 }
+  _ = type_keys(edit state, "K".repeat(20))
+  expect state.crosshair.x == 0
+}

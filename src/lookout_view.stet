@@ -1,0 +1,137 @@
+// The parish from the top of a viewpoint, where the marks show.
+import extra/tui { Frame, Style }
+import ./app { App }
+import ./camera { Camera }
+import ./game { Game }
+import ./grid { Point }
+import ./land { Cover, Viewpoint }
+import ./palette { Rgb }
+import ./picture { Ink, Picture, Pixel }
+import ./sprites
+
+const caption_rows = 2
+
+const zenith = palette.hex(0x5f9bd8)
+const haze = palette.hex(0xcfdde2)
+const downs = palette.hex(0x8ba69c)
+
+// Where a pixel is sampled. A far wall is thinner than a pixel, and one sample could miss it.
+const samples = [(0.375, 0.125), (0.875, 0.375), (0.125, 0.625), (0.625, 0.875)]
+
+pub fn draw(edit frame: Frame, state: App, viewpoint: Viewpoint) {
+  var canvas = Picture.new(frame.columns, frame.rows - caption_rows, haze)
+  foot = state.game.land().foot_of(viewpoint)
+  (width, height) = (F64(canvas.width), F64(canvas.height))
+  lens = Camera.aim(foot, viewpoint.facing, state.crosshair, state.zoom, width, height)
+  draw_ground(edit canvas, lens, state.game, viewpoint)
+  draw_standing_things(edit canvas, lens, state, viewpoint)
+  canvas.paint(edit frame, 0, 0, state.has_color)
+  draw_crosshair(edit frame, lens, state.crosshair)
+  draw_caption(edit frame, state, viewpoint)
+}
+
+table cover_ink(cover: Cover) -> Ink {
+  :crop(_)        => :crop
+  :hedge or :gate => :hedge
+  :pond           => :water
+  :hill           => :hill
+}
+
+fn square_pixel(current: Game, viewpoint: Viewpoint, square: Point) -> Pixel {
+  land = current.land()
+  ground = palette.ground_color(land, square, current.week)
+  if not land.is_in_sight(viewpoint, square) {
+    return Pixel { color: ground.toward(haze, 0.45), ink: cover_ink(land.cover_at(square)) }
+  }
+
+  match current.visible_mark(square) {
+    some(:pale) => Pixel { color: ground.toward(palette.pale_mark, 0.9), ink: :pale_mark }
+    some(:green) => Pixel { color: ground.toward(palette.green_mark, 0.9), ink: :green_mark }
+    none => Pixel { color: ground, ink: cover_ink(land.cover_at(square)) }
+  }
+}
+
+fn draw_ground(edit canvas: Picture, lens: Camera, current: Game, viewpoint: Viewpoint) {
+  pixels = grid.all_squares().map(square => square_pixel(current, viewpoint, square))
+  for y in 0..canvas.height {
+    for x in 0..canvas.width {
+      var color = palette.black, ink = Ink.blank
+      for i, (dx, dy) in samples {
+        seen = pixel_seen(lens, pixels, F64(x) + dx, F64(y) + dy)
+        color = color.toward(seen.color, 1.0 / F64(i + 1))
+        if Int(seen.ink) > Int(ink) { ink = seen.ink }
+      }
+
+      canvas.set(x, y, Pixel { color, ink })
+    }
+  }
+}
+
+fn pixel_seen(lens: Camera, pixels: [Pixel], x: F64, y: F64) -> Pixel {
+  square = lens.square_at(x, y) else return Pixel { color: sky_color(lens, x, y), ink: :blank }
+  if square.is_in_parish() { return pixels[square.index()] }
+  woods = palette.woods.darker(0.25 * palette.speckle(square))
+  Pixel { color: woods.toward(haze, (lens.depth(square) / 250.0).clamp(0.0, 1.0)), ink: :blank }
+}
+
+fn sky_color(lens: Camera, x: F64, y: F64) -> Rgb {
+  bearing = lens.bearing(x)
+  rise = lens.bearing(lens.skyline()) - lens.bearing(y)
+  ridge = 0.05 + 0.025 * (bearing * 5.0).sin() + 0.012 * (bearing * 13.0 + 1.0).sin()
+  if rise < ridge { downs } else { haze.toward(zenith, (rise * 4.0).clamp(0.0, 1.0)) }
+}
+
+fn draw_standing_things(edit canvas: Picture, lens: Camera, state: App, viewpoint: Viewpoint) {
+  land = state.game.land()
+  for other in Viewpoint.all.filter(each => each != viewpoint) {
+    (x, y) = lens.project(land.foot_of(other))
+    sprites.draw_viewpoint(edit canvas, other, x, y, lens.scale_at(land.foot_of(other)))
+  }
+
+  for landmark in land.landmarks.sorted_by(each => -lens.depth(each.at)) {
+    (x, y) = lens.project(landmark.at)
+    hazing = if land.is_in_sight(viewpoint, landmark.at) { 0.0 } else { 0.35 }
+    color = sprites.usual_color(landmark.kind).toward(haze, hazing)
+    sprites.draw_landmark(edit canvas, landmark.kind, color, x, y, lens.scale_at(landmark.at))
+  }
+}
+
+// The column and row of the terminal in which a square is seen.
+fn cell_of(lens: Camera, square: Point) -> (Int, Int) {
+  (x, y) = lens.project(square)
+  (picture.pixel_at(x), picture.pixel_at(y / 2.0))
+}
+
+fn draw_crosshair(edit frame: Frame, lens: Camera, target: Point) {
+  (column, row) = cell_of(lens, target)
+  frame.put(column, row, "+", Style {
+    color: palette.white.color(),
+    background: palette.peg.color(),
+    bold: true,
+  })
+}
+
+fn draw_caption(edit frame: Frame, state: App, viewpoint: Viewpoint) {
+  row = frame.rows - caption_rows
+  frame.put(1, row, describe(state.game, viewpoint, state.crosshair), Style { bold: true })
+  aim = "Facing {viewpoint.facing.name}, {state.zoom.title} "
+  frame.put(frame.columns - aim.size, row, aim, palette.faint)
+}
+
+fn describe(current: Game, viewpoint: Viewpoint, square: Point) -> Text {
+  land = current.land()
+  if not land.is_in_sight(viewpoint, square) { return "Too far off to make out from here" }
+  if land.landmark_at(square) is some(landmark) { return "The {landmark.name}" }
+  match (land.cover_at(square), current.visible_mark(square)) {
+    (:crop(crop), some(:pale)) => "A pale mark in the {crop.title}: a wall"
+    (:crop(crop), some(:green)) => "A green mark in the {crop.title}: a ditch"
+    (:crop(crop), none) => {
+      damp = if land.dampness_at(square) >= 10 { " on damp ground" } else { "" }
+      showing = if crop.week is some(week) { "week {week}" } else { "never shows marks" }
+      "Plain {crop.title}{damp} ({showing})"
+    }
+    (:hedge, _) | (:gate, _) => "A hedge"
+    (:pond, _) => "A pond"
+    (:hill, _) => "Rough grass"
+  }
+}
