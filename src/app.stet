@@ -1,4 +1,5 @@
 // The state of the interface, and what each command does to it.
+import ./alignment { Alignment, Note }
 import ./camera { Zoom }
 import ./game { Game }
 import ./grid { Heading, Point }
@@ -10,6 +11,10 @@ pub type Command =
   | climb(Viewpoint)
   | descend
   | zoom
+  | next
+  | note
+  | go_to_landmark
+  | peg
   | wait
   | quit
   | yes
@@ -26,6 +31,10 @@ pub data App {
   // The square that the player is looking at from a viewpoint.
   crosshair: Point = Point { x: grid.width / 2, y: grid.height / 2 },
   zoom: Zoom = :wide,
+  // Which of the lines through the crosshair is on offer, counting round and round.
+  line_choice: Size = 0,
+  // The position in the game's notes of the mark that's being looked for on the ground.
+  selected: Size = 0,
   message: Text = "",
   has_quit: Bool = false,
 }
@@ -51,6 +60,10 @@ fn App.obey(edit self, command: Command) {
     :climb(viewpoint) => @climb(viewpoint)
     :descend => @game.descend()
     :zoom => @zoom = @zoom.next()
+    :next => @choose_next()
+    :note => @note_line()
+    :go_to_landmark => @go_to_landmark()
+    :peg => @game.toggle_peg()
     :wait => @question = :wait
     :quit => @question = :quit
     :yes | :other => {}
@@ -61,13 +74,75 @@ fn App.obey(edit self, command: Command) {
 fn App.move(edit self, arrow: Heading) {
   viewpoint = @game.lookout else return @game.step(arrow)
   target = @crosshair.plus(viewpoint.facing.turned(arrow).forward())
-  if target.is_in_parish() { @crosshair = target }
+  if target.is_in_parish() { (@crosshair, @line_choice) = (target, 0) }
 }
 
 fn App.climb(edit self, viewpoint: Viewpoint) {
   @game.climb(viewpoint)
   @zoom = :wide
   @message = week_news(@game)
+}
+
+// The lines through the crosshair that aren't in the notebook yet.
+pub fn App.new_lines(self) -> List<Alignment> {
+  lines = @game.lines_through(@crosshair)
+  lines.filter(line => not @game.notes.any(note => note.has(line)))
+}
+
+pub fn App.offered_line(self) -> Alignment? {
+  lines = @new_lines()
+  if lines.is_empty() { none } else { lines[@line_choice % lines.size] }
+}
+
+pub fn App.selected_note(self) -> read Note? { @game.notes.get(@selected) }
+
+// Marks are lettered A to Z, then A2 to Z2, and so on.
+pub fn label(index: Size) -> Text {
+  letter = Char(u8('A') + u8(index % 26))
+  if index < 26 { "{letter}" } else { "{letter}{index / 26 + 1}" }
+}
+
+fn App.choose_next(edit self) {
+  if @game.lookout is not none {
+    @line_choice += 1
+  } else if not @game.notes.is_empty() {
+    @selected = (@selected + 1) % @game.notes.size
+  }
+}
+
+fn App.note_line(edit self) {
+  line = @offered_line() else {
+    @message = "To note a line, aim at a mark from a viewpoint, where two landmarks line up."
+    return
+  }
+
+  @selected = @game.note(line)
+  @message = if @game.notes[@selected].second is none {
+    "Noted as mark {label(@selected)}. It needs a second line, to cross this one."
+  } else {
+    "Two lines cross at mark {label(@selected)}. Press g to go down and walk them."
+  }
+}
+
+fn App.go_to_landmark(edit self) {
+  note = @selected_note() else {
+    @message = "You haven't noted any lines yet."
+    return
+  }
+
+  line = copy note.first
+  @game.walk_to(line.near.at)
+  away = bearing(line.direction().times(-1))
+  @message = "Back away {away} from the {line.far.name}, keeping in line."
+}
+
+// The nearest of the eight points of the compass.
+fn bearing(direction: Point) -> Text {
+  longest = max(direction.x.abs(), direction.y.abs())
+  [Heading.north, Heading.south, Heading.east, Heading.west]
+    .filter(heading => 5 * direction.dot(heading.forward()) > 2 * longest)
+    .map(heading => heading.name)
+    .join("-")
 }
 
 fn App.confirm(edit self, question: Question) {
@@ -97,3 +172,6 @@ fn week_news(current: Game) -> Text {
     "Hot and dry. Look for marks in the {turning.title} this week."
   }
 }
+
+expect [0, 25, 26].map(index => label(index)) == ["A", "Z", "A2"]
+expect bearing(Point { x: 1, y: -4 }) == "north" and bearing(Point { x: -3, y: 2 }) == "south-west"

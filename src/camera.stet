@@ -10,8 +10,8 @@ const setback = 16.0
 // `pixels` is how many a pace takes at the crosshair, on the smallest screen.
 pub table Zoom | title: Str      | pixels: F64? {
   wide         | "naked eye"     | none
-  glasses      | "field glasses" | 2.0
-  telescope    | "telescope"     | 3.6
+  glasses      | "field glasses" | 1.6
+  telescope    | "telescope"     | 3.0
 }
 
 pub fn Zoom.next(self) -> Zoom { Zoom.all[(Int(self) + 1) % Zoom.all.size] }

@@ -1,5 +1,6 @@
 // The fields around the player, seen on foot. It's drawn from the Land alone, so no mark can show.
 import extra/tui { Frame, Style }
+import ./alignment { Note }
 import ./crops { Crop }
 import ./game { Game }
 import ./grid { Point }
@@ -24,19 +25,19 @@ table symbol(kind: LandmarkKind) -> Str {
   :gatepost => "╥ "
 }
 
-pub fn draw(edit frame: Frame, current: Game, has_color: Bool) {
+pub fn draw(edit frame: Frame, current: Game, note: Note?, has_color: Bool) {
   (across, down) = (frame.columns / 2, frame.rows)
   corner = current.at.minus(Point { x: across / 2, y: down / 2 })
   for y in 0..down {
     for x in 0..across {
-      tile = tile_at(current, corner.plus(Point { x, y }))
+      tile = tile_at(current, note, corner.plus(Point { x, y }))
       style = Style { color: tile.ink.color(), background: tile.paper.color() }
       frame.put(2 * x, y, tile.text, if has_color { style } else { palette.plain })
     }
   }
 }
 
-fn tile_at(current: Game, square: Point) -> Tile {
+fn tile_at(current: Game, note: Note?, square: Point) -> Tile {
   if not square.is_in_parish() {
     text = if palette.speckle(square) < 0.4 { "♣♣" } else { "::" }
     return Tile { text, ink: palette.foliage, paper: palette.foliage.darker(0.4) }
@@ -44,8 +45,17 @@ fn tile_at(current: Game, square: Point) -> Tile {
 
   land = current.land()
   paper = palette.ground_color(land, square, current.week)
+  has_peg = current.pegs.has(square)
   if square == current.at {
-    return Tile { text: "@ ", ink: palette.black, paper: palette.white }
+    return Tile {
+      text: if has_peg { "@P" } else { "@ " },
+      ink: palette.black,
+      paper: palette.white,
+    }
+  }
+
+  if has_peg {
+    return Tile { text: "P ", ink: palette.white, paper: palette.peg }
   }
 
   if land.viewpoint_at(square) is some(viewpoint) {
@@ -54,6 +64,11 @@ fn tile_at(current: Game, square: Point) -> Tile {
   }
 
   if land.landmark_at(square) is some(landmark) {
+    if note is some(sought)
+        and sought.lines().any(line => line.near == landmark or line.far == landmark) {
+      return Tile { text: symbol(landmark.kind), ink: palette.black, paper: palette.sighted }
+    }
+
     backing = if landmark.kind is :gatepost { paper } else { palette.foliage }
     return Tile {
       text: symbol(landmark.kind),

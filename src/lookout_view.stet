@@ -1,5 +1,6 @@
 // The parish from the top of a viewpoint, where the marks show.
 import extra/tui { Frame, Style }
+import ./alignment { Alignment }
 import ./app { App }
 import ./camera { Camera }
 import ./game { Game }
@@ -24,8 +25,10 @@ pub fn draw(edit frame: Frame, state: App, viewpoint: Viewpoint) {
   (width, height) = (F64(canvas.width), F64(canvas.height))
   lens = Camera.aim(foot, viewpoint.facing, state.crosshair, state.zoom, width, height)
   draw_ground(edit canvas, lens, state.game, viewpoint)
+  if state.offered_line() is some(line) { draw_line(edit canvas, lens, line) }
   draw_standing_things(edit canvas, lens, state, viewpoint)
   canvas.paint(edit frame, 0, 0, state.has_color)
+  draw_labels(edit frame, lens, state.game)
   draw_crosshair(edit frame, lens, state.crosshair)
   draw_caption(edit frame, state, viewpoint)
 }
@@ -81,6 +84,16 @@ fn sky_color(lens: Camera, x: F64, y: F64) -> Rgb {
   if rise < ridge { downs } else { haze.toward(zenith, (rise * 4.0).clamp(0.0, 1.0)) }
 }
 
+fn draw_line(edit canvas: Picture, lens: Camera, line: Alignment) {
+  ((x, y), (far_x, far_y)) = (lens.project(line.mark), lens.project(line.far.at))
+  dots = picture.pixel_at(max((far_x - x).abs(), (far_y - y).abs()) / 2.0)
+  for dot in 1..=dots {
+    part = F64(dot) / F64(dots)
+    pixel = Pixel { color: palette.white, ink: :line }
+    canvas.fill_box(x + (far_x - x) * part, y + (far_y - y) * part, 1.0, 1.0, pixel)
+  }
+}
+
 fn draw_standing_things(edit canvas: Picture, lens: Camera, state: App, viewpoint: Viewpoint) {
   land = state.game.land()
   for other in Viewpoint.all.filter(each => each != viewpoint) {
@@ -88,10 +101,17 @@ fn draw_standing_things(edit canvas: Picture, lens: Camera, state: App, viewpoin
     sprites.draw_viewpoint(edit canvas, other, x, y, lens.scale_at(land.foot_of(other)))
   }
 
+  offered = state.offered_line()
   for landmark in land.landmarks.sorted_by(each => -lens.depth(each.at)) {
     (x, y) = lens.project(landmark.at)
     hazing = if land.is_in_sight(viewpoint, landmark.at) { 0.0 } else { 0.35 }
-    color = sprites.usual_color(landmark.kind).toward(haze, hazing)
+    is_sighted = offered is some(line) and (line.near == landmark or line.far == landmark)
+    color = if is_sighted {
+      palette.sighted
+    } else {
+      sprites.usual_color(landmark.kind).toward(haze, hazing)
+    }
+
     sprites.draw_landmark(edit canvas, landmark.kind, color, x, y, lens.scale_at(landmark.at))
   }
 }
@@ -100,6 +120,19 @@ fn draw_standing_things(edit canvas: Picture, lens: Camera, state: App, viewpoin
 fn cell_of(lens: Camera, square: Point) -> (Int, Int) {
   (x, y) = lens.project(square)
   (picture.pixel_at(x), picture.pixel_at(y / 2.0))
+}
+
+// A mark's letter is white once it has two lines.
+fn draw_labels(edit frame: Frame, lens: Camera, current: Game) {
+  for index, note in current.notes {
+    (column, row) = cell_of(lens, note.mark())
+    paper = if note.second is none { palette.sighted } else { palette.white }
+    if row >= frame.rows - caption_rows { continue }
+    frame.put(column, row, app.label(index), Style {
+      color: palette.black.color(),
+      background: paper.color(),
+    })
+  }
 }
 
 fn draw_crosshair(edit frame: Frame, lens: Camera, target: Point) {
@@ -116,6 +149,30 @@ fn draw_caption(edit frame: Frame, state: App, viewpoint: Viewpoint) {
   frame.put(1, row, describe(state.game, viewpoint, state.crosshair), Style { bold: true })
   aim = "Facing {viewpoint.facing.name}, {state.zoom.title} "
   frame.put(frame.columns - aim.size, row, aim, palette.faint)
+  if state.game.visible_mark(state.crosshair) is not none {
+    frame.put(1, row + 1, describe_lines(state), Style { color: :cyan })
+  }
+}
+
+fn describe_lines(state: App) -> Text {
+  noted = state.game.find_note(state.crosshair)
+  if noted is some(index)
+      and state.game.notes[index].second is not none
+      and state.new_lines().is_empty() {
+    return "Mark {app.label(index)} is fixed by two lines."
+  }
+
+  line = state.offered_line() else {
+    return if noted is none {
+      "Nothing lines up with this spot from here."
+    } else {
+      "Nothing else lines up from here. Try another side of the parish."
+    }
+  }
+
+  count = state.new_lines().size
+  others = if count > 1 { " ({state.line_choice % count + 1} of {count})" } else { "" }
+  "In line with the {line.near.name} and the {line.far.name}{others}"
 }
 
 fn describe(current: Game, viewpoint: Viewpoint, square: Point) -> Text {

@@ -32,6 +32,7 @@ pub const hedge = hex(0x35492a)
 pub const foliage = hex(0x1f3d24)
 pub const woods = hex(0x465c3c)
 pub const peg = hex(0xe0301e)
+pub const sighted = hex(0x30e0ff)
 pub const pale_mark = hex(0xfff3bd)
 pub const green_mark = hex(0x17753a)
 

@@ -3,6 +3,7 @@ import extra/term_ui as ui
 import extra/tui { Frame, Key, Style }
 import ./app { App, Command }
 import ./game { Game }
+import ./gauge_view
 import ./grid { Heading }
 import ./ground_view
 import ./lookout_view
@@ -48,6 +49,10 @@ fn command_for(key: Key, has_shift: Bool) -> Command {
     :char('4') => :climb(:knoll)
     :char('d') => :descend
     :char('z') => :zoom
+    :tab => :next
+    :char(' ') | :enter => :note
+    :char('g') => :go_to_landmark
+    :char('p') => :peg
     :char('w') => :wait
     :char('q') => :quit
     :char('y') => :yes
@@ -66,11 +71,20 @@ fn draw(edit frame: Frame, state: App) {
   var body = Frame.new((frame.columns, frame.rows - 3))
   match state.game.lookout {
     some(viewpoint) => lookout_view.draw(edit body, state, viewpoint)
-    none => ground_view.draw(edit body, state.game, state.has_color)
+    none => draw_on_foot(edit body, state)
   }
 
   frame.put_frame(0, 1, body)
   draw_footer(edit frame, state)
+}
+
+fn draw_on_foot(edit frame: Frame, state: App) {
+  split = Size(frame.columns - gauge_view.columns)
+  var fields = Frame.new((split, frame.rows)), panel = Frame.new((gauge_view.columns, frame.rows))
+  ground_view.draw(edit fields, state.game, state.selected_note(), state.has_color)
+  gauge_view.draw(edit panel, state)
+  frame.put_frame(0, 0, fields)
+  frame.put_frame(split, 0, panel)
 }
 
 fn draw_header(edit frame: Frame, current: Game) {
@@ -99,8 +113,8 @@ fn draw_footer(edit frame: Frame, state: App) {
 
 fn key_help(state: App) -> Str {
   if state.game.lookout is none {
-    "arrows walk  1-4 climb  w next week  q quit"
+    "arrows walk  Tab mark  g go to line  p peg  1-4 climb  w next week  q quit"
   } else {
-    "arrows aim  z zoom  d down  1-4 climb  w next week  q quit"
+    "arrows aim  z zoom  Space note  Tab line  d down  1-4 climb  w next week  q quit"
   }
 }

@@ -1,5 +1,7 @@
 // A Session runs the view with no terminal.
 
+import ./parish
+
 fn type_keys(edit state: App, keys: Str, size: (Int, Int) = (80, 24)) -> Frame {
   var session = ui.Session.new(size)
   session.send_keys(keys, uses_alt: false)
@@ -55,4 +57,45 @@ test "the up arrow moves the crosshair away from the viewpoint, and it stays in 
   expect state.crosshair.minus(start) == grid.Point { x: -2, y: -1 }
   _ = type_keys(edit state, "K".repeat(20))
   expect state.crosshair.x == 0
+}
+
+// Notes the first pale mark that has crossing lines from the church and the windmill.
+fn with_mark_fixed() -> App {
+  var state = App.new(1)
+  site = parish.Parish.generate(1)
+  state.crosshair = grid.all_squares().first_where(square => {
+    site.mark_at(square, 1) == :pale
+      and site.lines_from(:church, square).first() is some(line)
+      and site.lines_from(:windmill, square).first() is some(other)
+      and line.crosses(other)
+  }) else panic("no mark has two lines")
+
+  expect type_keys(edit state, "3").text().contains("In line with the")
+  expect type_keys(edit state, " ").text().contains("Noted as mark A")
+  expect type_keys(edit state, "2 ").text().contains("Two lines cross at mark A")
+  state
+}
+
+test "both gauges close on the mark, and on no square around it" {
+  var state = with_mark_fixed()
+  for square in grid.Rect.around(state.crosshair, 2).squares() {
+    state.game.walk_to(square)
+    screen = type_keys(edit state, "").text()
+    is_mark = square == state.crosshair
+    expect (screen.count("IN LINE") == 2) == is_mark
+    expect screen.contains("this is it!") == is_mark
+  }
+}
+
+test "g goes down to the first line's near landmark, and p pegs the square" {
+  var state = with_mark_fixed()
+  near = copy state.game.notes[0].first.near
+  screen = type_keys(edit state, "gp").text()
+  expect screen.contains("At the {near.name}") and screen.contains("IN LINE")
+  expect state.game.pegs == [near.at] and screen.contains("Pegs placed: 1 of 12")
+}
+
+test "Space and g explain themselves when there's no line" {
+  expect screen_after(" ").contains("To note a line")
+  expect screen_after("g").contains("haven't noted")
 }

@@ -1,0 +1,118 @@
+// The panel beside the fields, which shows how a mark's landmarks line up from where the player is.
+import extra/tui { Frame, Style }
+import ./alignment { Alignment }
+import ./app { App }
+import ./grid { Heading, Point }
+import ./palette
+import ./picture { Picture, Pixel }
+import ./sprites
+import ./land
+import ./villa
+
+pub const columns = 28
+
+const sight_columns = 25
+const sight_rows = 4
+const gauge_rows = sight_rows + 4
+
+const sky = palette.hex(0xa9cbe6)
+const far_color = palette.hex(0x3d5f8f)
+
+table arrow(heading: Heading) -> Str {
+  :north => "↑"
+  :east  => "→"
+  :south => "↓"
+  :west  => "←"
+}
+
+pub fn draw(edit frame: Frame, state: App) {
+  draw_pegs(edit frame, state.game.at, state.game.pegs)
+  note = state.selected_note() else return draw_viewpoints(edit frame, state)
+  title = "Mark {app.label(state.selected)}"
+  if note.is_fixed_at(state.game.at) {
+    frame.put(2, 0, " {title}: this is it! ", Style { ..palette.good, reverse: true })
+  } else {
+    status = if state.game.pegs.has(note.mark()) and note.second is not none {
+      ", pegged"
+    } else {
+      ""
+    }
+
+    frame.put(2, 0, "{title}{status}", palette.heading)
+  }
+
+  for i, line in note.lines() { draw_gauge(edit frame, 2 + i * gauge_rows, line, state) }
+  if note.second is none {
+    advice = [
+      "One line can't fix a mark.",
+      "Cross it with another,",
+      "from a different side of",
+      "the parish.",
+    ]
+    for i, text in advice { frame.put(2, 2 + gauge_rows + i, text, palette.faint) }
+  }
+}
+
+fn draw_viewpoints(edit frame: Frame, state: App) {
+  frame.put(2, 0, "Nothing shows down here.", palette.heading)
+  frame.put(2, 2, "Climb a viewpoint:", palette.plain)
+  for i, viewpoint in land.Viewpoint.all {
+    minutes = "{state.game.minutes_to_climb(viewpoint)}".pad_start(3)
+    frame.put(2, 4 + i, "{i + 1} {viewpoint.title.pad_end(14)} {minutes} min", palette.plain)
+  }
+}
+
+fn draw_gauge(edit frame: Frame, row: Int, line: Alignment, state: App) {
+  frame.put(2, row, line.near.name, palette.plain)
+  frame.put(2, row + 1, "before {line.far.name}", palette.faint)
+  sight(line, state.game.at).paint(edit frame, 2, row + 2, state.has_color)
+  style = if line.error_at(state.game.at) == 0 { palette.good } else { palette.plain }
+  frame.put(2, row + 2 + sight_rows, verdict(line, state.game.at), style)
+}
+
+// The near landmark slides across the far one. They coincide only exactly on the line.
+fn sight(line: Alignment, from: Point) -> Picture {
+  var canvas = Picture.new(sight_columns, sight_rows, sky)
+  (middle, ground) = (F64(sight_columns) / 2.0, F64(canvas.height) - 0.5)
+  stubble = Pixel { color: palette.crop_color(:barley, 2), ink: :crop }
+  canvas.fill_box(middle, ground, F64(sight_columns), 2.0, stubble)
+
+  gap = picture.pixel_at(min(1.0 + 3.0 * line.paces_off(from).abs().sqrt(), middle - 2.0))
+  near_x = middle - F64(line.error_at(from).sign() * gap)
+  sprites.draw_landmark(edit canvas, line.far.kind, far_color, middle, ground - 2.0, 2.2)
+  near_color = sprites.usual_color(line.near.kind)
+  sprites.draw_landmark(edit canvas, line.near.kind, near_color, near_x, ground, 2.7)
+  canvas
+}
+
+fn verdict(line: Alignment, from: Point) -> Text {
+  heading = line.way_to_line(from) else return "IN LINE"
+  paces = line.paces_off(from).abs()
+  gap = if paces < 0.6 {
+    "A hair out"
+  } else if paces < 2.5 {
+    "Close"
+  } else if paces < 7.0 {
+    "Open"
+  } else {
+    "Wide open"
+  }
+
+  "{gap}: {arrow(heading)} {heading.name}"
+}
+
+fn draw_pegs(edit frame: Frame, at: Point, pegs: [Point]) {
+  frame.put(2, frame.rows - 3, "Pegs placed: {pegs.size} of {villa.corner_count}", palette.plain)
+  nearest = pegs.filter(peg => peg != at).min_by(peg => peg.squared_distance(at)) else return
+  frame.put(2, frame.rows - 2, "Tape to a peg: {tape(nearest.minus(at))}", palette.faint)
+}
+
+fn tape(offset: Point) -> Text {
+  Heading.all
+    .filter(heading => offset.dot(heading.forward()) > 0)
+    .map(heading => "{arrow(heading)}{offset.dot(heading.forward())}")
+    .join(" ")
+}
+
+expect tape(Point { x: -3, y: 4 }) == "↓4 ←3"
+expect tape(Point { x: 0, y: -2 }) == "↑2"
