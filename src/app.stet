@@ -15,10 +15,13 @@ pub type Command =
   | note
   | go_to_landmark
   | peg
+  | open(Page)
   | wait
   | quit
   | yes
   | other
+
+pub type Page = help | map | sketch
 
 // What can't be undone is asked about first.
 pub type Question = wait | quit
@@ -27,6 +30,8 @@ pub data App {
   game: Game,
   // False on a terminal with too few colors for pictures, which are then drawn in letters.
   has_color: Bool = true,
+  // The page of the notebook that covers the parish, if one is open.
+  page: Page? = none,
   question: Question? = none,
   // The square that the player is looking at from a viewpoint.
   crosshair: Point = Point { x: grid.width / 2, y: grid.height / 2 },
@@ -41,7 +46,7 @@ pub data App {
 
 pub fn App.new(number: Int) -> App {
   game = Game.new(number)
-  App { message: week_news(game), game }
+  App { page: :help, game }
 }
 
 pub fn App.handle(edit self, command: Command) {
@@ -55,6 +60,8 @@ fn App.obey(edit self, command: Command) {
     return
   }
 
+  if @page is some(page) and not @leaves_page(page, command) { return }
+
   match command {
     :move(arrow, paces) => for _ in 0..paces { @move(arrow) }
     :climb(viewpoint) => @climb(viewpoint)
@@ -64,9 +71,26 @@ fn App.obey(edit self, command: Command) {
     :note => @note_line()
     :go_to_landmark => @go_to_landmark()
     :peg => @game.toggle_peg()
+    :open(page) => @page = page
     :wait => @question = :wait
     :quit => @question = :quit
     :yes | :other => {}
+  }
+}
+
+// Any key closes a page. Returns true if the command should go on to have its usual effect.
+fn App.leaves_page(edit self, page: Page, command: Command) -> Bool {
+  if page is :sketch and command is :next {
+    @select_next_mark()
+    return false
+  }
+
+  @page = none
+  if page is :help { @message = week_news(@game) }
+  match command {
+    :open(other) => other != page
+    :climb(_) | :quit => true
+    else => false
   }
 }
 
@@ -96,6 +120,12 @@ pub fn App.offered_line(self) -> Alignment? {
 
 pub fn App.selected_note(self) -> read Note? { @game.notes.get(@selected) }
 
+// With one line, a peg isn't called right or wrong, since that would give the mark's place away.
+pub fn App.progress(self, note: Note) -> Str {
+  if note.second is none { return "one line" }
+  if @game.pegs.has(note.mark()) { "pegged" } else { "two lines" }
+}
+
 // Marks are lettered A to Z, then A2 to Z2, and so on.
 pub fn label(index: Size) -> Text {
   letter = Char(u8('A') + u8(index % 26))
@@ -103,11 +133,11 @@ pub fn label(index: Size) -> Text {
 }
 
 fn App.choose_next(edit self) {
-  if @game.lookout is not none {
-    @line_choice += 1
-  } else if not @game.notes.is_empty() {
-    @selected = (@selected + 1) % @game.notes.size
-  }
+  if @game.lookout is none { @select_next_mark() } else { @line_choice += 1 }
+}
+
+fn App.select_next_mark(edit self) {
+  if not @game.notes.is_empty() { @selected = (@selected + 1) % @game.notes.size }
 }
 
 fn App.note_line(edit self) {

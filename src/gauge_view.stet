@@ -2,11 +2,12 @@
 import extra/tui { Frame, Style }
 import ./alignment { Alignment }
 import ./app { App }
+import ./game { Game }
 import ./grid { Heading, Point }
 import ./palette
 import ./picture { Picture, Pixel }
 import ./sprites
-import ./land
+import ./land { Viewpoint }
 import ./villa
 
 pub const columns = 28
@@ -28,17 +29,12 @@ table arrow(heading: Heading) -> Str {
 pub fn draw(edit frame: Frame, state: App) {
   draw_pegs(edit frame, state.game.at, state.game.pegs)
   note = state.selected_note() else return draw_viewpoints(edit frame, state)
+  frame.put(2, frame.rows - 1, "1-4 climb a viewpoint", palette.faint)
   title = "Mark {app.label(state.selected)}"
   if note.is_fixed_at(state.game.at) {
     frame.put(2, 0, " {title}: this is it! ", Style { ..palette.good, reverse: true })
   } else {
-    status = if state.game.pegs.has(note.mark()) and note.second is not none {
-      ", pegged"
-    } else {
-      ""
-    }
-
-    frame.put(2, 0, "{title}{status}", palette.heading)
+    frame.put(2, 0, "{title}: {state.progress(note)}", palette.heading)
   }
 
   for i, line in note.lines() { draw_gauge(edit frame, 2 + i * gauge_rows, line, state) }
@@ -56,15 +52,19 @@ pub fn draw(edit frame: Frame, state: App) {
 fn draw_viewpoints(edit frame: Frame, state: App) {
   frame.put(2, 0, "Nothing shows down here.", palette.heading)
   frame.put(2, 2, "Climb a viewpoint:", palette.plain)
-  for i, viewpoint in land.Viewpoint.all {
-    minutes = "{state.game.minutes_to_climb(viewpoint)}".pad_start(3)
-    frame.put(2, 4 + i, "{i + 1} {viewpoint.title.pad_end(14)} {minutes} min", palette.plain)
+  for i, viewpoint in Viewpoint.all {
+    frame.put(2, 4 + i, viewpoint_line(state.game, viewpoint), palette.plain)
   }
 }
 
+pub fn viewpoint_line(current: Game, viewpoint: Viewpoint) -> Text {
+  minutes = "{current.minutes_to_climb(viewpoint)}".pad_start(3)
+  "{Int(viewpoint) + 1} {viewpoint.title.pad_end(14)} {minutes} min"
+}
+
 fn draw_gauge(edit frame: Frame, row: Int, line: Alignment, state: App) {
-  frame.put(2, row, line.near.name, palette.plain)
-  frame.put(2, row + 1, "before {line.far.name}", palette.faint)
+  frame.put(2, row, "near: {line.near.name}", palette.plain)
+  frame.put(2, row + 1, "far:  {line.far.name}", palette.plain)
   sight(line, state.game.at).paint(edit frame, 2, row + 2, state.has_color)
   style = if line.error_at(state.game.at) == 0 { palette.good } else { palette.plain }
   frame.put(2, row + 2 + sight_rows, verdict(line, state.game.at), style)

@@ -70,6 +70,12 @@ pub fn Rect.between(a: Point, b: Point) -> Rect {
 
 pub fn Rect.around(center: Point, reach: Int) -> Rect { Rect.between(center, center).grown(reach) }
 
+// The smallest rectangle that has all of the points, if there are any.
+pub fn Rect.enclosing(points: [Point]) -> Rect? {
+  (xs, ys) = (points.map(point => point.x), points.map(point => point.y))
+  Rect { left: try xs.min(), top: try ys.min(), right: try xs.max(), bottom: try ys.max() }
+}
+
 pub fn Rect.grown(self, margin: Int) -> Rect {
   Rect {
     left: @left - margin,

@@ -5,7 +5,7 @@ import ./app { App }
 import ./camera { Camera }
 import ./game { Game }
 import ./grid { Point }
-import ./land { Cover, Viewpoint }
+import ./land { Viewpoint }
 import ./palette { Rgb }
 import ./picture { Ink, Picture, Pixel }
 import ./sprites
@@ -33,24 +33,17 @@ pub fn draw(edit frame: Frame, state: App, viewpoint: Viewpoint) {
   draw_caption(edit frame, state, viewpoint)
 }
 
-table cover_ink(cover: Cover) -> Ink {
-  :crop(_)        => :crop
-  :hedge or :gate => :hedge
-  :pond           => :water
-  :hill           => :hill
-}
-
 fn square_pixel(current: Game, viewpoint: Viewpoint, square: Point) -> Pixel {
   land = current.land()
   ground = palette.ground_color(land, square, current.week)
   if not land.is_in_sight(viewpoint, square) {
-    return Pixel { color: ground.toward(haze, 0.45), ink: cover_ink(land.cover_at(square)) }
+    return Pixel { color: ground.toward(haze, 0.45), ink: picture.cover_ink(land.cover_at(square)) }
   }
 
   match current.visible_mark(square) {
     some(:pale) => Pixel { color: ground.toward(palette.pale_mark, 0.9), ink: :pale_mark }
     some(:green) => Pixel { color: ground.toward(palette.green_mark, 0.9), ink: :green_mark }
-    none => Pixel { color: ground, ink: cover_ink(land.cover_at(square)) }
+    none => Pixel { color: ground, ink: picture.cover_ink(land.cover_at(square)) }
   }
 }
 
@@ -128,10 +121,7 @@ fn draw_labels(edit frame: Frame, lens: Camera, current: Game) {
     (column, row) = cell_of(lens, note.mark())
     paper = if note.second is none { palette.sighted } else { palette.white }
     if row >= frame.rows - caption_rows { continue }
-    frame.put(column, row, app.label(index), Style {
-      color: palette.black.color(),
-      background: paper.color(),
-    })
+    frame.put(column, row, app.label(index), palette.label(paper))
   }
 }
 

@@ -46,6 +46,9 @@ pub const faint = Style { dim: true }
 pub const heading = Style { color: :yellow, bold: true }
 pub const good = Style { color: :green, bold: true }
 
+// Black lettering on a patch of color.
+pub fn label(paper: Rgb) -> Style { Style { color: black.color(), background: paper.color() } }
+
 // A crop's color before and after it ripens.
 table shades(crop: Crop) -> (Int, Int) {
   :barley  => (0x9fb04e, 0xdcbf6a)

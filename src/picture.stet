@@ -1,5 +1,6 @@
 // Pictures with two square pixels in each of the terminal's cells.
 import extra/tui { Frame, Style }
+import ./land { Cover }
 import ./palette { Rgb }
 
 // What a pixel shows, for a terminal without colors. Of a cell's two, the later case wins.
@@ -15,6 +16,13 @@ pub table Ink | letter: Str {
   tree        | "&"
   post        | "|"
   building    | "H"
+}
+
+pub table cover_ink(cover: Cover) -> Ink {
+  :crop(_)        => :crop
+  :hedge or :gate => :hedge
+  :pond           => :water
+  :hill           => :hill
 }
 
 pub data Pixel { color: Rgb, ink: Ink }

@@ -7,6 +7,7 @@ import ./gauge_view
 import ./grid { Heading }
 import ./ground_view
 import ./lookout_view
+import ./pages
 import ./palette
 import ./crops
 
@@ -53,6 +54,9 @@ fn command_for(key: Key, has_shift: Bool) -> Command {
     :char(' ') | :enter => :note
     :char('g') => :go_to_landmark
     :char('p') => :peg
+    :char('m') => :open(:map)
+    :char('s') => :open(:sketch)
+    :char('?') => :open(:help)
     :char('w') => :wait
     :char('q') => :quit
     :char('y') => :yes
@@ -69,13 +73,20 @@ fn draw(edit frame: Frame, state: App) {
 
   draw_header(edit frame, state.game)
   var body = Frame.new((frame.columns, frame.rows - 3))
-  match state.game.lookout {
-    some(viewpoint) => lookout_view.draw(edit body, state, viewpoint)
-    none => draw_on_foot(edit body, state)
-  }
+  draw_body(edit body, state)
 
   frame.put_frame(0, 1, body)
   draw_footer(edit frame, state)
+}
+
+fn draw_body(edit frame: Frame, state: App) {
+  match (state.page, state.game.lookout) {
+    (some(:help), _) => pages.draw_help(edit frame)
+    (some(:map), _) => pages.draw_map(edit frame, state.game, state.has_color)
+    (some(:sketch), _) => pages.draw_sketch(edit frame, state)
+    (none, some(viewpoint)) => lookout_view.draw(edit frame, state, viewpoint)
+    (none, none) => draw_on_foot(edit frame, state)
+  }
 }
 
 fn draw_on_foot(edit frame: Frame, state: App) {
@@ -112,9 +123,10 @@ fn draw_footer(edit frame: Frame, state: App) {
 }
 
 fn key_help(state: App) -> Str {
-  if state.game.lookout is none {
-    "arrows walk  Tab mark  g go to line  p peg  1-4 climb  w next week  q quit"
-  } else {
-    "arrows aim  z zoom  Space note  Tab line  d down  1-4 climb  w next week  q quit"
+  match (state.page, state.game.lookout) {
+    (some(:sketch), _) => "Tab next mark  any other key closes this page"
+    (some(_), _) => "1-4 climb a viewpoint  any other key closes this page"
+    (none, some(_)) => "arrows aim  z zoom  Space note  Tab line  d down  1-4 climb  w week  ? help"
+    (none, none) => "arrows walk  Tab mark  g go  p peg  t trench  m map  s sketch  w week  ? help"
   }
 }

@@ -2,6 +2,8 @@
 
 import ./parish
 
+fn playing() -> App { App { ..App.new(1), page: none } }
+
 fn type_keys(edit state: App, keys: Str, size: (Int, Int) = (80, 24)) -> Frame {
   var session = ui.Session.new(size)
   session.send_keys(keys, uses_alt: false)
@@ -9,12 +11,12 @@ fn type_keys(edit state: App, keys: Str, size: (Int, Int) = (80, 24)) -> Frame {
 }
 
 fn screen_after(keys: Str) -> Text {
-  var state = App.new(1)
+  var state = playing()
   type_keys(edit state, keys).text()
 }
 
 test "arrows and letters walk, and Shift goes five paces" {
-  var state = App.new(1)
+  var state = playing()
   start = state.game.at
   _ = type_keys(edit state, "\x1b[Ak\x1b[1;2AKlh\x1b[C")
   expect state.game.at.minus(start) == grid.Point { x: 1, y: -12 }
@@ -33,12 +35,12 @@ test "a week passes only after y" {
 }
 
 test "a small terminal is asked to grow" {
-  var state = App.new(1)
+  var state = playing()
   expect type_keys(edit state, "", (79, 24)).text().contains("Enlarge")
 }
 
 fn letters_after(keys: Str) -> Text {
-  var state = App { ..App.new(1), has_color: false }
+  var state = App { ..playing(), has_color: false }
   type_keys(edit state, keys).text()
 }
 
@@ -51,7 +53,7 @@ test "walls show from a viewpoint, but not on the ground, nor once the crops are
 }
 
 test "the up arrow moves the crosshair away from the viewpoint, and it stays in the parish" {
-  var state = App.new(1)
+  var state = playing()
   start = state.crosshair
   _ = type_keys(edit state, "2kkl")
   expect state.crosshair.minus(start) == grid.Point { x: -2, y: -1 }
@@ -61,7 +63,7 @@ test "the up arrow moves the crosshair away from the viewpoint, and it stays in 
 
 // Notes the first pale mark that has crossing lines from the church and the windmill.
 fn with_mark_fixed() -> App {
-  var state = App.new(1)
+  var state = playing()
   site = parish.Parish.generate(1)
   state.crosshair = grid.all_squares().first_where(square => {
     site.mark_at(square, 1) == :pale
@@ -98,4 +100,24 @@ test "g goes down to the first line's near landmark, and p pegs the square" {
 test "Space and g explain themselves when there's no line" {
   expect screen_after(" ").contains("To note a line")
   expect screen_after("g").contains("haven't noted")
+}
+
+test "the game opens on the help, and the key that closes it does nothing else" {
+  var state = App.new(1)
+  expect type_keys(edit state, "").text().contains("THE VILLA IN THE BARLEY")
+  expect type_keys(edit state, "k").text().contains("Look for marks in the barley")
+  expect state.game.minutes_left == game.day_minutes
+}
+
+test "the map says when each crop shows, and a viewpoint can be chosen from it" {
+  expect screen_after("m").contains("wheat    week 3")
+  expect not screen_after("mm").contains("When marks show")
+  expect screen_after("m3").contains("Facing north")
+}
+
+test "the sketch fills in as lines are noted, and doesn't show where the player is" {
+  expect screen_after("s").contains("The page is blank")
+  var state = App { ..with_mark_fixed(), has_color: false }
+  screen = type_keys(edit state, "gs").text()
+  expect screen.contains("####") and screen.contains("A  two lines") and not screen.contains("@")
 }

@@ -29,7 +29,7 @@ fn main() {
   terminal = Exec.stream(child, :input) else panic("it has no terminal")
   var screen = tui.Pane.new(80, 24, 0)
   wait_for(terminal, edit screen, "9:00")
-  terminal.add("k".bytes)
+  terminal.add(" k".bytes)
   wait_for(terminal, edit screen, "9:01")
   terminal.add("qy".bytes)
 

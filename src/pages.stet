@@ -1,0 +1,143 @@
+// The pages of the player's notebook: how to play, the parish map and the sketch of the marks.
+import extra/tui { Frame, Style }
+import ./app { App }
+import ./crops { Crop }
+import ./game { Game }
+import ./grid { Point, Rect }
+import ./land { Viewpoint }
+import ./palette
+import ./picture { Picture, Pixel }
+import ./gauge_view
+
+const story = """
+  A Roman villa lies under these fields. In this drought           o───o
+  its walls turn the crop pale, and its ditches keep it            │   │
+  green. Each crop shows them for one week, and only         o───┬─o─┬─o─┬───o
+  from high ground. You have six Saturdays.                  │   │   │   │   │
+                                                             ├───o───┴───o───┤
+  Villas here look like this, but face any way. Peg the      │   │       │   │
+  12 corners (o). Then dig in the middle of the largest      o───o       │   │
+  of the three rooms that jut out: it has the mosaic.                    o───o
+  """
+
+const steps = """
+  1-4    Climb a viewpoint. Aim at a corner with the arrows, and zoom with z.
+  Space  Note two landmarks that line up with it. Tab offers another pair.
+         Note a second line through the same spot, usually from another side.
+  g      Go to the first line. Walk until both are IN LINE. Tab changes mark.
+  p      Put in a peg, or pull it up. A corner that never shows is square
+         with the corners on either side of it.
+  t      Dig your one trench, 3 paces square, where you stand. This ends it.
+
+  hjkl are arrows too, and Shift goes five paces.   d come down   w next week
+  m parish map   s your sketch   ? this page   q quit
+  """
+
+pub fn draw_help(edit frame: Frame) {
+  frame.put(1, 0, "THE VILLA IN THE BARLEY", palette.heading)
+  for row, line in story.lines() { frame.put(1, 2 + row, line, palette.plain) }
+  for row, line in steps.lines() { frame.put(1, 11 + row, line, Style { color: :cyan }) }
+}
+
+const legend_columns = 35
+
+pub fn draw_map(edit frame: Frame, current: Game, has_color: Bool) {
+  is_roomy = frame.columns > grid.width + legend_columns and frame.rows > grid.height / 2
+  shrink = if is_roomy { 1 } else { 2 }
+  land = current.land()
+  var canvas = Picture.new(grid.width / shrink, grid.height / shrink / 2, palette.black)
+  for square in grid.all_squares().sorted_by(each => land.cover_at(each) is not :crop(_)) {
+    cover = land.cover_at(square)
+    color = palette.ground_color(land, square, current.week)
+    ink = if cover is :crop(_) { picture.Ink.blank } else { picture.cover_ink(cover) }
+    canvas.set(square.x / shrink, square.y / shrink, Pixel { color, ink })
+  }
+
+  canvas.paint(edit frame, 1, 1, has_color)
+  for field in land.fields {
+    paper = palette.crop_color(field.crop, current.week)
+    pin(edit frame, field.center, shrink, field.crop.title, palette.label(paper))
+  }
+
+  for peg in current.pegs {
+    pin(edit frame, peg, shrink, "P", palette.label(palette.peg))
+  }
+
+  for i, viewpoint in Viewpoint.all {
+    pin(edit frame, land.foot_of(viewpoint), shrink, "{i + 1}", palette.label(palette.sighted))
+  }
+
+  pin(edit frame, current.at, shrink, "@", palette.label(palette.white))
+  draw_legend(edit frame, canvas.width + 3, current)
+}
+
+fn pin(edit frame: Frame, square: Point, shrink: Int, text: Str, style: Style) {
+  column = (square.x / shrink - text.size / 2).clamp(0, grid.width / shrink - text.size)
+  frame.put(1 + column, 1 + square.y / shrink / 2, text, style)
+}
+
+fn draw_legend(edit frame: Frame, column: Int, current: Game) {
+  frame.put(column, 1, "When marks show", palette.heading)
+  for i, crop in Crop.all {
+    when = if crop.week is some(week) { "week {week}" } else { "never" }
+    style = if crop.week == current.week { palette.good } else { palette.plain }
+    frame.put(column, 2 + i, "  ", palette.label(palette.crop_color(crop, current.week)))
+    frame.put(column + 3, 2 + i, "{crop.title.pad_end(9)}{when}", style)
+  }
+
+  frame.put(column, 8, "Damp ground near ponds hides them.", palette.faint)
+  frame.put(column, 10, "Viewpoints", palette.heading)
+  for i, viewpoint in Viewpoint.all {
+    frame.put(column, 11 + i, gauge_view.viewpoint_line(current, viewpoint), palette.plain)
+  }
+}
+
+const list_columns = 22
+const paper_color = palette.hex(0xe9dfc4)
+const wall_color = palette.hex(0x4a3420)
+const ditch_color = palette.hex(0x7fb088)
+
+// The sketch has no hedges, pegs or player on it. It gives the villa's shape, but not its place.
+pub fn draw_sketch(edit frame: Frame, state: App) {
+  note = state.selected_note() else {
+    frame.put(
+      1,
+      1,
+      "The page is blank. When you note a line, you sketch the marks around it.",
+      palette.plain,
+    )
+    return
+  }
+
+  var canvas = Picture.new(Size(frame.columns - list_columns), frame.rows, paper_color)
+  walls = state.game.sketch.filter_map((square, mark) => if mark is :pale { square } else { none })
+  center = Rect.enclosing(walls)?.center() else note.mark()
+  corner = center.minus(Point { x: canvas.width / 2, y: canvas.height / 2 })
+  for square, mark in state.game.sketch {
+    pixel = match mark {
+      :pale => Pixel { color: wall_color, ink: :pale_mark }
+      :green => Pixel { color: ditch_color, ink: :green_mark }
+    }
+
+    canvas.set(square.x - corner.x, square.y - corner.y, pixel)
+  }
+
+  canvas.paint(edit frame, 0, 0, state.has_color)
+  for index, each in state.game.notes {
+    at = each.mark().minus(corner)
+    if at.x >= canvas.width { continue }
+    paper = if index == state.selected { palette.sighted } else { palette.white }
+    frame.put(at.x, at.y.floor_div(2), app.label(index), palette.label(paper))
+  }
+
+  list_marks(edit frame, canvas.width + 2, state)
+}
+
+fn list_marks(edit frame: Frame, column: Int, state: App) {
+  frame.put(column, 0, "Sketch, north up", palette.heading)
+  first = max(0, state.selected - (frame.rows - 3))
+  for row, note in state.game.notes[first..] {
+    text = "{app.label(first + row).pad_end(3)}{state.progress(note)}"
+    frame.put(column, 2 + row, text, Style { reverse: first + row == state.selected })
+  }
+}
