@@ -15,6 +15,7 @@ pub type Command =
   | note
   | go_to_landmark
   | peg
+  | dig
   | open(Page)
   | wait
   | quit
@@ -24,7 +25,7 @@ pub type Command =
 pub type Page = help | map | sketch
 
 // What can't be undone is asked about first.
-pub type Question = wait | quit
+pub type Question = wait | dig | quit
 
 pub data App {
   game: Game,
@@ -55,6 +56,11 @@ pub fn App.handle(edit self, command: Command) {
 }
 
 fn App.obey(edit self, command: Command) {
+  if @game.ending is not none {
+    @has_quit = command is :quit
+    return
+  }
+
   if @question.take() is some(question) {
     if command is :yes { @confirm(question) }
     return
@@ -72,6 +78,10 @@ fn App.obey(edit self, command: Command) {
     :go_to_landmark => @go_to_landmark()
     :peg => @game.toggle_peg()
     :open(page) => @page = page
+    :dig => {
+      @game.check_on_ground()
+      @question = :dig
+    }
     :wait => @question = :wait
     :quit => @question = :quit
     :yes | :other => {}
@@ -179,8 +189,9 @@ fn App.confirm(edit self, question: Question) {
   match question {
     :wait => {
       @game.wait_a_week()
-      @message = week_news(@game)
+      if @game.ending is none { @message = week_news(@game) }
     }
+    :dig => @game.dig()
     :quit => @has_quit = true
   }
 }
@@ -189,6 +200,7 @@ pub fn Question.prompt(self, current: Game) -> Str {
   match self {
     :wait if current.week == crops.last_week => "Let the harvest come, with no trench dug?"
     :wait => "Go home until next week? This week's marks will be gone."
+    :dig => "Dig your one trench here, 3 paces square? That ends the summer."
     :quit => "Give up this summer? It won't be saved."
   }
 }

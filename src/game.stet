@@ -85,7 +85,7 @@ fn Game.check_playing(self) {
   if @ending is not none { fail Refusal.game_over }
 }
 
-fn Game.check_on_ground(self) {
+pub fn Game.check_on_ground(self) {
   @check_playing()
   if @lookout is not none { fail Refusal.up_high }
 }

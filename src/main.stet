@@ -8,6 +8,7 @@ import terminal
 import extra/term_ui as ui
 import ./app { App }
 import ./view
+import ./score
 
 // Spot a buried villa from high ground, and peg out its corners before the harvest.
 data Options {
@@ -42,6 +43,10 @@ fn main() -> u8 {
   var app = App.new(options.parish else (1 + Random.below(random_parishes)))
   ending = run_on_screen(edit app) catch e {
     return io.report(1, "villa: can't use the terminal: {e}")
+  }
+
+  if app.game.score() is some(earned) {
+    Console.print("Parish {app.game.number}: {earned.total()} of {score.best_total} points")
   }
 
   match ending {

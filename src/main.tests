@@ -19,6 +19,12 @@ test "q quits, and the terminal is put back" {
   expect Stdout.out.contains("Parish 12")
 }
 
+test "the score is left on the terminal" {
+  run_as_written()
+  Stdin.after(1s, " tyq")
+  expect main() == 0 and Stdout.out.ends_with("Parish 12: 0 of 960 points\n")
+}
+
 test "Ctrl-C isn't a success" {
   run_as_written()
   Stdin.after(1s, "\x03")

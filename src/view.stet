@@ -9,6 +9,7 @@ import ./ground_view
 import ./lookout_view
 import ./pages
 import ./palette
+import ./results_view
 import ./crops
 
 const min_columns = 80
@@ -54,6 +55,7 @@ fn command_for(key: Key, has_shift: Bool) -> Command {
     :char(' ') | :enter => :note
     :char('g') => :go_to_landmark
     :char('p') => :peg
+    :char('t') => :dig
     :char('m') => :open(:map)
     :char('s') => :open(:sketch)
     :char('?') => :open(:help)
@@ -80,6 +82,10 @@ fn draw(edit frame: Frame, state: App) {
 }
 
 fn draw_body(edit frame: Frame, state: App) {
+  if state.game.revealed() is some(site) and state.game.score() is some(earned) {
+    return results_view.draw(edit frame, state.game, site, earned, state.has_color)
+  }
+
   match (state.page, state.game.lookout) {
     (some(:help), _) => pages.draw_help(edit frame)
     (some(:map), _) => pages.draw_map(edit frame, state.game, state.has_color)
@@ -123,6 +129,7 @@ fn draw_footer(edit frame: Frame, state: App) {
 }
 
 fn key_help(state: App) -> Str {
+  if state.game.ending is not none { return "q quit" }
   match (state.page, state.game.lookout) {
     (some(:sketch), _) => "Tab next mark  any other key closes this page"
     (some(_), _) => "1-4 climb a viewpoint  any other key closes this page"

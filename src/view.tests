@@ -121,3 +121,48 @@ test "the sketch fills in as lines are noted, and doesn't show where the player 
   screen = type_keys(edit state, "gs").text()
   expect screen.contains("####") and screen.contains("A  two lines") and not screen.contains("@")
 }
+
+test "the trench is dug only on the ground, and only after y" {
+  expect screen_after("3t").contains("come down first")
+  expect not screen_after("tn").contains("points")
+  expect screen_after("ty").contains("Nothing but soil")
+}
+
+test "the harvest ends the game, after a warning" {
+  expect screen_after("wy".repeat(5) + "w").contains("no trench dug?")
+  expect screen_after("wy".repeat(6)).contains("The combines came")
+}
+
+test "the results count the pegs and show the mosaic" {
+  var state = playing()
+  house = parish.Parish.generate(1).villa
+  for square in [house.corners()[0], house.corners()[1].plus(Heading.east.forward())] {
+    state.game.walk_to(square)
+    _ = type_keys(edit state, "p")
+  }
+
+  state.game.walk_to(house.mosaic().center())
+  screen = type_keys(edit state, "tykp3").text()
+  expect screen.contains("1 exact (✓), 1 near (~), 10 missed (?)")
+  expect screen.contains("A dolphin") and screen.contains("440 of 960 points")
+}
+
+type KeyIndex = Int where 0 <= it < 28
+type Extra = Int where 0 <= it <= 60
+
+test "any keys can be pressed, on a screen of any size" (
+  choices: List<KeyIndex>,
+  wider: Extra,
+  taller: Extra,
+) {
+  keys = [
+    "h", "j", "k", "l", "HHHH", "JJJJ", "KKKK", "LLLL", "1", "2", "3", "4", "d", "z", "\t", " ",
+    "g", "p", "t", "ty", "w", "wy", "y", "m", "s", "?", "n", "\x1b[15~",
+  ]
+  var state = App { ..with_mark_fixed(), has_color: wider % 2 == 0 }
+  for choice in choices.first_items(20) {
+    _ = type_keys(edit state, keys[choice], (78 + wider, 23 + taller / 2))
+  }
+
+  expect state.game.land() == Game.new(1).land()
+}

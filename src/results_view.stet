@@ -1,0 +1,156 @@
+// The end of the summer: the real plan under the player's pegs, what the trench found, and the
+// score.
+import extra/tui { Frame, Style }
+import ./game { Game }
+import ./grid { Point }
+import ./palette { Rgb }
+import ./parish { Parish }
+import ./picture { Ink, Picture, Pixel }
+import ./score { Score }
+import ./villa { Remains }
+
+const plan_columns = 38
+
+// The trench is drawn with this many pixels to a pace.
+const detail = 6
+
+// A dolphin in a border, three paces square.
+const mosaic = [
+  "kkkkkkkkkkkkkkkkkk",
+  "kryryryryryryryryk",
+  "ky..............rk",
+  "kr......b.......yk",
+  "ky.....bb.......rk",
+  "kr...bbbbbb.....yk",
+  "ky..bbbbbbbbb...rk",
+  "kr.bb.bbbbbbbb..yk",
+  "kybbbbssssbbbb..rk",
+  "kr..ssb....sbbb.yk",
+  "ky.....b....sbb.rk",
+  "kr...........bb.yk",
+  "ky..........bbbbrk",
+  "kr.........bb..byk",
+  "ky..s...s.......rk",
+  "kr.s.s.s.s.s.s..yk",
+  "kyryryryryryryryrk",
+  "kkkkkkkkkkkkkkkkkk",
+]
+
+table tessera(letter: u8) -> (Int, Ink) {
+  'k'  => (0x2a2622, :pale_mark)
+  'r'  => (0xb04228, :line)
+  'y'  => (0xe0b040, :line)
+  'b'  => (0x28588c, :building)
+  's'  => (0x78aac8, :water)
+  else => (0xf0e8d4, :blank)
+}
+
+table look(remains: Remains) -> (Int, Ink) {
+  :nothing => (0x7a5c3c, :blank)
+  :wall    => (0xe0d8c0, :pale_mark)
+  :floor   => (0xa8745c, :crop)
+  :mosaic  => (0x28588c, :building)
+  :ditch   => (0x46331f, :green_mark)
+}
+
+fn pixel_of(appearance: (Int, Ink)) -> Pixel {
+  Pixel { color: palette.hex(appearance.0), ink: appearance.1 }
+}
+
+pub fn draw(edit frame: Frame, current: Game, site: Parish, earned: Score, has_color: Bool) {
+  draw_plan(edit frame, current, site, earned, has_color)
+  column = plan_columns + 3
+  frame.put(column, 1, headline(earned), palette.heading)
+  for i, line in tally(earned) { frame.put(column, 3 + i, line, palette.plain) }
+  frame.put(
+    column,
+    7,
+    "{earned.total()} of {score.best_total} points: {rank(earned.total())}",
+    palette.good,
+  )
+
+  :dug(center) = current.ending else return
+  frame.put(column, 9, "Your trench", palette.faint)
+  trench_picture(site, center).paint(edit frame, column, 10, has_color)
+}
+
+fn headline(earned: Score) -> Str {
+  if earned.finds.is_empty() { return "The combines came, and nothing was dug." }
+  if earned.finds.all(found => found is :mosaic) { return "A dolphin, whole, after 1,700 years!" }
+  if earned.finds.has(:mosaic) { return "Part of a mosaic runs under the edge!" }
+  if earned.finds.has(:wall) { return "Roman walling, but no mosaic." }
+  if earned.finds.has(:floor) { return "A plain Roman floor, but no mosaic." }
+  if earned.finds.has(:ditch) { "Only the silt of an old ditch." } else { "Nothing but soil." }
+}
+
+fn tally(earned: Score) -> List<Text> {
+  exact = earned.corners.count(points => points == score.exact_peg_points)
+  missed = earned.corners.count(points => points == 0)
+  [
+    "{exact} exact (✓), {earned.corners.size - exact - missed} near (~), {missed} missed (?)",
+    "Corners {"{earned.for_pegs()}".pad_start(4)}",
+    "Trench  {"{earned.for_trench()}".pad_start(4)}",
+  ]
+}
+
+table rank(total: Int) -> Str {
+  ..100    => "Rambler"
+  100..350 => "Field walker"
+  350..650 => "Antiquary"
+  650..900 => "Surveyor"
+  else     => "County archaeologist"
+}
+
+fn draw_plan(edit frame: Frame, current: Game, site: Parish, earned: Score, has_color: Bool) {
+  var canvas = Picture.new(plan_columns, frame.rows, palette.black)
+  corner = site.villa.yard().center().minus(Point { x: canvas.width / 2, y: canvas.height / 2 })
+  for y in 0..canvas.height {
+    for x in 0..canvas.width {
+      square = corner.plus(Point { x, y })
+      var pixel = pixel_of(look(site.remains_at(square)))
+      if current.ending is some(:dug(center)) and score.trench_at(center).has(square) {
+        pixel = Pixel { color: pixel.color.toward(palette.sighted, 0.6), ink: :line }
+      }
+
+      canvas.set(
+        x,
+        y,
+        if current.pegs.has(square) { Pixel { color: palette.peg, ink: :post } } else { pixel },
+      )
+    }
+  }
+
+  canvas.paint(edit frame, 1, 0, has_color)
+  for i, square in site.villa.corners() {
+    at = square.minus(corner)
+    (sign, paper) = corner_sign(earned.corners[i])
+    frame.put(1 + at.x, at.y / 2, sign, palette.label(paper))
+  }
+}
+
+fn corner_sign(points: Int) -> (Str, Rgb) {
+  if points == score.exact_peg_points { return ("✓", palette.hex(0x60d060)) }
+  if points > 0 { ("~", palette.hex(0xf0d040)) } else { ("?", palette.white) }
+}
+
+fn trench_picture(site: Parish, center: Point) -> Picture {
+  (trench, panel) = (score.trench_at(center), site.villa.mosaic())
+  var canvas = Picture.new(3 * detail, 3 * detail / 2, palette.black)
+  for y in 0..canvas.height {
+    for x in 0..canvas.width {
+      square = Point { x: trench.left + x / detail, y: trench.top + y / detail }
+      found = site.remains_at(square)
+      pixel = if found is :mosaic {
+        row = mosaic[(square.y - panel.top) * detail + y % detail]
+        pixel_of(tessera(row[(square.x - panel.left) * detail + x % detail]))
+      } else {
+        bare = pixel_of(look(found))
+        Pixel { ..bare, color: bare.color.darker(0.25 * palette.speckle(Point { x, y })) }
+      }
+
+      canvas.set(x, y, pixel)
+    }
+  }
+
+  canvas
+}
