@@ -93,6 +93,10 @@ pub fn Rect.has_on_edge(self, point: Point) -> Bool { @has(point) and not @grown
 
 pub fn Rect.center(self) -> Point { Point { x: (@left + @right) / 2, y: (@top + @bottom) / 2 } }
 
+pub fn Rect.corners(self) -> List<Point> {
+  [@left, @right].flat_map(x => [Point { x, y: @top }, Point { x, y: @bottom }])
+}
+
 // Row by row, from the north-west.
 pub fn Rect.squares(self) -> List<Point> {
   var squares = List<Point>()

@@ -134,7 +134,7 @@ pub fn Parish.can_be_fixed(self, square: Point) -> Bool {
 
 // Every corner that shows can be fixed, and any other is at the end of two straight walls from
 // corners that do. There's something to find in the first week, something to come back for, and
-// something to work out.
+// something to work out. The first week doesn't give the dining room away.
 pub fn Parish.is_fair(self) -> Bool {
   corners = @villa.corners()
   weeks = corners.map(corner => @week_showing(corner))
@@ -146,6 +146,7 @@ pub fn Parish.is_fair(self) -> Bool {
   weeks.count(week => week == 1) >= 2
     and Set.of(weeks.filter_map(week => week)).size >= 3
     and weeks.any(week => week is none)
+    and @villa.dining_room().corners().count(corner => @week_showing(corner) == 1) <= 2
     and @villa.yard().squares().all(square => @is_believable(square))
 }
 

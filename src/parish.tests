@@ -47,6 +47,13 @@ test "the extreme numbers give parishes too" {
   expect Parish.generate(each(0, -1, Int.min_value(), Int.max_value())).is_fair()
 }
 
+test "the first week never shows the whole dining room" {
+  parish = Parish.generate(each(1..=30))
+  room = parish.villa.dining_room()
+  expect room.squares()
+    .any(square => room.has_on_edge(square) and parish.mark_at(square, 1) is none)
+}
+
 test "ring ditches never cut into the villa's yard" {
   parish = Parish.generate(each(1..=10))
   for square in parish.villa.yard().squares() {

@@ -25,7 +25,7 @@ type Side = Int where it == 6 or it == 8
 
 data Room { width: Side, length: Side }
 
-const dining_room = Room { width: 8, length: 8 }
+const largest_room = Room { width: 8, length: 8 }
 
 const lesser_rooms = [
   Room { width: 6, length: 6 },
@@ -63,7 +63,7 @@ pub fn Villa.generate(edit rng: Rng, center: Point) -> Villa {
 }
 
 fn choose_room(edit rng: Rng, is_dining: Bool) -> Room {
-  if is_dining { dining_room } else { lesser_rooms[rng.below(lesser_rooms.size)] }
+  if is_dining { largest_room } else { lesser_rooms[rng.below(lesser_rooms.size)] }
 }
 
 // Finds a square by its paces along the range from the left end, and out from the back wall.
@@ -117,7 +117,9 @@ fn Villa.rooms(self) -> List<Rect> {
     + Jut.all.map(jut => @jutting_room(jut))
 }
 
-pub fn Villa.mosaic(self) -> Rect { Rect.around(@jutting_room(@dining).center(), 1) }
+pub fn Villa.dining_room(self) -> Rect { @jutting_room(@dining) }
+
+pub fn Villa.mosaic(self) -> Rect { Rect.around(@dining_room().center(), 1) }
 
 // A ditch runs along the yard's edge.
 pub fn Villa.yard(self) -> Rect {
