@@ -129,6 +129,9 @@ pub fn Game.descend(edit self) {
 
 // The player starts the next week where they left off. After the last week comes the harvest.
 pub fn Game.wait_a_week(edit self) {
+  claim if succeeds and old @week == crops.last_week { @ending == :harvested }
+  claim if succeeds and old @week < crops.last_week { @week == old @week + 1 and @ending is none }
+
   @check_playing()
   if Week.of(@week + 1) is some(next) {
     (@week, @minutes_left) = (next, day_minutes)

@@ -31,6 +31,12 @@ pub fn Parish.moisture_at(self, square: Point, week: Week) -> Int {
 }
 
 pub fn Parish.mark_at(self, square: Point, week: Week) -> Mark? {
+  spec is_showing = @land.cover_at(square) is :crop(sown)
+    and sown.week == week
+    and @moisture_at(square, week) < sown.thirsty_below
+  claim (result == :pale) == (is_showing and @remains_at(square) is :wall)
+  claim (result == :green) == (is_showing and @remains_at(square) is :ditch)
+
   :crop(crop) = @land.cover_at(square) else return none
   crops.mark_over(@remains_at(square), crop, week, @moisture_at(square, week))
 }
