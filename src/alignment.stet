@@ -127,6 +127,7 @@ proof fn only_zero_is_parallel_to_both(ux: Int, uy: Int, vx: Int, vy: Int, x: In
 
   claim x == 0 and y == 0
 
+  // Cramer's rule: each coordinate times a determinant that isn't zero is zero.
   prove (ux * vy - uy * vx) * x == 0
   prove (ux * vy - uy * vx) * y == 0
 }
