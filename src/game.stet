@@ -213,6 +213,20 @@ pub fn Game.score(self) -> Score? {
     }
   }
 
+  // The finds are what's under the nine squares around where the player dug.
+  claim if result is some(earned) and @ending is some(:dug(center)) {
+    earned.finds.size == 9 and every i in 0..9 {
+      earned.finds[i]
+        == @parish.remains_at(Point { x: center.x + i % 3 - 1, y: center.y + i / 3 - 1 })
+    }
+  }
+
+  claim if result is some(earned) and @ending == :harvested { earned.finds.is_empty() }
+
+  // Nobody ends with less than nothing, or with more than the best score that's shown beside
+  // theirs.
+  claim if result is some(earned) { 0 <= earned.total() <= score.best_total }
+
   finds: List<Remains> = match try @ending {
     :dug(center) => score.trench_at(center).squares().map(square => @parish.remains_at(square))
     :harvested => []

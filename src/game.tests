@@ -126,6 +126,20 @@ test "a trench that's one square out finds two thirds of the mosaic" {
   expect game.score()?.for_trench() == 6 * 40 + 3 * 5
 }
 
+fn trench_points(center: Point) -> Int? {
+  var game = Game.new(1)
+  game.walk_to(center)
+  game.dig()
+  game.score()?.total()
+}
+
+test "a trench earns 10 for each square of wall, 5 for floor and 2 for ditch" {
+  house = Game.new(1).parish.villa
+  yard = house.yard()
+  expect trench_points(house.corners()[0]) == 3 * 10 + 5
+  expect trench_points(Point { x: yard.left, y: yard.top }) == 3 * 2
+}
+
 fn step_to(edit game: Game, to: Point) {
   while game.at != to {
     game.step(

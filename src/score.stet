@@ -20,6 +20,15 @@ pub table find_points(remains: Remains) -> Int {
   :nothing => 0
 }
 
+// A peg's points as README.md gives them, written out apart from the table and `squares_to`.
+claim every peg: Point {
+  every corner: Point {
+    off = max((peg.x - corner.x).abs(), (peg.y - corner.y).abs())
+    peg_points(peg.squares_to(corner))
+      == if off == 0 { 50 } else if off == 1 { 30 } else if off == 2 { 10 } else { 0 }
+  }
+}
+
 // A corner earns what its nearest peg does, so crowding it with pegs adds nothing.
 pub fn corner_points(corner: Point, pegs: [Point]) -> Int {
   claim every peg in pegs { result >= peg_points(peg.squares_to(corner)) }
@@ -48,11 +57,31 @@ pub data Score {
   finds: List<Remains>,
 }
 
-pub fn Score.for_pegs(self) -> Int { @corners.sum() }
+pub fn Score.for_pegs(self) -> Int {
+  claim if @corners.all(points => 0 <= points <= 50) { 0 <= result <= 50 * @corners.size }
 
-pub fn Score.for_trench(self) -> Int { @finds.sum(found => find_points(found)) }
+  @corners.sum()
+}
 
-pub fn Score.total(self) -> Int { @for_pegs() + @for_trench() }
+pub fn Score.for_trench(self) -> Int {
+  claim result
+    == 40 * @finds.count(found => found is :mosaic)
+      + 10 * @finds.count(found => found is :wall)
+      + 5 * @finds.count(found => found is :floor)
+      + 2 * @finds.count(found => found is :ditch)
+  claim 0 <= result <= 40 * @finds.size
+
+  @finds.sum(found => find_points(found))
+}
+
+pub fn Score.total(self) -> Int {
+  claim result == @corners.sum() + @for_trench()
+  claim if @corners.all(points => 0 <= points <= 50) {
+    0 <= result <= 50 * @corners.size + 40 * @finds.size
+  }
+
+  @for_pegs() + @for_trench()
+}
 
 expect best_total == 960
 
