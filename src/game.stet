@@ -57,8 +57,24 @@ pub type Game {
   claim every method {
     if old @ending is not none or fails { identical(self, old self) }
   }
+  // Time never runs backward, so only a new week brings more daylight.
+  claim every method {
+    @week == old @week + 1 or (@week == old @week and @minutes_left <= old @minutes_left)
+  }
+
+// The claims below give each cost as NOTES.md does, and not by the constants that the code uses.
+spec fn paces_between(a: Point, b: Point) -> Int { (a.x - b.x).abs() + (a.y - b.y).abs() }
+
+spec fn Game.is_walking(self) -> Bool { @ending is none and @lookout is none }
+
+// Whether it's this many minutes later than `before`, on the same day of a game that goes on.
+spec fn Game.took(self, minutes: Int, before: Game) -> Bool {
+  @minutes_left == before.minutes_left - minutes and @week == before.week and @ending is none
+}
 
 pub fn Game.new(number: Int) -> Game {
+  claim result.week == 1 and result.minutes_left == 540 and result.ending is none
+
   parish = Parish.generate(number)
   at = parish.land.foot_of(:church).plus(Heading.north.forward())
   if not at.is_in_parish() { panic("the church is outside the parish") }
@@ -91,18 +107,28 @@ pub fn Game.check_on_ground(self) {
 }
 
 // Each action calls this after its other checks, so that a refusal never costs time.
-fn Game.spend(edit self, minutes: Int) {
+fn Game.spend(edit self, minutes: Size) {
   @check_playing()
   @minutes_left = Size.of(@minutes_left - minutes) else fail Refusal.no_daylight
 }
 
-fn Game.move(edit self, to: Point, minutes: Int) {
+fn Game.move(edit self, to: Point, minutes: Size) {
   if not to.is_in_parish() { fail Refusal.boundary }
   @spend(minutes)
   (@at, @lookout) = (to, none)
 }
 
 pub fn Game.step(edit self, heading: Heading) {
+  spec next = Point { x: old @at.x + heading.dx, y: old @at.y + heading.dy }
+  spec cost = if next.is_in_parish() and old @land().cover_at(next) is :hedge | :pond {
+    5
+  } else {
+    1
+  }
+
+  claim succeeds == (old @is_walking() and next.is_in_parish() and old @minutes_left >= cost)
+  claim if succeeds { @at == next and @lookout is none and @took(cost, old self) }
+
   @check_on_ground()
   to = @at.plus(heading.forward())
   if not to.is_in_parish() { fail Refusal.boundary }
@@ -110,7 +136,13 @@ pub fn Game.step(edit self, heading: Heading) {
 }
 
 // A long walk goes by the field paths, which take a minute for each pace.
-pub fn Game.walk_to(edit self, to: Point) { @move(to, @at.steps_to(to)) }
+pub fn Game.walk_to(edit self, to: Point) {
+  spec cost = paces_between(old @at, to)
+  claim succeeds == (old @ending is none and to.is_in_parish() and old @minutes_left >= cost)
+  claim if succeeds { @at == to and @lookout is none and @took(cost, old self) }
+
+  @move(to, @at.steps_to(to))
+}
 
 pub fn Game.minutes_to_climb(self, viewpoint: Viewpoint) -> Int {
   if @lookout == viewpoint { return 0 }
@@ -118,19 +150,34 @@ pub fn Game.minutes_to_climb(self, viewpoint: Viewpoint) -> Int {
 }
 
 pub fn Game.climb(edit self, viewpoint: Viewpoint) {
+  spec foot = old @land().foot_of(viewpoint)
+  spec cost = if old @lookout == viewpoint { 0 } else { paces_between(old @at, foot) + 15 }
+  claim succeeds == (old @ending is none and foot.is_in_parish() and old @minutes_left >= cost)
+  claim if succeeds {
+    @at == foot and @lookout == viewpoint and @took(cost, old self)
+  }
+
   @move(@land().foot_of(viewpoint), @minutes_to_climb(viewpoint))
   @lookout = viewpoint
 }
 
 pub fn Game.descend(edit self) {
+  claim succeeds == (old @ending is none)
+  claim if succeeds { @at == old @at and @lookout is none and @took(0, old self) }
+
   @check_playing()
   @lookout = none
 }
 
 // The player starts the next week where they left off. After the last week comes the harvest.
 pub fn Game.wait_a_week(edit self) {
-  claim if succeeds and old @week == crops.last_week { @ending == :harvested }
-  claim if succeeds and old @week < crops.last_week { @week == old @week + 1 and @ending is none }
+  claim succeeds == (old @ending is none)
+  claim if succeeds and old @week == 6 { @ending == :harvested }
+  claim if succeeds and old @week < 6 {
+    @week == old @week + 1 and @minutes_left == 540 and @ending is none
+  }
+
+  claim @at == old @at and @lookout == old @lookout
 
   @check_playing()
   if Week.of(@week + 1) is some(next) {
@@ -150,6 +197,8 @@ pub fn Game.find_note(self, mark: Point) -> Size? { @notes.find_where(note => no
 
 // Returns the position of the mark's entry in `notes`.
 pub fn Game.note(edit self, line: Alignment) -> Size {
+  claim if succeeds { @took(10, old self) }
+
   @check_playing()
   if not @lines_through(line.mark).has(line) { fail Refusal.not_in_line }
   existing = @find_note(line.mark)
@@ -176,6 +225,13 @@ pub fn Game.toggle_peg(edit self) {
     if square != @at { @pegs.has(square) == (old @pegs).has(square) }
   }
 
+  spec is_pulling = old @pegs.has(@at)
+  claim succeeds
+    == (old @is_walking() and (is_pulling or (old @pegs.size < 12 and old @minutes_left >= 5)))
+  claim if succeeds {
+    @at == old @at and @took(if is_pulling { 0 } else { 5 }, old self)
+  }
+
   @check_on_ground()
   here = @at
   if @pegs.has(here) {
@@ -192,6 +248,7 @@ pub fn Game.toggle_peg(edit self) {
 pub fn Game.dig(edit self) {
   claim succeeds == (old @ending is none and old @lookout is none)
   claim if succeeds { @ending == :dug(old @at) }
+  claim @minutes_left == old @minutes_left
 
   @check_on_ground()
   @ending = :dug(@at)
