@@ -51,6 +51,10 @@ pub type Game {
 }
   claim @at.is_in_parish()
   claim @pegs.size <= villa.corner_count
+  // The sketch never sends anyone to empty ground, or passes a ditch off as a wall.
+  claim every square, mark in @sketch {
+    @parish.remains_at(square) == if mark is :pale { Remains.wall } else { Remains.ditch }
+  }
   // The villa never moves, and nor does anything else in the parish.
   claim every method { identical(@parish, old @parish) }
   // Nothing can be changed once the game has ended, and what's refused costs nothing.
@@ -70,6 +74,11 @@ spec fn Game.is_walking(self) -> Bool { @ending is none and @lookout is none }
 // Whether it's this many minutes later than `before`, on the same day of a game that goes on.
 spec fn Game.took(self, minutes: Int, before: Game) -> Bool {
   @minutes_left == before.minutes_left - minutes and @week == before.week and @ending is none
+}
+
+// Whether the notes, the sketch and the pegs are as they were.
+spec fn Game.has_kept_work(self, before: Game) -> Bool {
+  @notes == before.notes and identical(@sketch, before.sketch) and @pegs == before.pegs
 }
 
 pub fn Game.new(number: Int) -> Game {
@@ -128,6 +137,7 @@ pub fn Game.step(edit self, heading: Heading) {
 
   claim succeeds == (old @is_walking() and next.is_in_parish() and old @minutes_left >= cost)
   claim if succeeds { @at == next and @lookout is none and @took(cost, old self) }
+  claim @has_kept_work(old self)
 
   @check_on_ground()
   to = @at.plus(heading.forward())
@@ -140,6 +150,7 @@ pub fn Game.walk_to(edit self, to: Point) {
   spec cost = paces_between(old @at, to)
   claim succeeds == (old @ending is none and to.is_in_parish() and old @minutes_left >= cost)
   claim if succeeds { @at == to and @lookout is none and @took(cost, old self) }
+  claim @has_kept_work(old self)
 
   @move(to, @at.steps_to(to))
 }
@@ -157,6 +168,8 @@ pub fn Game.climb(edit self, viewpoint: Viewpoint) {
     @at == foot and @lookout == viewpoint and @took(cost, old self)
   }
 
+  claim @has_kept_work(old self)
+
   @move(@land().foot_of(viewpoint), @minutes_to_climb(viewpoint))
   @lookout = viewpoint
 }
@@ -164,6 +177,7 @@ pub fn Game.climb(edit self, viewpoint: Viewpoint) {
 pub fn Game.descend(edit self) {
   claim succeeds == (old @ending is none)
   claim if succeeds { @at == old @at and @lookout is none and @took(0, old self) }
+  claim @has_kept_work(old self)
 
   @check_playing()
   @lookout = none
@@ -178,6 +192,7 @@ pub fn Game.wait_a_week(edit self) {
   }
 
   claim @at == old @at and @lookout == old @lookout
+  claim @has_kept_work(old self)
 
   @check_playing()
   if Week.of(@week + 1) is some(next) {
@@ -197,17 +212,30 @@ pub fn Game.find_note(self, mark: Point) -> Size? { @notes.find_where(note => no
 
 // Returns the position of the mark's entry in `notes`.
 pub fn Game.note(edit self, line: Alignment) -> Size {
+  claim succeeds
+    == (old @ending is none
+      and old @minutes_left >= 10
+      and old @lines_through(line.mark).has(line)
+      and not (old @find_note(line.mark) is some(index) and old @notes[index].has(line)))
   claim if succeeds { @took(10, old self) }
+  claim @at == old @at and @lookout == old @lookout and @pegs == old @pegs
+
+  // The line goes in the notebook, and no other mark's entry is touched.
+  claim if succeeds { result < @notes.size and @notes[result].lines().has(line) }
+  claim if succeeds {
+    @notes.size >= old @notes.size and every i in 0..old @notes.size {
+      @notes[i] == (old @notes)[i] or (i == result and (old @notes)[i].mark() == line.mark)
+    }
+  }
+
+  claim if succeeds { @has_sketched(line.mark, old self) }
 
   @check_playing()
   if not @lines_through(line.mark).has(line) { fail Refusal.not_in_line }
   existing = @find_note(line.mark)
   if existing is some(index) and @notes[index].has(line) { fail Refusal.already_noted }
   @spend(note_minutes)
-
-  for square in Rect.around(line.mark, sketch_reach).squares() {
-    if @visible_mark(square) is some(mark) { @sketch[square] = mark }
-  }
+  @sketch_around(line.mark)
 
   if existing is some(index) {
     @notes[index].add(line)
@@ -216,6 +244,33 @@ pub fn Game.note(edit self, line: Alignment) -> Size {
 
   @notes.push(Note.new(line))
   @notes.size - 1
+}
+
+// Whether the sketch has gained the marks that show within 7 squares, and nothing else.
+spec fn Game.has_sketched(self, center: Point, before: Game) -> Bool {
+  every square: Point {
+    is_near = (square.x - center.x).abs() <= 7 and (square.y - center.y).abs() <= 7
+    shown = if is_near { before.visible_mark(square) } else { none }
+    @sketch.get(square) == (shown else before.sketch.get(square))
+  }
+}
+
+fn Game.sketch_around(edit self, center: Point) {
+  require @ending is none
+
+  claim @has_sketched(center, old self)
+  claim identical(self, Game { ..old self, sketch: @sketch })
+
+  squares = Rect.around(center, sketch_reach).squares()
+  for done, square in squares {
+    invariant identical(self, Game { ..old self, sketch: @sketch })
+    invariant every each: Point {
+      shown = if squares[..done].has(each) { (old self).visible_mark(each) } else { none }
+      @sketch.get(each) == (shown else (old @sketch).get(each))
+    }
+
+    if @visible_mark(square) is some(mark) { @sketch[square] = mark }
+  }
 }
 
 // Puts in a peg where the player stands, or pulls up the one that's there.
@@ -231,6 +286,8 @@ pub fn Game.toggle_peg(edit self) {
   claim if succeeds {
     @at == old @at and @took(if is_pulling { 0 } else { 5 }, old self)
   }
+
+  claim @notes == old @notes and identical(@sketch, old @sketch)
 
   @check_on_ground()
   here = @at
@@ -249,6 +306,7 @@ pub fn Game.dig(edit self) {
   claim succeeds == (old @ending is none and old @lookout is none)
   claim if succeeds { @ending == :dug(old @at) }
   claim @minutes_left == old @minutes_left
+  claim @has_kept_work(old self)
 
   @check_on_ground()
   @ending = :dug(@at)

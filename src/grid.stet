@@ -99,9 +99,19 @@ pub fn Rect.corners(self) -> List<Point> {
 
 // Row by row, from the north-west.
 pub fn Rect.squares(self) -> List<Point> {
+  claim every square: Point { result.has(square) == @has(square) }
+
   var squares = List<Point>()
   for y in @top..=@bottom {
-    for x in @left..=@right { squares.push(Point { x, y }) }
+    invariant every square: Point { squares.has(square) == (@has(square) and square.y < y) }
+
+    for x in @left..=@right {
+      invariant every square: Point {
+        squares.has(square) == (@has(square) and (square.y < y or (square.y == y and square.x < x)))
+      }
+
+      squares.push(Point { x, y })
+    }
   }
 
   squares

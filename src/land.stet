@@ -51,6 +51,10 @@ pub fn Land.landmark_at(self, square: Point) -> read Landmark? {
 }
 
 pub fn Land.is_in_sight(self, viewpoint: Viewpoint, square: Point) -> Bool {
+  spec east = square.x - @foot_of(viewpoint).x
+  spec south = square.y - @foot_of(viewpoint).y
+  claim result == (square.is_in_parish() and east * east + south * south <= 50 * 50)
+
   square.is_in_parish() and @foot_of(viewpoint).is_within(sight_range, square)
 }
 
