@@ -45,6 +45,14 @@ pub fn Alignment.paces_off(self, square: Point) -> F64 {
 
 // The step that gets to the line soonest, or none if `square` is on it.
 pub fn Alignment.way_to_line(self, square: Point) -> Heading? {
+  claim (result is none) == are_in_line(@near.at, @far.at, square)
+
+  // The player is never sent away from the line, or alongside it.
+  claim if result is some(heading) {
+    change = (@far.at.x - @near.at.x) * heading.dy - (@far.at.y - @near.at.y) * heading.dx
+    if @error_at(square) > 0 { change < 0 } else { change > 0 }
+  }
+
   error = @error_at(square)
   if error == 0 { return none }
   Heading.all.min_by(heading => error.sign() * turn(@direction(), heading.forward()))
@@ -59,14 +67,36 @@ pub fn can_judge(direction: Point, facing: Heading) -> Bool {
   direction.dot(facing.forward()).abs() >= direction.dot(facing.rightward()).abs()
 }
 
+spec fn is_near(landmark: Landmark, mark: Point) -> Bool {
+  (east, south) = (landmark.at.x - mark.x, landmark.at.y - mark.y)
+  east * east + south * south <= 24 * 24
+}
+
+// Whether it runs from this mark through two of these landmarks, each within 24 paces.
+pub spec fn Alignment.runs_from(self, mark: Point, landmarks: [Landmark]) -> Bool {
+  @mark == mark
+    and landmarks.has(@near)
+    and landmarks.has(@far)
+    and is_near(@near, mark)
+    and is_near(@far, mark)
+}
+
 // The different lines through `mark` that show to someone facing this way, nearest landmarks first.
 pub fn find(landmarks: [Landmark], mark: Point, facing: Heading) -> List<Alignment> {
+  claim every line in result { line.runs_from(mark, landmarks) }
+
   nearby = landmarks
     .filter(each => each.at.is_within(reach, mark) and can_judge(each.at.minus(mark), facing))
     .sorted_by(each => each.at.squared_distance(mark))
+  prove every each in nearby { is_near(each, mark) and landmarks.has(each) }
+
   var found = List<Alignment>()
   for far in nearby {
+    invariant every line in found { line.runs_from(mark, landmarks) }
+
     for near in nearby {
+      invariant every line in found { line.runs_from(mark, landmarks) }
+
       line = Alignment.of(mark, near, far) else continue
       if found.all(other => other.crosses(line)) { found.push(line) }
     }

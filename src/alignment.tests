@@ -1,3 +1,4 @@
+import random
 import ./grid { Rect }
 
 type Near = Int where -6 <= it <= 6
@@ -56,5 +57,30 @@ test "following the arrow reaches the line, or steps across it" (x: Near, y: Nea
     heading = line.way_to_line(square) else continue
     after = line.error_at(square.plus(heading.forward()))
     expect after.abs() < before.abs() or after.sign() != before.sign()
+  }
+}
+
+// The rules in NOTES.md, for a mark at the origin.
+fn can_be_noted(near: Point, far: Point, facing: Heading) -> Bool {
+  (away, across) = if facing is :north | :south { (far.y, far.x) } else { (far.x, far.y) }
+  near.x * far.y == near.y * far.x
+    and near.x.sign() == far.x.sign()
+    and near.y.sign() == far.y.sign()
+    and near.x.abs() + near.y.abs() < far.x.abs() + far.y.abs()
+    and near != origin
+    and far.x * far.x + far.y * far.y <= 24 * 24
+    and away.abs() >= across.abs()
+}
+
+test "each line that can be noted is offered once, and no other is" (seed: u32, facing: Heading) {
+  var rng = random.new(seed)
+  spread = rng.between(3, 26)
+  places = rng.sample(Rect.around(origin, spread).squares(), 45)
+  offered = find(trees(places.map(place => (place.x, place.y))), origin, facing)
+  expect offered.all(line => can_be_noted(line.near.at, line.far.at, facing))
+  for near in places {
+    for far in places.filter(place => can_be_noted(near, place, facing)) {
+      expect offered.count(line => line.far.at.x * far.y == line.far.at.y * far.x) == 1
+    }
   }
 }

@@ -204,6 +204,9 @@ pub fn Game.wait_a_week(edit self) {
 
 // The lines that can be noted through a mark, from where the player is now.
 pub fn Game.lines_through(self, square: Point) -> List<Alignment> {
+  claim if @visible_mark(square) is none { result.is_empty() }
+  claim every line in result { line.runs_from(square, @parish.land.landmarks) }
+
   viewpoint = @lookout else return []
   if @visible_mark(square) is none { [] } else { @parish.lines_from(viewpoint, square) }
 }
