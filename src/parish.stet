@@ -142,6 +142,12 @@ pub fn Parish.can_be_fixed(self, square: Point) -> Bool {
 // corners that do. There's something to find in the first week, something to come back for, and
 // something to work out. The first week doesn't give the dining room away.
 pub fn Parish.is_fair(self) -> Bool {
+  claim if result {
+    every i in 0..12 {
+      @can_be_fixed(@villa.corners()[i]) or @can_be_fixed(@villa.corners()[(i + 1) % 12])
+    }
+  }
+
   corners = @villa.corners()
   weeks = corners.map(corner => @week_showing(corner))
   for i, corner in corners {

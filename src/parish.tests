@@ -65,3 +65,38 @@ test "enough proposals are fair that a game starts at once" {
   var rng = random.new(1)
   expect List.filled_by(100, _ => Parish.propose(edit rng)).count(parish => parish.is_fair()) >= 10
 }
+
+test "ring ditches lie outside the yard, and show as green marks" {
+  expect List.filled_by(5, number => Parish.generate(number)).any(parish => {
+    grid.all_squares().any(square => {
+      not parish.villa.yard().has(square) and parish.mark_at(square, 1) == :green
+    })
+  })
+}
+
+test "the storm comes in a week from 2 to 5" {
+  var rng = random.new(1)
+  weeks = List.filled_by(40, _ => Int(Parish.propose(edit rng).weather.storm_week))
+  expect Set.of(weeks) == Set.of([2, 3, 4, 5])
+}
+
+// The weeks in which a square's mark can be made out from some viewpoint.
+fn weeks_seen(parish: Parish, square: Point) -> List<Int> {
+  if not Viewpoint.all.any(viewpoint => parish.land.is_in_sight(viewpoint, square)) { return [] }
+  List.filled_by(6, i => i + 1).filter(week => expected_mark(parish, square, week) is not none)
+}
+
+// This doesn't call `is_fair`, which is all that the claim on `generate` knows of fairness.
+test "each parish leaves something to find, to come back for and to work out" {
+  parish = Parish.generate(each(1..=60))
+  weeks = parish.villa.corners().map(corner => weeks_seen(parish, corner))
+  expect weeks.count(seen => seen.has(1)) >= 2
+  expect Set.of(weeks.flat_map(seen => seen)).size >= 3
+  expect weeks.any(seen => seen.is_empty())
+  for i, seen in weeks {
+    expect not (seen.is_empty() and weeks[(i + 1) % 12].is_empty())
+  }
+
+  dining = parish.villa.dining_room()
+  expect dining.corners().count(corner => weeks_seen(parish, corner).has(1)) <= 2
+}

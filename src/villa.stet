@@ -137,3 +137,10 @@ pub fn Villa.remains_at(self, square: Point) -> Remains {
   if rooms.any(room => room.has_on_edge(square)) { return :wall }
   if rooms.any(room => room.has(square)) { :floor } else { :nothing }
 }
+
+// Pegs are scored against squares that really have a wall under them.
+pub proof fn corners_are_walls(house: Villa, i: Int) {
+  require 0 <= i < corner_count
+
+  claim house.remains_at(house.corners()[i]) is :wall
+}

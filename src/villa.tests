@@ -39,3 +39,12 @@ test "the mosaic is in the middle of the one largest room" (seed: u32) {
   expect villa.mosaic() == largest.grown(-3)
   expect villa.yard().squares().count(square => villa.remains_at(square) is :mosaic) == 9
 }
+
+test "a ditch runs right round the house, three paces clear of it, and nowhere else" (seed: u32) {
+  villa = villa_from(seed)
+  house = Rect.enclosing(villa.corners()) else panic("no corners")
+  for square in house.grown(5).squares() {
+    is_ditch = house.grown(3).has(square) and not house.grown(2).has(square)
+    expect (villa.remains_at(square) is :ditch) == is_ditch
+  }
+}
