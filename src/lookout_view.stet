@@ -34,6 +34,11 @@ pub fn draw(edit frame: Frame, state: App, viewpoint: Viewpoint) {
 }
 
 fn square_pixel(current: Game, viewpoint: Viewpoint, square: Point) -> Pixel {
+  claim if current.lookout == viewpoint {
+    (result.ink is :pale_mark) == (current.visible_mark(square) == :pale)
+      and (result.ink is :green_mark) == (current.visible_mark(square) == :green)
+  }
+
   land = current.land()
   ground = palette.ground_color(land, square, current.week)
   if not land.is_in_sight(viewpoint, square) {

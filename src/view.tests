@@ -1,14 +1,5 @@
-// A Session runs the view with no terminal.
-
 import ./parish
-
-fn playing() -> App { App { ..App.new(1), page: none } }
-
-fn type_keys(edit state: App, keys: Str, size: (Int, Int) = (80, 24)) -> Frame {
-  var session = ui.Session.new(size)
-  session.send_keys(keys, uses_alt: false)
-  session.render((edit provider) => with ui.View = edit provider { show(edit state) })
-}
+import ./screen { playing, type_keys }
 
 fn screen_after(keys: Str) -> Text {
   var state = playing()

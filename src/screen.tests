@@ -1,0 +1,47 @@
+// Helpers for tests that type keys and read the screen. A Session runs the view with no terminal.
+import extra/term_ui as ui
+import extra/tui { Color, Frame, Style }
+import ./app { App }
+import ./view
+
+// A new game, with the help page closed.
+pub fn playing(number: Int = 1) -> App { App { ..App.new(number), page: none } }
+
+pub fn type_keys(edit state: App, keys: Str, size: (Int, Int) = (80, 24)) -> Frame {
+  var session = ui.Session.new(size)
+  session.send_keys(keys, uses_alt: false)
+  session.render((edit provider) => with ui.View = edit provider { view.show(edit state) })
+}
+
+pub data Cell { letter: Char, style: Style }
+
+pub type Cells { rows: List<List<Cell>> }
+
+pub fn Cells.of(frame: Frame) -> Cells {
+  rows = frame.runs().map(row => {
+    row.flat_map(run => run.text.char_list().map(letter => Cell { letter, style: run.style }))
+  })
+
+  Cells { rows }
+}
+
+// A frame leaves out the spaces at the end of each row.
+pub fn Cells.at(self, column: Int, row: Int) -> Cell {
+  @rows[row].get(column) else Cell { letter: ' ', style: Style {} }
+}
+
+// The column and row of the first cell that has this letter.
+pub fn Cells.find(self, letter: Char) -> (Int, Int) {
+  for row, cells in @rows {
+    if cells.find_where(cell => cell.letter == letter) is some(column) { return (column, row) }
+  }
+
+  panic("there's no {letter} on the screen")
+}
+
+// The color of a pixel in a picture that starts below the header, unless there's lettering over it.
+pub fn Cells.pixel(self, x: Int, y: Int) -> Color? {
+  cell = @at(x, 1 + y / 2)
+  if cell.letter != '▀' { return none }
+  if y % 2 == 0 { cell.style.color } else { cell.style.background }
+}
