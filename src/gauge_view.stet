@@ -15,6 +15,7 @@ pub const columns = 28
 const sight_columns = 25
 const sight_rows = 4
 const gauge_rows = sight_rows + 4
+const widest_gap = sight_columns / 2 - 2
 
 const sky = palette.hex(0xa9cbe6)
 const far_color = palette.hex(0x3d5f8f)
@@ -77,15 +78,25 @@ fn sight(line: Alignment, from: Point) -> Picture {
   stubble = Pixel { color: palette.crop_color(:barley, 2), ink: :crop }
   canvas.fill_box(middle, ground, F64(sight_columns), 2.0, stubble)
 
-  gap = picture.pixel_at(min(1.0 + 3.0 * line.paces_off(from).abs().sqrt(), middle - 2.0))
-  near_x = middle - F64(line.error_at(from).sign() * gap)
+  near_x = middle + F64(parallax(line, from))
   sprites.draw_landmark(edit canvas, line.far.kind, far_color, middle, ground - 2.0, 2.2)
   near_color = sprites.usual_color(line.near.kind)
   sprites.draw_landmark(edit canvas, line.near.kind, near_color, near_x, ground, 2.7)
   canvas
 }
 
+// How many pixels to the right of the far landmark the near one is drawn.
+fn parallax(line: Alignment, from: Point) -> Int {
+  claim (result == 0) == alignment.are_in_line(line.near.at, line.far.at, from)
+  claim (result < 0) == (line.error_at(from) > 0)
+
+  gap = (1.0 + 3.0 * line.paces_off(from).abs().sqrt()).floor().to_int_clamped(1, widest_gap)
+  -line.error_at(from).sign() * gap
+}
+
 fn verdict(line: Alignment, from: Point) -> Text {
+  claim (result == "IN LINE") == alignment.are_in_line(line.near.at, line.far.at, from)
+
   heading = line.way_to_line(from) else return "IN LINE"
   paces = line.paces_off(from).abs()
   gap = if paces < 0.6 {

@@ -3,6 +3,7 @@ import extra/tui { Color }
 import ./camera { Zoom }
 import ./crops { Mark }
 import ./grid { Rect }
+import ./land { Landmark }
 import ./parish { Parish }
 import ./screen { Cells, playing, type_keys }
 
@@ -158,4 +159,64 @@ test "the caption names a mark only where there is one" {
       none => expect not caption.contains(" mark in ")
     }
   }
+}
+
+fn landmark_named(state: App, name: Str) -> Landmark {
+  state.game.land().landmarks.first_where(each => each.name == name) else panic("no {name}")
+}
+
+// The near and far landmarks that the caption names, if it offers a line.
+fn captioned_pair(edit state: App, keys: Str) -> (Landmark, Landmark)? {
+  caption = copy type_keys(edit state, keys).text().lines()[21]
+  (near, rest) = (try caption.strip_prefix(" In line with the ")).cut_text(" and the ")
+  (far, _) = (try rest).cut_text(" (")
+  (landmark_named(state, near), landmark_named(state, far))
+}
+
+// Whether a pixel in the sighting color is above the landmark's foot, by two paces at most.
+fn is_lit(cells: Cells, lens: Camera, landmark: Landmark) -> Bool {
+  (x, y) = lens.project(landmark.at)
+  top = picture.pixel_at(y - 2.0 * lens.scale_at(landmark.at))
+  for row in top..=picture.pixel_at(y) {
+    if cells.pixel(picture.pixel_at(x), row) is some(:rgb(0..=110, 200..=255, 255)) { return true }
+  }
+
+  false
+}
+
+test "the caption names two landmarks in line with the crosshair, and Space notes those two" {
+  viewpoint = each(Viewpoint.all)
+  site = Parish.generate(1)
+  var lines_noted = 0
+  for corner in site.villa.corners() {
+    week = site.week_showing(corner) else continue
+    var state = App { ..looking_from(viewpoint, week), crosshair: corner }
+    (near, far) = captioned_pair(edit state, "\t") else continue
+    (to_near, to_far) = (near.at.minus(corner), far.at.minus(corner))
+    expect to_near.x * to_far.y == to_near.y * to_far.x
+    expect 0 < to_near.dot(to_near) < to_near.dot(to_far)
+
+    panel = type_keys(edit state, " d").text()
+    expect panel.contains("near: {near.name}\n") and panel.contains("far:  {far.name}\n")
+    lines_noted += 1
+  }
+
+  expect lines_noted > 0
+}
+
+test "Tab offers each line in turn, and the picture lights up the pair that's named" {
+  site = Parish.generate(1)
+  var state = looking_from(:church, 1)
+  state.crosshair = grid.all_squares().max_by(square => state.game.lines_through(square).size)
+    else panic("no squares")
+  count = site.lines_from(:church, state.crosshair).size
+  var named = Set<Text>()
+  for _ in 0..count {
+    (near, far) = captioned_pair(edit state, "\t") else panic("no line is offered")
+    (cells, lens) = (Cells.of(type_keys(edit state, "")), lens_for(state))
+    expect is_lit(cells, lens, near) and is_lit(cells, lens, far)
+    named.add(far.name)
+  }
+
+  expect named.size == count and count > 1
 }

@@ -1,0 +1,85 @@
+import ./grid { Rect }
+import ./land { Landmark, LandmarkKind }
+import ./screen { playing, type_keys }
+
+const mark = Point { x: 40, y: 30 }
+
+// A line from the mark, with a landmark one step along it and another at two.
+fn line_along(step: Point, near: LandmarkKind = :tree, far: LandmarkKind = :tree) -> Alignment {
+  landmarks = [
+    Landmark { name: "near", kind: near, at: mark.plus(step) },
+    Landmark { name: "far", kind: far, at: mark.plus(step.times(2)) },
+  ]
+  facing: Heading = if step.x.abs() > step.y.abs() { :east } else { :north }
+  alignment.find(landmarks, mark, facing).first() else panic("no line")
+}
+
+// The gauge as it's drawn in letters: two names, four rows of picture and the verdict.
+fn gauge_rows_for(line: Alignment, state: App) -> List<Text> {
+  var frame = Frame.new((columns, gauge_rows))
+  draw_gauge(edit frame, 0, line, state)
+  frame.text().lines().map(row => row.pad_end(2 + sight_columns)[2..])
+}
+
+fn standing_at(square: Point) -> App {
+  var state = App { ..playing(), has_color: false }
+  state.game.walk_to(square)
+  state
+}
+
+// Only the near landmark reaches the picture's bottom row. This is how far right of center it is.
+fn near_offset(rows: [Text]) -> Int {
+  left = rows[5].bytes.find_where(letter => letter != '.') else panic("no landmark")
+  right = rows[5].bytes.find_last_where(letter => letter != '.') else panic("no landmark")
+  (left + right) / 2 - sight_columns / 2
+}
+
+test "the picture has one landmark behind the other on the line, and nowhere else" {
+  line = line_along(Point { x: 7, y: -6 }, each(LandmarkKind.all), each(LandmarkKind.all))
+  start = standing_at(mark)
+  for square in Rect.around(mark, 7).squares() {
+    var state = copy start
+    state.game.walk_to(square)
+    rows = gauge_rows_for(line, state)
+    is_on_line = 6 * (square.x - mark.x) + 7 * (square.y - mark.y) == 0
+    expect rows[2..6].all(row => row.bytes.reversed() == row.bytes) == is_on_line
+    expect rows[6].starts_with("IN LINE") == is_on_line
+  }
+}
+
+test "the near landmark slides the other way from the player, and farther the more they stray" {
+  facing = each(Heading.all)
+  side = each(1, -1)
+  line = line_along(facing.forward().times(5))
+  gaps = [0, 1, 2, 4, 9].map(paces => {
+    state = standing_at(mark.plus(facing.rightward().times(side * paces)))
+    -side * near_offset(gauge_rows_for(line, state))
+  })
+
+  expect gaps[0] == 0 and gaps.is_sorted() and Set.of(gaps).size == gaps.size
+}
+
+table key_for(advice: Str) -> Str {
+  "↑ north" => "\x1b[A"
+  "↓ south" => "\x1b[B"
+  "→ east"  => "\x1b[C"
+  "← west"  => "\x1b[D"
+  else      => ""
+}
+
+test "pressing the arrow key that the gauge shows brings the player nearer the line" {
+  (x, y) = each((0, 3), (3, 0), (0, -3), (-3, 0), (2, 2), (-2, 2), (1, 4), (4, -1), (-3, -2))
+  line = line_along(Point { x, y })
+  var state = standing_at(mark.plus(Point { x: y, y: -x }.times(each(1, -1))))
+  before = state.game.at.minus(mark)
+  (_, some(advice)) = gauge_rows_for(line, state)[6].cut_text(": ") else panic("no advice")
+  _ = type_keys(edit state, key_for(advice.trim()))
+  after = state.game.at.minus(mark)
+  expect (x * after.y - y * after.x).abs() < (x * before.y - y * before.x).abs()
+}
+
+test "the tape gives the way to the nearest other peg" {
+  var state = standing_at(mark)
+  expect type_keys(edit state, "pKKphhj").text().contains("Tape to a peg: ↑1 →2")
+  expect type_keys(edit state, "Jjjlllp").text().contains("Tape to a peg: ↓2 ←1")
+}
