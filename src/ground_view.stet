@@ -103,3 +103,10 @@ pub fn whereabouts(current: Game) -> Text {
     :hill => "On rough grass"
   }
 }
+
+// A square looks the same on foot whatever is buried, and whatever has been sketched.
+pub proof fn tiles_hide_marks(a: Game, b: Game, note: Note?, square: Point) {
+  require identical(a.land(), b.land()), a.week == b.week, a.at == b.at, a.pegs == b.pegs
+
+  claim identical(tile_at(a, note, square), tile_at(b, note, square))
+}

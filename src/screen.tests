@@ -13,6 +13,13 @@ pub fn type_keys(edit state: App, keys: Str, size: (Int, Int) = (80, 24)) -> Fra
   session.render((edit provider) => with ui.View = edit provider { view.show(edit state) })
 }
 
+// README.md's first corner, noted from the church tower and from Hare Knoll.
+pub fn with_first_corner_noted() -> App {
+  var state = playing()
+  expect type_keys(edit state, "3zHHHhJJjjj 4 ").text().contains("Two lines cross at mark A")
+  state
+}
+
 pub data Cell { letter: Char, style: Style }
 
 pub type Cells { rows: List<List<Cell>> }
@@ -30,13 +37,16 @@ pub fn Cells.at(self, column: Int, row: Int) -> Cell {
   @rows[row].get(column) else Cell { letter: ' ', style: Style {} }
 }
 
-// The column and row of the first cell that has this letter.
+// The column and row of the leftmost cell that has this letter.
 pub fn Cells.find(self, letter: Char) -> (Int, Int) {
+  var places = List<(Int, Int)>()
   for row, cells in @rows {
-    if cells.find_where(cell => cell.letter == letter) is some(column) { return (column, row) }
+    if cells.find_where(cell => cell.letter == letter) is some(column) {
+      places.push((column, row))
+    }
   }
 
-  panic("there's no {letter} on the screen")
+  places.min() else panic("there's no {letter} on the screen")
 }
 
 // The color of a pixel in a picture that starts below the header, unless there's lettering over it.

@@ -1,0 +1,54 @@
+import ./app { App }
+import ./grid { Rect }
+import ./parish { Parish }
+import ./screen { Cell, Cells, playing, type_keys, with_first_corner_noted }
+
+// The squares around the player that fit on a screen of 80 by 24.
+fn squares_shown(state: App) -> List<Point> {
+  corner = state.game.at.minus(Point { x: 13, y: 10 })
+  Rect.between(corner, corner.plus(Point { x: 25, y: 20 })).squares()
+}
+
+// The two cells in which a square is drawn, going by where the player is.
+fn cells_of(cells: Cells, state: App, square: Point) -> [Cell; 2] {
+  (column, row) = cells.find('@')
+  offset = square.minus(state.game.at)
+  [
+    cells.at(column + 2 * offset.x, row + offset.y),
+    cells.at(column + 2 * offset.x + 1, row + offset.y),
+  ]
+}
+
+test "on foot, marks that have been noted and sketched look like any other crop" {
+  var state = with_first_corner_noted()
+  state.game.walk_to(state.crosshair.plus(Point { x: 1, y: 1 }))
+  cells = Cells.of(type_keys(edit state, ""))
+  (site, week) = (Parish.generate(1), state.game.week)
+  var marks = 0
+  for square in squares_shown(state) {
+    if square == state.game.at or site.land.landmark_at(square) is not none { continue }
+    :crop(crop) = site.land.cover_at(square) else continue
+    [left, right] = cells_of(cells, state, square)
+    paper = palette.ground_color(site.land, square, week)
+    expect stalks(crop).has("{left.letter}{right.letter}")
+    expect left.style == Style { color: paper.darker(0.25).color(), background: paper.color() }
+    if state.game.sketch.has(square) { marks += 1 }
+  }
+
+  expect marks > 20
+}
+
+test "a peg and the noted landmarks are drawn on their own squares" {
+  var state = with_first_corner_noted()
+  _ = type_keys(edit state, "gkkhkp")
+  cells = Cells.of(type_keys(edit state, "jjl"))
+  shown = squares_shown(state)
+  expect shown.filter(square => cells_of(cells, state, square)[0].letter == 'P')
+    == [state.crosshair]
+
+  noted = state.game.notes[0].lines().flat_map(line => [line.near.at, line.far.at])
+  lit = shown.filter(
+    square => cells_of(cells, state, square)[0].style.background == palette.sighted.color()
+  )
+  expect Set.of(lit) == Set.of(noted.filter(square => shown.has(square))) and lit.size >= 2
+}

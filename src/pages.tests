@@ -1,0 +1,31 @@
+import ./screen { Cells, playing, type_keys, with_first_corner_noted }
+
+test "the map is the same whether or not marks have been seen" {
+  var seen = with_first_corner_noted(), unseen = playing()
+  size = each((80, 24), (130, 40))
+  (map, blank) = (type_keys(edit seen, "dm", size), type_keys(edit unseen, "4dm", size))
+
+  // The header has the time, which differs.
+  expect map.runs()[1..] == blank.runs()[1..]
+}
+
+test "the sketch draws each wall dark and each ditch green, north up, around the mark's letter" {
+  var state = with_first_corner_noted()
+  cells = Cells.of(type_keys(edit state, "s"))
+  (column, row) = cells.find('A')
+
+  // The letter covers two pixels, and the mark is in one of them.
+  expect [0, 1].any(half => {
+    corner = state.crosshair.minus(Point { x: column, y: 2 * (row - 1) + half })
+    Rect { left: 0, top: 0, right: 57, bottom: 41 }.squares().all(pixel => {
+      color = cells.pixel(pixel.x, pixel.y) else return pixel.x == column and 1 + pixel.y / 2 == row
+      match state.game.sketch.get(corner.plus(pixel)) {
+        some(:pale) => color is :rgb(0..100, 0..100, 0..100)
+        some(:green) => color is :rgb(0..150, 150..=255, 0..150)
+        none => color is :rgb(180..=255, 180..=255, 180..=255)
+      }
+    })
+  })
+
+  expect Set.of(state.game.sketch.values()).size == 2
+}
