@@ -51,6 +51,19 @@ pub fn App.new(number: Int) -> App {
 }
 
 pub fn App.handle(edit self, command: Command) {
+  // No command swaps the parish for another, or changes a game that's over.
+  claim identical(@game.site(), old @game.site())
+  claim if old @game.ending is not none { identical(@game, old @game) }
+
+  // Nobody loses a week, their trench or their game except by saying yes to that question.
+  spec agreed_to = if command is :yes { old @question } else { none }
+  claim if @game.week != old @game.week { agreed_to == :wait }
+  claim if @game.ending != old @game.ending {
+    agreed_to == if @game.ending == :harvested { Question.wait } else { Question.dig }
+  }
+
+  claim if @has_quit and not old @has_quit and old @game.ending is none { agreed_to == :quit }
+
   @message = ""
   @obey(command) catch refusal { @message = refusal.message }
 }

@@ -92,6 +92,9 @@ pub fn Game.new(number: Int) -> Game {
 
 pub fn Game.land(self) -> read Land { @parish.land }
 
+// The whole parish, for claims only.
+pub spec fn Game.site(self) -> Parish { @parish.value }
+
 pub fn Game.is_after_storm(self) -> Bool { @week == @parish.weather.storm_week }
 
 pub fn Game.visible_mark(self, square: Point) -> Mark? {

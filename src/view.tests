@@ -1,5 +1,5 @@
 import ./parish
-import ./screen { playing, type_keys }
+import ./screen { Cells, playing, type_keys }
 
 fn screen_after(keys: Str) -> Text {
   var state = playing()
@@ -17,12 +17,46 @@ test "the header has the week and the time" {
   expect screen_after("k").contains("Week 1 of 6   9:01, dusk in 8h59")
 }
 
+test "each key takes the time that NOTES.md gives it" {
+  var state = playing()
+  for (keys, time) in [
+    ("p", "9:05"),
+    ("pm?s\t tnwn", "9:05"),
+    ("3", "9:21"),
+    ("3zHHHhJJjjj\t\t", "9:21"),
+    (" ", "9:31"),
+    ("d", "9:31"),
+    ("3", "9:46"),
+    ("wy", "9:00"),
+  ] {
+    expect type_keys(edit state, keys).text().contains("   {time}, dusk in")
+  }
+}
+
+test "at dusk the player can still pull up a peg and dig, but not walk or peg" {
+  var state = playing()
+  expect type_keys(edit state, "j" + "kj".repeat(267) + "p").text().contains("18:00, dusk in 0h00")
+  expect type_keys(edit state, "p").text().contains("Pegs placed: 0 of 12")
+  expect type_keys(edit state, each("k", "p")).text().contains("isn't enough daylight")
+  expect type_keys(edit state, "ty").text().contains("of 960 points")
+}
+
 test "a refusal is explained" { expect screen_after("J").contains("parish boundary") }
 
 test "a week passes only after y" {
   expect screen_after("w").contains("Go home until next week?")
   expect screen_after("wny").contains("Week 1")
   expect screen_after("wy").contains("Week 2")
+}
+
+test "any key but y means no" {
+  question = each("w", "t", "q")
+  for key in ["Y", "n", "k", "1", "d", "g", "p", "t", "w", "q", "m", " ", "\r", "\t"] {
+    var state = playing()
+    before = copy state.game
+    _ = type_keys(edit state, "{question}{key}y")
+    expect state.game == before and not state.has_quit
+  }
 }
 
 test "a small terminal is asked to grow" {
@@ -138,6 +172,26 @@ test "the results count the pegs and show the mosaic" {
   expect screen.contains("A dolphin") and screen.contains("440 of 960 points")
 }
 
+test "the results put each corner's sign where the walls turn" {
+  var state = App { ..playing(), has_color: false }
+  house = parish.Parish.generate(1).villa
+  exact = house.corners()[each(0, 7)]
+  state.game.walk_to(exact)
+  cells = Cells.of(type_keys(edit state, "p" + "wy".repeat(6)))
+  (column, row) = cells.find('✓')
+
+  // A cell is two squares high, and the pegged corner is in one of them.
+  expect [0, 1].any(half => house.yard().squares().all(square => {
+    offset = square.minus(exact)
+    letter = cells.at(column + offset.x, row + (offset.y + half).floor_div(2)).letter
+    if house.corners().has(square) {
+      letter is '✓' | '?'
+    } else {
+      house.remains_at(square) is not :wall or letter is '#' | '✓' | '?'
+    }
+  }))
+}
+
 type KeyIndex = Int where 0 <= it < 28
 type Extra = Int where 0 <= it <= 60
 
@@ -156,4 +210,6 @@ test "any keys can be pressed, on a screen of any size" (
   }
 
   expect state.game.land() == Game.new(1).land()
+  _ = type_keys(edit state, "nn" + "wy".repeat(6))
+  expect state.game.revealed() is some(site) and site == parish.Parish.generate(1)
 }
