@@ -184,6 +184,7 @@ fn peg_out(edit game: Game) {
   }
 }
 
+// This makes only the moves that keys do. summer.tests plays by the screen too, which is slower.
 test "a careful player can get every point before the harvest" {
   var game = Game.new(each(1..=60))
   corners = game.parish.villa.corners()
@@ -194,6 +195,7 @@ test "a careful player can get every point before the harvest" {
   }
 
   peg_out(edit game)
+  game.descend()
 
   // A corner that never showed is where the walls from the pegs on either side of it meet.
   for i, corner in corners {
@@ -202,11 +204,11 @@ test "a careful player can get every point before the harvest" {
     expect game.pegs.has(before) and game.pegs.has(after)
     expect corner == Point { x: before.x, y: after.y }
       or corner == Point { x: after.x, y: before.y }
-    game.walk_to(corner)
+    step_to(edit game, corner)
     game.toggle_peg()
   }
 
-  game.walk_to(game.parish.villa.mosaic().center())
+  step_to(edit game, game.parish.villa.mosaic().center())
   game.dig()
   expect game.score()?.total() == score.best_total
 }
