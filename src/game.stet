@@ -269,7 +269,6 @@ fn Game.sketch_around(edit self, center: Point) {
 
   squares = Rect.around(center, sketch_reach).squares()
   for done, square in squares {
-    invariant identical(self, Game { ..old self, sketch: @sketch })
     invariant every each: Point {
       shown = if squares[..done].has(each) { (old self).visible_mark(each) } else { none }
       @sketch.get(each) == (shown else (old @sketch).get(each))

@@ -103,8 +103,6 @@ pub fn Rect.squares(self) -> List<Point> {
 
   var squares = List<Point>()
   for y in @top..=@bottom {
-    invariant every square: Point { squares.has(square) == (@has(square) and square.y < y) }
-
     for x in @left..=@right {
       invariant every square: Point {
         squares.has(square) == (@has(square) and (square.y < y or (square.y == y and square.x < x)))
