@@ -17,10 +17,12 @@
 - Barley shows in week 1, peas in 2, wheat in 3, oats in 4 and beet in 5. Pasture and hedges never show, and nothing does in week 6.
 - Ground near a pond can be too damp to show. One week from 2 to 5 has a storm, which widens the damp patches.
 - Marks can be made out up to 50 paces from a viewpoint. Ring ditches show too, but aren't part of the villa.
+- From a viewpoint, a tree, a hill or a tower hides the ground behind it, marks included.
 - A line's two landmarks are on the same side of the mark, within 24 paces of it. It can be noted only if it runs away from the viewpoint at least as much as across.
 - A mark keeps two lines, and a third replaces the oldest. Notes stay good after their marks have faded.
 - Noting a line sketches the marks within 7 squares. The sketch shows no hedges, pegs or player.
 - Each week has nine hours of daylight. A step takes 1 minute, or 5 into a hedge or a pond. Going to a viewpoint or a landmark takes 1 for each pace, a climb 15, a note 10 and a peg 5.
+- A walk with Shift stops at the first step that's refused, and keeps the steps before it.
 - Looking, coming down, pulling up a peg and choosing the trench take no time, so they can be done at dusk.
 - A week passes only when the player asks, and they start the next where they stood.
 - There are twelve pegs. If the harvest comes with no trench dug, they're still scored.

@@ -45,27 +45,57 @@ Each of the trench's nine squares earns 40 for mosaic, 10 for wall, 5 for floor 
 
 ## What's proved
 
-- A square has a pale mark exactly when a wall lies under a crop whose week it is, in soil that's
-  dry enough for that crop, and a green one likewise for a ditch. No two crops share a week. What's
-  under each square, and how moist it is, are only tested.
-- The game gives the screen no mark while you're on the ground. From a viewpoint, it gives exactly
-  the marks that are in sight.
-- A noted mark and its two landmarks are exactly in line. The reading behind a line's gauge is zero
-  on that line and nowhere else, and a mark's two lines both close on that mark and nowhere else.
-  Finding the lines to offer is only tested.
-- Each of the villa's corners is scored by your best peg for it, and gets full points only if a peg
-  is on it. No peg scores for two corners. That those corners are where the buried walls turn is
-  only tested, and so are the trench's points and the total.
-- No move in the game changes the villa or anything else in the parish. One that's refused changes
-  nothing at all.
-- Digging ends the game, and so does waiting past the sixth week. No move changes anything after that.
+Each proof is followed by where it stops.
+
+- **Marks.** A square has a pale mark exactly when a wall lies under a crop whose week it is, in
+  soil that's dry enough for that crop, and a green one likewise for a ditch. No two crops share a
+  week. What's under each square, how moist it is, and each crop's week and limit are only tested.
+- **Seeing them.** The game gives the screen no mark while you're on the ground, and each square
+  there looks the same whatever is buried or sketched. From a viewpoint, it gives exactly the marks
+  within 50 paces. Their colors and their places in the picture are only tested.
+- **Lines.** A line is offered only through a mark that you can see, and two of the parish's
+  landmarks that are within 24 paces and exactly in line with it. A gauge's verdict is IN LINE on
+  that line and nowhere else, and the gap that it works out for its picture is zero only there. Off
+  the line, the heading that it names leads toward it. A mark's two lines both close on that mark
+  and nowhere else. That no line is missed is only tested, and so is drawing the names, the
+  pictures and the arrows.
+- **The notebook.** Noting a line leaves other marks' notes alone, and sketches exactly the marks
+  that show within 7 squares. The sketch has pale marks only over walls, and green ones only over
+  ditches. Walking, climbing, waiting and digging leave your notes, sketch and pegs alone. Drawing
+  the sketch is only tested.
+- **The clock.** Each week starts with nine hours, and no move wins time back. A step, a long walk,
+  a climb, a note, a peg and the trench each take the time that NOTES.md gives, and are refused for
+  want of daylight only if less than that is left. Which key makes which move is only tested.
+- **The score.** Each of the villa's corners is on a wall, and earns the points above for your best
+  peg. No peg scores for two corners. The trench earns the points above for the nine squares around
+  where you dug. The total is the sum of those, from 0 to 960. That the corners are where the
+  buried walls turn is only tested, and so is the results screen.
+- **The villa.** No move or command changes the villa or anything else in the parish. A move that's
+  refused changes nothing in the game. A walk with Shift counts as five moves.
+- **The end.** Digging ends the game, and so does waiting past the sixth week. No move or command
+  changes the game after that. A command passes a week, digs or quits mid-game only if it's a yes
+  to that question. Ctrl-C doesn't ask.
 
 These cover calls that return. It isn't proved that the program never panics.
 
+## What's checked or tested
+
 Each parish is checked as it's made, and drawn again unless every corner either can be fixed by two
-lines or lies between two corners that can. That a good one turns up quickly is only tested. So is
-there being enough daylight, by a scripted player who knows which marks are corners and gets every
-point in 60 parishes. The screens and the keys are only tested.
+lines or lies between two corners that can. That a good one turns up quickly is only tested.
+
+So is there being enough daylight. Two scripted players get every point:
+
+- One only presses keys and reads the screen, in 20 parishes. It follows the gauges, walks through
+  hedges, and works out the hidden corners and the mosaic from its own pegs.
+- A faster one makes the same kinds of move without a screen, in 60 parishes.
+
+Both are told which marks are corners, so nothing tests that a person could pick those out. In one
+longer run, outside the usual tests, the first won parishes 1 to 2,000, and the second 1 to 100,000,
+which includes all that are chosen at random.
+
+The view from high ground is compared pixel by pixel with the squares under it, in color and in
+letters, from each viewpoint, in each week and at each zoom. That's in parish 1, at 80 by 24, as are
+most of the other tests of screens and keys. Nothing tests how it looks in 256 colors.
 
 ## The code
 
