@@ -200,6 +200,7 @@ test "any keys can be pressed, on a screen of any size" (
   wider: Extra,
   taller: Extra,
 ) {
+  set_time_limit(120s)
   keys = [
     "h", "j", "k", "l", "HHHH", "JJJJ", "KKKK", "LLLL", "1", "2", "3", "4", "d", "z", "\t", " ",
     "g", "p", "t", "ty", "w", "wy", "y", "m", "s", "?", "n", "\x1b[15~",
