@@ -1,4 +1,7 @@
 import random
+import ./crops
+import ./land { Viewpoint }
+import ./parish { Parish }
 
 fn villa_from(seed: u32) -> Villa {
   var rng = random.new(seed)
@@ -47,4 +50,21 @@ test "a ditch runs right round the house, three paces clear of it, and nowhere e
     is_ditch = house.grown(3).has(square) and not house.grown(2).has(square)
     expect (villa.remains_at(square) is :ditch) == is_ditch
   }
+}
+
+// Whether some viewpoint would show another mark on this square, if `other` were buried instead.
+fn tells_apart(site: Parish, other: Villa, square: Point) -> Bool {
+  if not Viewpoint.all.any(viewpoint => site.land.is_in_sight(viewpoint, square)) { return false }
+  :crop(crop) = site.land.cover_at(square) else return false
+  week = crop.week else return false
+  moisture = site.moisture_at(square, week)
+  crops.mark_over(site.villa.remains_at(square), crop, week, moisture)
+    != crops.mark_over(other.remains_at(square), crop, week, moisture)
+}
+
+test "the marks of parish 2 show how long its left wing is" {
+  site = Parish.generate(2)
+  wing = site.villa.left_wing
+  other = Villa { ..site.villa, left_wing: Room { ..wing, length: 14 - wing.length } }
+  expect grid.all_squares().any(square => tells_apart(site, other, square))
 }
