@@ -68,3 +68,55 @@ test "the marks of parish 2 show how long its left wing is" {
   other = Villa { ..site.villa, left_wing: Room { ..wing, length: 14 - wing.length } }
   expect grid.all_squares().any(square => tells_apart(site, other, square))
 }
+
+// Every villa that could be built around this square.
+fn every_villa(center: Point) -> List<Villa> {
+  var villas = List<Villa>()
+  for a in lesser_rooms {
+    for b in lesser_rooms {
+      for (dining, left_wing, right_wing, rear) in [
+        (Jut.left_wing, largest_room, a, b),
+        (Jut.right_wing, a, largest_room, b),
+        (Jut.rear, a, b, largest_room),
+      ] {
+        for length in 22..=26 {
+          for rear_offset in 5..=length - rear.width - 5 {
+            villas.append(Heading.all.map(front => {
+              Villa { center, front, length, rear_offset, left_wing, right_wing, rear, dining }
+            }))
+          }
+        }
+      }
+    }
+  }
+
+  villas
+}
+
+// The villas centered within 4 squares of the real one that would show just the same marks.
+fn villas_that_fit(site: Parish) -> List<Villa> {
+  marks = site.villa.yard().squares().filter(square => site.week_showing(square) is not none)
+  ditches = marks.filter(square => site.villa.remains_at(square) is :ditch)
+  shifts = Rect.around(Point { x: 0, y: 0 }, 4).squares()
+  var fitting = List<Villa>()
+  for plan in every_villa(site.villa.center) {
+    yard = plan.yard()
+
+    // The ditch rules out most of them quickly.
+    for shift in shifts.filter(offset => ditches.all(at => yard.has_on_edge(at.minus(offset)))) {
+      other = Villa { ..plan, center: plan.center.plus(shift) }
+      if marks.any(square => tells_apart(site, other, square)) { continue }
+      if other.yard().squares().any(square => tells_apart(site, other, square)) { continue }
+      fitting.push(other)
+    }
+  }
+
+  fitting
+}
+
+// Rule 7, for a player who isn't told which marks are corners.
+test "only one villa fits the marks that a parish shows over the summer" {
+  set_time_limit(120s)
+  site = Parish.generate(each(1..=60))
+  expect villas_that_fit(site) == [site.villa]
+}
