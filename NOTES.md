@@ -11,7 +11,7 @@
 4. My pegs are scored against the real corners, and no peg counts for two.
 5. The villa never moves.
 6. I get one trench, and only before harvest.
-7. Every parish can be solved in the time that I have.
+7. Every parish can be solved in the time that I have, without a guess: only one villa fits the summer's marks.
 
 ## Other rules that a player would notice
 - Barley shows in week 1, peas in 2, wheat in 3, oats in 4 and beet in 5. Pasture and hedges never show, and nothing does in week 6.

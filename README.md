@@ -31,7 +31,8 @@ and `q` quits.
 
 It takes two lines to fix a mark, usually from two sides of the parish. On the ground, each line has
 a picture of its landmarks, which slide together as you near it. Some corners never show, so work
-those out from their neighbors.
+those out from their neighbors. It helps to know that the three rooms that jut out are 6 or 8 paces
+each way, and that the yard's ditch runs 3 paces beyond the outermost walls.
 
 For a first corner in parish 1:
 
@@ -81,9 +82,11 @@ These cover calls that return. It isn't proved that the program never panics.
 ## What's checked or tested
 
 Each parish is checked as it's made, and drawn again unless every corner either can be fixed by two
-lines or lies between two corners that can. That a good one turns up quickly is only tested.
+lines or lies between two corners that can, and the marks show the size and place of each room that
+juts out. It's only tested that no other villa fits the same marks, in 60 parishes, and that a good
+parish turns up quickly.
 
-So is there being enough daylight. Two scripted players get every point:
+Having enough daylight is only tested too. Two scripted players get every point:
 
 - One only presses keys and reads the screen, in 20 parishes. It follows the gauges, walks through
   hedges, and works out the hidden corners and the mosaic from its own pegs.

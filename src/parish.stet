@@ -140,7 +140,8 @@ pub fn Parish.can_be_fixed(self, square: Point) -> Bool {
 
 // Every corner that shows can be fixed, and any other is at the end of two straight walls from
 // corners that do. There's something to find in the first week, something to come back for, and
-// something to work out. The first week doesn't give the dining room away.
+// something to work out. The first week doesn't give the dining room away, but the whole summer
+// leaves no room's size or place to a guess.
 pub fn Parish.is_fair(self) -> Bool {
   claim if result {
     every i in 0..12 {
@@ -160,6 +161,13 @@ pub fn Parish.is_fair(self) -> Bool {
     and weeks.any(week => week is none)
     and @villa.dining_room().corners().count(corner => @week_showing(corner) == 1) <= 2
     and @villa.yard().squares().all(square => @is_believable(square))
+    and @villa.near_misses().all(other => @can_rule_out(other))
+}
+
+// Whether some square of the yard would show differently, if `other` were buried here instead.
+fn Parish.can_rule_out(self, other: Villa) -> Bool {
+  imagined = Parish { ..self, villa: other }
+  @villa.yard().squares().any(square => imagined.week_showing(square) != @week_showing(square))
 }
 
 // The house isn't under a pond or a hill.

@@ -66,6 +66,20 @@ fn choose_room(edit rng: Rng, is_dining: Bool) -> Room {
   if is_dining { largest_room } else { lesser_rooms[rng.below(lesser_rooms.size)] }
 }
 
+// The villas that differ from this one only in the size or the place of one room that juts out.
+pub fn Villa.near_misses(self) -> List<Villa> {
+  var villas = List<Villa>()
+  for room in lesser_rooms[..] + [largest_room] {
+    villas.push(Villa { ..self, left_wing: room })
+    villas.push(Villa { ..self, right_wing: room })
+    for rear_offset in min_corner_gap..=@length - room.width - min_corner_gap {
+      villas.push(Villa { ..self, rear: room, rear_offset })
+    }
+  }
+
+  villas.filter(other => other != self)
+}
+
 // Finds a square by its paces along the range from the left end, and out from the back wall.
 fn Villa.place(self, along: Int, out: Int) -> Point {
   @center
