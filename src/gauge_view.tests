@@ -1,6 +1,6 @@
 import ./grid { Rect }
 import ./land { Landmark, LandmarkKind }
-import ./screen { playing, type_keys }
+import ./screen { playing, type_keys, with_first_corner_noted }
 
 const mark = Point { x: 40, y: 30 }
 
@@ -82,4 +82,26 @@ test "the tape gives the way to the nearest other peg" {
   var state = standing_at(mark)
   expect type_keys(edit state, "pKKphhj").text().contains("Tape to a peg: ↑1 →2")
   expect type_keys(edit state, "Jjjlllp").text().contains("Tape to a peg: ↓2 ←1")
+}
+
+// The verdict of the first gauge or the second, from a screen of 80 by 24.
+fn verdict_shown(edit state: App, gauge: Int) -> Text {
+  row = copy type_keys(edit state, "").text().lines()[9 + 8 * gauge]
+  row.char_list()[54..].map(letter => "{letter}").join("")
+}
+
+// Presses the arrow key that a gauge shows. Returns false if it says IN LINE instead.
+fn follow_arrow(edit state: App, gauge: Int) -> Bool {
+  shown = verdict_shown(edit state, gauge)
+  if shown == "IN LINE" { return false }
+  (_, some(advice)) = shown.cut_text(": ") else panic("no advice in {shown}")
+  _ = type_keys(edit state, key_for(advice))
+  true
+}
+
+test "one step off README.md's first line, the arrow leads back to a square that's in line" {
+  var state = with_first_corner_noted()
+  _ = type_keys(edit state, "gk")
+  for _ in 0..20 { _ = follow_arrow(edit state, 0) }
+  expect verdict_shown(edit state, 0) == "IN LINE"
 }
