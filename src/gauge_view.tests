@@ -1,3 +1,4 @@
+import random { Rng }
 import ./grid { Rect }
 import ./land { Landmark, LandmarkKind }
 import ./screen { playing, type_keys, with_first_corner_noted }
@@ -104,4 +105,37 @@ test "one step off README.md's first line, the arrow leads back to a square that
   _ = type_keys(edit state, "gk")
   for _ in 0..20 { _ = follow_arrow(edit state, 0) }
   expect verdict_shown(edit state, 0) == "IN LINE"
+}
+
+// A game with this many lines noted through one of the first week's marks.
+fn with_lines_noted(edit rng: Rng, count: Int) -> App {
+  start = App { ..playing(rng.between(1, 99_999)), has_color: false }
+  for square in rng.sample(grid.all_squares(), grid.width * grid.height) {
+    var state = App { ..start, crosshair: square }
+    for viewpoint in Viewpoint.all {
+      state.handle(:climb(viewpoint))
+      state.handle(:note)
+      if state.selected_note()?.lines().size == count { return state }
+    }
+  }
+
+  panic("no mark has {count} lines")
+}
+
+test "from any square, following a gauge's arrow ends in line, without going over old ground" {
+  set_time_limit(120s)
+  var rng = random.new(each(1..=10))
+  (count, gauge) = each((1, 0), (2, 0), (2, 1))
+  noted = with_lines_noted(edit rng, count)
+  nearby = Rect.around(noted.crosshair, 2).squares().filter(square => square.is_in_parish())
+  for start in rng.sample(nearby, 4) + rng.sample(grid.all_squares(), 2) {
+    var state = copy noted
+    state.game.walk_to(start)
+    state.game.wait_a_week()
+    var trodden = Set.of([start])
+    while follow_arrow(edit state, gauge) {
+      expect not trodden.has(state.game.at)
+      trodden.add(state.game.at)
+    }
+  }
 }
