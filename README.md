@@ -57,7 +57,8 @@ Each proof is followed by where it stops.
 - **Lines.** A line is offered only through a mark that you can see, and two of the parish's
   landmarks that are within 24 paces and exactly in line with it. A gauge's verdict is IN LINE on
   that line and nowhere else, and the gap that it works out for its picture is zero only there. Off
-  the line, the heading that it names leads toward it. A mark's two lines both close on that mark
+  the line, the heading that it names points to the line's side, and is one step nearer to a fixed
+  square on it, so following it never goes in circles. A mark's two lines both close on that mark
   and nowhere else. That no line is missed is only tested, and so is drawing the names, the
   pictures and the arrows.
 - **The notebook.** Noting a line leaves other marks' notes alone, and sketches exactly the marks

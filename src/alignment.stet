@@ -43,8 +43,11 @@ pub fn Alignment.paces_off(self, square: Point) -> F64 {
   F64(@error_at(square)) / F64(@far.at.squared_distance(@near.at)).sqrt()
 }
 
-// The step that gets to the line soonest, or none if `square` is on it.
-pub fn Alignment.way_to_line(self, square: Point) -> Heading? {
+// A step toward the line, or none if `square` is on it. A slanting line passes between squares, so
+// the step is also toward `goal`, which is a square that it does go through.
+pub fn Alignment.way_to_line(self, square: Point, goal: Point) -> Heading? {
+  require @error_at(goal) == 0
+
   claim (result is none) == are_in_line(@near.at, @far.at, square)
 
   // The player is never sent away from the line, or alongside it.
@@ -53,9 +56,28 @@ pub fn Alignment.way_to_line(self, square: Point) -> Heading? {
     if @error_at(square) > 0 { change < 0 } else { change > 0 }
   }
 
+  // Each step leaves one fewer to go, so the player is never sent round in circles.
+  claim if result is some(heading) {
+    square.plus(heading.forward()).steps_to(goal) == square.steps_to(goal) - 1
+  }
+
   error = @error_at(square)
   if error == 0 { return none }
-  Heading.all.min_by(heading => error.sign() * turn(@direction(), heading.forward()))
+
+  // The whole walk to the goal cancels the error, so one of its two legs has to lessen it.
+  (along, ahead) = (@direction(), goal.minus(square))
+  prove error == along.y * ahead.x - along.x * ahead.y
+  proof sign_of_product(along.y, ahead.x)
+  proof sign_of_product(along.x, ahead.y)
+
+  Heading.all
+    .filter(heading => ahead.dot(heading.forward()) > 0)
+    .min_by(heading => error.sign() * turn(along, heading.forward()))
+}
+
+proof fn sign_of_product(a: Int, b: Int) {
+  claim (a * b > 0) == ((a > 0 and b > 0) or (a < 0 and b < 0))
+  claim (a * b < 0) == ((a > 0 and b < 0) or (a < 0 and b > 0))
 }
 
 pub fn Alignment.crosses(self, other: Alignment) -> Bool {
@@ -120,6 +142,19 @@ pub fn Note.lines(self) -> List<Alignment> {
 pub fn Note.has(self, line: Alignment) -> Bool {
   line.mark == @mark()
     and (not line.crosses(@first) or (@second is some(second) and not line.crosses(second)))
+}
+
+// Where the gauges' arrows lead. One line mustn't give the mark's place away, so until there are
+// two, it's the last square of the parish that's in line, going away from the landmarks.
+pub fn Note.goal(self) -> Point {
+  claim every line in @lines() { line.error_at(result) == 0 }
+  claim if @second is not none { result == @first.mark }
+
+  if @second is not none { return @mark() }
+  grid.all_squares()
+      .filter(square => @first.error_at(square) == 0)
+      .min_by(square => square.dot(@first.direction()))
+    else panic("the line misses the parish")
 }
 
 // A third line takes the place of the oldest.

@@ -53,11 +53,18 @@ test "following the arrow reaches the line, or steps across it" (x: Near, y: Nea
   line = line_through((x, y), (3 * x, 3 * y))
   for square in Rect.around(origin, 4).squares() {
     before = line.error_at(square)
-    expect (line.way_to_line(square) is none) == (before == 0)
-    heading = line.way_to_line(square) else continue
+    expect (line.way_to_line(square, origin) is none) == (before == 0)
+    heading = line.way_to_line(square, origin) else continue
     after = line.error_at(square.plus(heading.forward()))
     expect after.abs() < before.abs() or after.sign() != before.sign()
   }
+}
+
+test "with one line, the arrows lead to its far end, wherever on it the mark is" {
+  mark = Point { x: 10, y: 5 }.plus(Point { x: 1, y: 4 }.times(each(0..3)))
+  [near, far] = trees([(13, 17), (15, 25)]) else panic("two trees")
+  line = Alignment.of(mark, near, far) else panic("not in line")
+  expect Note.new(line).goal() == Point { x: 9, y: 1 }
 }
 
 // The rules in NOTES.md, for a mark at the origin.

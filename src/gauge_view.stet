@@ -38,7 +38,10 @@ pub fn draw(edit frame: Frame, state: App) {
     frame.put(2, 0, "{title}: {state.progress(note)}", palette.heading)
   }
 
-  for i, line in note.lines() { draw_gauge(edit frame, 2 + i * gauge_rows, line, state) }
+  for i, line in note.lines() {
+    draw_gauge(edit frame, 2 + i * gauge_rows, line, note.goal(), state)
+  }
+
   if note.second is none {
     advice = [
       "One line can't fix a mark.",
@@ -63,12 +66,12 @@ pub fn viewpoint_line(current: Game, viewpoint: Viewpoint) -> Text {
   "{Int(viewpoint) + 1} {viewpoint.title.pad_end(14)} {minutes} min"
 }
 
-fn draw_gauge(edit frame: Frame, row: Int, line: Alignment, state: App) {
+fn draw_gauge(edit frame: Frame, row: Int, line: Alignment, goal: Point, state: App) {
   frame.put(2, row, "near: {line.near.name}", palette.plain)
   frame.put(2, row + 1, "far:  {line.far.name}", palette.plain)
   sight(line, state.game.at).paint(edit frame, 2, row + 2, state.has_color)
   style = if line.error_at(state.game.at) == 0 { palette.good } else { palette.plain }
-  frame.put(2, row + 2 + sight_rows, verdict(line, state.game.at), style)
+  frame.put(2, row + 2 + sight_rows, verdict(line, state.game.at, goal), style)
 }
 
 // The near landmark slides across the far one. They coincide only exactly on the line.
@@ -94,10 +97,10 @@ fn parallax(line: Alignment, from: Point) -> Int {
   -line.error_at(from).sign() * gap
 }
 
-fn verdict(line: Alignment, from: Point) -> Text {
+fn verdict(line: Alignment, from: Point, goal: Point) -> Text {
   claim (result == "IN LINE") == alignment.are_in_line(line.near.at, line.far.at, from)
 
-  heading = line.way_to_line(from) else return "IN LINE"
+  heading = line.way_to_line(from, goal) else return "IN LINE"
   paces = line.paces_off(from).abs()
   gap = if paces < 0.6 {
     "A hair out"

@@ -18,7 +18,7 @@ fn line_along(step: Point, near: LandmarkKind = :tree, far: LandmarkKind = :tree
 // The gauge as it's drawn in letters: two names, four rows of picture and the verdict.
 fn gauge_rows_for(line: Alignment, state: App) -> List<Text> {
   var frame = Frame.new((columns, gauge_rows))
-  draw_gauge(edit frame, 0, line, state)
+  draw_gauge(edit frame, 0, line, alignment.Note.new(line).goal(), state)
   frame.text().lines().map(row => row.pad_end(2 + sight_columns)[2..])
 }
 

@@ -49,17 +49,9 @@ fn first_arrow(player: Player) -> Heading? {
 fn walk_the_lines(edit player: Player) {
   player.press("g")
   bearing = player.read_between("Back away ", " from") else panic("no bearing")
-  var ways = bearing.split('-').filter_map(name => Heading.from_name(name))
+  away = Heading.from_name(bearing.cut('-').0) else panic("no way called {bearing}")
   while not player.screen.contains("this is it!") {
-    var way = first_arrow(player) else ways[0]
-
-    // An arrow that points back toward the landmarks means that it's time for the other way.
-    if ways.has(way.turned(:south)) {
-      way = ways.first_where(other => other != way.turned(:south)) else panic("it points back")
-    }
-
-    ways.push_unique(way)
-    player.press(key_for(way))
+    player.press(key_for(first_arrow(player) else away))
   }
 }
 
