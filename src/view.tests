@@ -64,6 +64,12 @@ test "a small terminal is asked to grow" {
   expect type_keys(edit state, "", (79, 24)).text().contains("Enlarge")
 }
 
+test "trying to resize a small terminal with stty doesn't dig the trench" {
+  var state = playing()
+  _ = type_keys(edit state, "stty rows 24\r", (80, 23))
+  expect state.game.ending is none
+}
+
 fn letters_after(keys: Str) -> Text {
   var state = App { ..playing(), has_color: false }
   type_keys(edit state, keys).text()
