@@ -198,6 +198,11 @@ test "the results put each corner's sign where the walls turn" {
   }))
 }
 
+const some_keys = [
+  "h", "j", "k", "l", "HHHH", "JJJJ", "KKKK", "LLLL", "1", "2", "3", "4", "d", "z", "\t", " ",
+  "g", "p", "t", "ty", "w", "wy", "y", "m", "s", "?", "n", "\x1b[15~",
+]
+
 type KeyIndex = Int where 0 <= it < 28
 type Extra = Int where 0 <= it <= 60
 
@@ -207,16 +212,23 @@ test "any keys can be pressed, on a screen of any size" (
   taller: Extra,
 ) {
   set_time_limit(120s)
-  keys = [
-    "h", "j", "k", "l", "HHHH", "JJJJ", "KKKK", "LLLL", "1", "2", "3", "4", "d", "z", "\t", " ",
-    "g", "p", "t", "ty", "w", "wy", "y", "m", "s", "?", "n", "\x1b[15~",
-  ]
   var state = App { ..with_mark_fixed(), has_color: wider % 2 == 0 }
   for choice in choices.first_items(20) {
-    _ = type_keys(edit state, keys[choice], (78 + wider, 23 + taller / 2))
+    _ = type_keys(edit state, some_keys[choice], (78 + wider, 23 + taller / 2))
   }
 
   expect state.game.land() == Game.new(1).land()
   _ = type_keys(edit state, "nn" + "wy".repeat(6))
   expect state.game.revealed() is some(site) and site == parish.Parish.generate(1)
+}
+
+test "no key does anything while the game can't be seen" {
+  var state = with_mark_fixed()
+  _ = type_keys(edit state, each("", "d", "m", "dt", "w", "q", "dty"))
+  before = copy state
+  for size in [(79, 24), (80, 23), (200, 5), (20, 60)] {
+    for key in some_keys[..] + ["q"] {
+      expect type_keys(edit state, key, size).text().contains("Enlarge") and state == before
+    }
+  }
 }
