@@ -28,4 +28,5 @@
 - A week passes only when the player asks, and they start the next where they stood.
 - There are twelve pegs. If the harvest comes with no trench dug, they're still scored.
 - The first week shows at least two of the villa's corners, but no more than two of the dining room's. Corners show in at least three different weeks, and at least one never shows.
+- While the terminal is too small to show the game, keys do nothing in it.
 - Waiting, digging and quitting mid-game ask first, and any key but y means no.

@@ -18,7 +18,19 @@ const min_rows = 24
 // How far Shift makes one key go.
 const stride = 5
 
+// On a screen that's too small, no key reaches the game, since nobody could see what it did.
 pub fn show(edit state: App) {
+  ui.with_size((columns, rows) => {
+    if columns < min_columns or rows < min_rows {
+      ui.canvas((edit frame) => ask_for_room(edit frame))
+    } else {
+      take_keys(edit state)
+      ui.canvas((edit frame) => draw(edit frame, state))
+    }
+  })
+}
+
+fn take_keys(edit state: App) {
   ui.intercept_keys(event => {
     // Ctrl-C, Ctrl-L and Ctrl-Z keep their usual meanings.
     :key(key, mods) = event else return false
@@ -27,8 +39,6 @@ pub fn show(edit state: App) {
     if state.has_quit { ui.quit() }
     true
   })
-
-  ui.canvas((edit frame) => draw(edit frame, state))
 }
 
 table heading_for(key: Key) -> Heading? {
@@ -66,13 +76,12 @@ fn command_for(key: Key, has_shift: Bool) -> Command {
   }
 }
 
-fn draw(edit frame: Frame, state: App) {
-  if frame.columns < min_columns or frame.rows < min_rows {
-    frame.put(0, 0, "Enlarge the terminal to {min_columns} by {min_rows}.", palette.plain)
-    frame.put(0, 1, "To quit, press Ctrl-C.", palette.plain)
-    return
-  }
+fn ask_for_room(edit frame: Frame) {
+  frame.put(0, 0, "Enlarge the terminal to {min_columns} by {min_rows}.", palette.plain)
+  frame.put(0, 1, "To quit, press Ctrl-C.", palette.plain)
+}
 
+fn draw(edit frame: Frame, state: App) {
   draw_header(edit frame, state.game)
   var body = Frame.new((frame.columns, frame.rows - 3))
   draw_body(edit body, state)

@@ -64,6 +64,16 @@ test "a small terminal is asked to grow" {
   expect type_keys(edit state, "", (79, 24)).text().contains("Enlarge")
 }
 
+test "keys stop when the terminal shrinks, and work again as soon as it grows" {
+  var state = playing(), session = ui.Session.new((80, 24))
+  for (size, time_taken) in [((80, 24), 1), ((80, 23), 1), ((80, 24), 2)] {
+    session.resize(size)
+    session.send_keys("k")
+    _ = session.render((edit provider) => with ui.View = edit provider { show(edit state) })
+    expect state.game.minutes_left == game.day_minutes - time_taken
+  }
+}
+
 test "trying to resize a small terminal with stty doesn't dig the trench" {
   var state = playing()
   _ = type_keys(edit state, "stty rows 24\r", (80, 23))
