@@ -41,6 +41,11 @@ test "at dusk the player can still pull up a peg and dig, but not walk or peg" {
   expect type_keys(edit state, "ty").text().contains("of 960 points")
 }
 
+test "at dusk in the last week, the player isn't told to come back next week" {
+  screen = screen_after("wy".repeat(5) + "13".repeat(5))
+  expect screen.contains("isn't enough daylight") and not screen.contains("next week")
+}
+
 test "a refusal is explained" { expect screen_after("J").contains("parish boundary") }
 
 test "a week passes only after y" {
