@@ -46,6 +46,19 @@ test "at dusk in the last week, the player isn't told to come back next week" {
   expect screen.contains("isn't enough daylight") and not screen.contains("next week")
 }
 
+test "whenever daylight runs out, doing as the game says leads to a new day or to the trench" {
+  (week, place) = (each(1..=6), each("", "3"))
+  var state = playing()
+  _ = type_keys(edit state, "wy".repeat(week - 1) + "k" + "jk".repeat(255) + place)
+  _ = type_keys(edit state, if place == "" { "jk".repeat(20) } else { "1" })
+  expect state.message.contains("isn't enough daylight") and state.message.size < 80
+
+  (_, some(advice)) = state.message.cut_text("Press ") else panic("no advice")
+  keys = advice.words().filter(word => word.size == 1).join("")
+  _ = type_keys(edit state, keys + "y")
+  expect if week < 6 { state.game.week == week + 1 } else { state.game.ending is some(:dug(_)) }
+}
+
 test "a refusal is explained" { expect screen_after("J").contains("parish boundary") }
 
 test "a week passes only after y" {
