@@ -65,7 +65,19 @@ pub fn App.handle(edit self, command: Command) {
   claim if @has_quit and not old @has_quit and old @game.ending is none { agreed_to == :quit }
 
   @message = ""
-  @obey(command) catch refusal { @message = refusal.message }
+  @obey(command) catch refusal {
+    @message = refusal.message
+    if refusal is :no_daylight { @message.add(" {advice_at_dusk(@game)}") }
+  }
+}
+
+fn advice_at_dusk(current: Game) -> Str {
+  if current.week < crops.last_week { return "Press w to come back next week." }
+  if current.lookout is none {
+    "Press t where you want to dig."
+  } else {
+    "Press d to come down, and t to dig."
+  }
 }
 
 fn App.obey(edit self, command: Command) {

@@ -26,7 +26,7 @@ table step_minutes(cover: Cover) -> Size {
 
 pub table Refusal | message: Str {
   game_over       | "The summer is over."
-  no_daylight     | "There isn't enough daylight left for that. Press w to come back next week."
+  no_daylight     | "There isn't enough daylight left for that."
   boundary        | "That's the parish boundary."
   up_high         | "You'll have to come down first."
   not_in_line     | "There's no such line to be seen from here."
