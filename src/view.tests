@@ -77,6 +77,9 @@ test "any key but y means no" {
   }
 }
 
+// Some terminals send Ctrl-H for Backspace.
+test "Ctrl-H takes back a t" { expect not screen_after("t\x08y").contains("points") }
+
 test "a small terminal is asked to grow" {
   var state = playing()
   expect type_keys(edit state, "", (79, 24)).text().contains("Enlarge")
