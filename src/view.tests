@@ -77,6 +77,25 @@ test "any key but y means no" {
   }
 }
 
+// What a terminal sends for each ASCII key, and for an arrow or F5 with each set of modifiers.
+fn every_key() -> List<Text> {
+  List.filled_by(128, code => "{Char(u8(code))}")
+    + List.filled_by(8, mods => "\x1b[1;{mods + 1}A")
+    + List.filled_by(8, mods => "\x1b[15;{mods + 1}~")
+}
+
+test "every key closes a question or a page, except Ctrl-C, Ctrl-L and Ctrl-Z" {
+  var opened = playing()
+  _ = type_keys(edit opened, each("w", "t", "q", "m"))
+  ignored = every_key().filter(key => {
+    var state = copy opened
+    _ = type_keys(edit state, key)
+    state.question == opened.question and state.page == opened.page
+  })
+
+  expect ignored == ["\x03", "\x0c", "\x1a"]
+}
+
 // Some terminals send Ctrl-H for Backspace.
 test "Ctrl-H takes back a t" { expect not screen_after("t\x08y").contains("points") }
 
