@@ -29,4 +29,4 @@
 - There are twelve pegs. If the harvest comes with no trench dug, they're still scored.
 - The first week shows at least two of the villa's corners, but no more than two of the dining room's. Corners show in at least three different weeks, and at least one never shows.
 - While the terminal is too small to show the game, keys do nothing in it.
-- Waiting, digging and quitting mid-game ask first, and any key but y means no.
+- Waiting, digging and quitting mid-game ask first, and any key but y means no. Ctrl-C, Ctrl-L and Ctrl-Z keep their usual meanings.

@@ -34,8 +34,8 @@ fn take_keys(edit state: App) {
   ui.intercept_keys(event => {
     // Ctrl-C, Ctrl-L and Ctrl-Z keep their usual meanings.
     :key(key, mods) = event else return false
-    if mods.has_ctrl { return false }
-    state.handle(command_for(key, mods.has_shift))
+    if mods.has_ctrl and key is :char('c' | 'l' | 'z') { return false }
+    state.handle(if mods.has_ctrl { :other } else { command_for(key, mods.has_shift) })
     if state.has_quit { ui.quit() }
     true
   })
