@@ -1,3 +1,4 @@
+import ./parish { Parish }
 import ./screen { Cells, playing, type_keys, with_first_corner_noted }
 
 test "the map is the same whether or not marks have been seen" {
@@ -28,4 +29,34 @@ test "the sketch draws each wall dark and each ditch green, north up, around the
   })
 
   expect Set.of(state.game.sketch.values()).size == 2
+}
+
+// Notes a line through this mark, from the first viewpoint that offers one.
+fn note_mark(edit state: App, mark: Point) {
+  state.crosshair = mark
+  for viewpoint in Viewpoint.all {
+    if state.game.find_note(mark) is not none { return }
+    state.handle(:climb(viewpoint))
+    state.handle(:note)
+  }
+}
+
+// The marks that show in this week and have a line through them.
+fn marks_with_lines(site: Parish, week: Int) -> List<Point> {
+  grid.all_squares().filter(square => {
+    site.week_showing(square) == week
+      and Viewpoint.all.any(viewpoint => not site.lines_from(viewpoint, square).is_empty())
+  })
+}
+
+test "a ring ditch that's noted far from the villa is on the sketch" {
+  var state = App { ..with_first_corner_noted(), has_color: false }
+  corner = state.crosshair
+  marks = marks_with_lines(Parish.generate(1), 1)
+  note_mark(edit state, marks.max_by(mark => mark.squares_to(corner)) else panic("no marks"))
+  expect state.selected == 1
+
+  // It's in the list, and on the drawing.
+  page = type_keys(edit state, "s").text().lines()[1..22].join("\n")
+  expect page.count("B") == 2
 }
