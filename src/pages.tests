@@ -1,3 +1,4 @@
+import random
 import ./parish { Parish }
 import ./screen { Cells, playing, type_keys, with_first_corner_noted }
 
@@ -59,4 +60,33 @@ test "a ring ditch that's noted far from the villa is on the sketch" {
   // It's in the list, and on the drawing.
   page = type_keys(edit state, "s").text().lines()[1..22].join("\n")
   expect page.count("B") == 2
+}
+
+test "whichever mark is chosen, all that was sketched around it is on the page" {
+  number = each(1..=10)
+  site = Parish.generate(number)
+  var state = playing(number), rng = random.new(number)
+  for week in 1..=5 {
+    for mark in rng.sample(marks_with_lines(site, week), 2) { note_mark(edit state, mark) }
+    _ = type_keys(edit state, "wy")
+  }
+
+  expect state.game.notes.size >= 6
+  _ = type_keys(edit state, "s")
+  for _ in 0..state.game.notes.size {
+    cells = Cells.of(type_keys(edit state, "\t"))
+    mark = state.game.notes[state.selected].mark()
+    page = Rect { left: 0, top: 0, right: 57, bottom: 41 }
+
+    // The chosen letter covers two pixels, and the mark is in one of them.
+    places = page.squares().filter(pixel => {
+      cells.at(pixel.x, 1 + pixel.y / 2).style.background == palette.sighted.color()
+    })
+
+    expect places.any(place => state.game.sketch.all((square, _) => {
+      pixel = place.plus(square.minus(mark))
+      square.squares_to(mark) > 7
+        or (page.has(pixel) and cells.pixel(pixel.x, pixel.y) != paper_color.color())
+    }))
+  }
 }
