@@ -21,7 +21,7 @@
 - A line's two landmarks are on the same side of the mark, within 24 paces of it. It can be noted only if it runs away from the viewpoint at least as much as across.
 - A mark keeps two lines, and a third replaces the oldest. Notes stay good after their marks have faded.
 - Following a gauge's arrow always ends IN LINE, though it may cross a slanting line on the way. With two lines the arrows lead toward the mark. With one they lead away from the landmarks, and don't give the mark's place away.
-- Noting a line sketches the marks within 7 squares. The sketch shows no hedges, pegs or player.
+- Noting a line sketches the marks within 7 squares. The sketch shows no hedges, pegs or player. If it doesn't all fit, it slides to show the chosen mark.
 - Each week has nine hours of daylight. A step takes 1 minute, or 5 into a hedge or a pond. Going to a viewpoint or a landmark takes 1 for each pace, a climb 15, a note 10 and a peg 5.
 - A walk with Shift stops at the first step that's refused, and keeps the steps before it.
 - Looking, coming down, pulling up a peg and choosing the trench take no time, so they can be done at dusk.

@@ -17,7 +17,7 @@ const note_minutes = 10
 const peg_minutes = 5
 
 // Noting a line also sketches the marks within this many squares of its mark.
-const sketch_reach = 7
+pub const sketch_reach = 7
 
 table step_minutes(cover: Cover) -> Size {
   :hedge or :pond            => 5

@@ -110,9 +110,7 @@ pub fn draw_sketch(edit frame: Frame, state: App) {
   }
 
   var canvas = Picture.new(Size(frame.columns - list_columns), frame.rows, paper_color)
-  walls = state.game.sketch.filter_map((square, mark) => if mark is :pale { square } else { none })
-  center = Rect.enclosing(walls)?.center() else note.mark()
-  corner = center.minus(Point { x: canvas.width / 2, y: canvas.height / 2 })
+  corner = sketch_corner(state.game, note.mark(), canvas)
   for square, mark in state.game.sketch {
     pixel = match mark {
       :pale => Pixel { color: wall_color, ink: :pale_mark }
@@ -123,14 +121,29 @@ pub fn draw_sketch(edit frame: Frame, state: App) {
   }
 
   canvas.paint(edit frame, 0, 0, state.has_color)
-  for index, each in state.game.notes {
-    at = each.mark().minus(corner)
+
+  // The chosen letter goes last, since two marks can share a cell.
+  indexes = List.filled_by(state.game.notes.size, index => index)
+  for index in indexes.sorted_by(each => each == state.selected) {
+    at = state.game.notes[index].mark().minus(corner)
     if at.x >= canvas.width { continue }
     paper = if index == state.selected { palette.sighted } else { palette.white }
     frame.put(at.x, at.y.floor_div(2), app.label(index), palette.label(paper))
   }
 
   list_marks(edit frame, canvas.width + 2, state)
+}
+
+// The square at the top left of the page. The walls are in the middle, unless the page has to slide
+// to take in what was sketched around the chosen mark.
+fn sketch_corner(current: Game, chosen: Point, page: Picture) -> Point {
+  walls = current.sketch.filter_map((square, mark) => if mark is :pale { square } else { none })
+  center = Rect.enclosing(walls)?.center() else chosen
+  needed = Rect.around(chosen, game.sketch_reach)
+  Point {
+    x: (center.x - page.width / 2).clamp(needed.right - page.width + 1, needed.left),
+    y: (center.y - page.height / 2).clamp(needed.bottom - page.height + 1, needed.top),
+  }
 }
 
 fn list_marks(edit frame: Frame, column: Int, state: App) {

@@ -62,6 +62,16 @@ test "a ring ditch that's noted far from the villa is on the sketch" {
   expect page.count("B") == 2
 }
 
+test "the chosen letter isn't hidden by a mark that shares its cell" {
+  var state = App { ..playing(4), has_color: false }
+  _ = type_keys(edit state, "wywywy")
+  for y in [29, 28] { note_mark(edit state, Point { x: 17, y }) }
+
+  // Both are in the list, but the drawing has room for one.
+  page = type_keys(edit state, "s\t").text().lines()[1..22].join("\n")
+  expect page.count("A") == 2 and page.count("B") == 1
+}
+
 test "whichever mark is chosen, all that was sketched around it is on the page" {
   number = each(1..=10)
   site = Parish.generate(number)
