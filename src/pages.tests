@@ -100,3 +100,12 @@ test "whichever mark is chosen, all that was sketched around it is on the page" 
     }))
   }
 }
+
+test "the map's legend is whole on a terminal of any width" {
+  var state = playing()
+  _ = type_keys(edit state, "m")
+  for columns in 80..=130 {
+    screen = type_keys(edit state, "", (columns, 40)).text()
+    expect screen.contains("Damp ground near ponds hides them.")
+  }
+}
