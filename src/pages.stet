@@ -39,10 +39,11 @@ pub fn draw_help(edit frame: Frame) {
   for row, line in steps.lines() { frame.put(1, 11 + row, line, Style { color: :cyan }) }
 }
 
-const legend_columns = 35
+// This includes the margins on both sides of the map.
+const legend_columns = 37
 
 pub fn draw_map(edit frame: Frame, current: Game, has_color: Bool) {
-  is_roomy = frame.columns > grid.width + legend_columns and frame.rows > grid.height / 2
+  is_roomy = frame.columns >= grid.width + legend_columns and frame.rows > grid.height / 2
   shrink = if is_roomy { 1 } else { 2 }
   land = current.land()
   var canvas = Picture.new(grid.width / shrink, grid.height / shrink / 2, palette.black)
