@@ -3,6 +3,9 @@
 ## Open questions about the spec
 - It doesn't say what the trench is for. Here it's to find the dining room's mosaic, which shows no mark of its own, so it has to be worked out from the plan.
 - It doesn't ask for saved games, so there are none. A parish's number brings back the same parish, from the start of the summer.
+- Should the help page give the rooms' sizes? In about one parish in seven, a wall never shows and nor does its turn, so placing it takes the sizes or the ditch's distance. Only README.md gives those. The alternative is to redraw such parishes, which include parish 1.
+- Should the gauges' arrows lead all the way to a mark that has two lines? They do, so that they can't go in circles. The alternative is to say only which side the line is on, with no arrow to follow.
+- From a viewpoint, should `g` go to the mark under the crosshair? It goes to the one that was last noted, or last chosen with Tab on the ground or the sketch.
 
 ## Rules that must always hold
 1. A mark never lies. I see one exactly where there's a wall or a ditch, under a crop whose week it is, in soil that's dry enough. Walls are pale and ditches are green.

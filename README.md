@@ -57,10 +57,10 @@ Each proof is followed by where it stops.
 - **Lines.** A line is offered only through a mark that you can see, and two of the parish's
   landmarks that are within 24 paces and exactly in line with it. A gauge's verdict is IN LINE on
   that line and nowhere else, and the gap that it works out for its picture is zero only there. Off
-  the line, the heading that it names points to the line's side, and is one step nearer to a fixed
-  square on it, so following it never goes in circles. A mark's two lines both close on that mark
-  and nowhere else. That no line is missed is only tested, and so is drawing the names, the
-  pictures and the arrows.
+  the line, its heading is toward the line, and takes you a step nearer to one square that's on it.
+  That square is the mark, once it has two lines. A mark's two lines both close on that mark and
+  nowhere else. That no line is missed is only tested, and so is drawing the names, the pictures
+  and the arrows.
 - **The notebook.** Noting a line leaves other marks' notes alone, and sketches exactly the marks
   that show within 7 squares. The sketch has pale marks only over walls, and green ones only over
   ditches. Walking, climbing, waiting and digging leave your notes, sketch and pegs alone. Drawing
@@ -76,7 +76,7 @@ Each proof is followed by where it stops.
   refused changes nothing in the game. A walk with Shift counts as five moves.
 - **The end.** Digging ends the game, and so does waiting past the sixth week. No move or command
   changes the game after that. A command passes a week, digs or quits mid-game only if it's a yes
-  to that question. Ctrl-C doesn't ask.
+  to that question. That the question is on the screen is only tested. Ctrl-C doesn't ask.
 
 These cover calls that return. It isn't proved that the program never panics.
 
@@ -93,9 +93,9 @@ Having enough daylight is only tested too. Two scripted players get every point:
   hedges, and works out the hidden corners and the mosaic from its own pegs.
 - A faster one makes the same kinds of move without a screen, in 60 parishes.
 
-Both are told which marks are corners, so nothing tests that a person could pick those out. In one
-longer run, outside the usual tests, the first won parishes 1 to 2,000, and the second 1 to 100,000,
-which includes all that are chosen at random.
+Both are told which marks are corners, so nothing tests how hard a person finds it to pick those out.
+In one longer run, outside the usual tests, the first won parishes 1 to 2,000, and the second 1 to
+100,000, which includes all that are chosen at random. In each of those, only one villa fit the marks.
 
 The view from high ground is compared pixel by pixel with the squares under it, in color and in
 letters, from each viewpoint, in each week and at each zoom. That's in parish 1, at 80 by 24, as are
