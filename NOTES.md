@@ -1,11 +1,7 @@
 # Notes
 
 ## Open questions about the spec
-- It doesn't say what the trench is for. Here it's to find the dining room's mosaic, which shows no mark of its own, so it has to be worked out from the plan.
-- It doesn't ask for saved games, so there are none. A parish's number brings back the same parish, from the start of the summer.
-- Should the help page give the rooms' sizes? In about one parish in seven, a wall never shows and nor does its turn, so placing it takes the sizes or the ditch's distance. Only README.md gives those. The alternative is to redraw such parishes, which include parish 1.
-- Should the gauges' arrows lead all the way to a mark that has two lines? They do, so that they can't go in circles. The alternative is to say only which side the line is on, with no arrow to follow.
-- From a viewpoint, should `g` go to the mark under the crosshair? It goes to the one that was last noted, or last chosen with Tab on the ground or the sketch.
+None.
 
 ## Rules that must always hold
 1. A mark never lies. I see one exactly where there's a wall or a ditch, under a crop whose week it is, in soil that's dry enough. Walls are pale and ditches are green.
@@ -15,6 +11,9 @@
 5. The villa never moves.
 6. I get one trench, and only before harvest.
 7. Every parish can be solved in the time that I have, without a guess: only one villa fits the summer's marks.
+8. In any colors, what looks like a mark is a mark, and a mark stands out from its crop.
+9. A crop's name on the map is whole, and names the field that it's on.
+10. The game itself tells me all that I need to know to solve a parish.
 
 ## Other rules that a player would notice
 - Barley shows in week 1, peas in 2, wheat in 3, oats in 4 and beet in 5. Pasture and hedges never show, and nothing does in week 6.
@@ -25,11 +24,14 @@
 - A mark keeps two lines, and a third replaces the oldest. Notes stay good after their marks have faded.
 - Following a gauge's arrow always ends IN LINE, though it may cross a slanting line on the way. With two lines the arrows lead toward the mark. With one they lead away from the landmarks, and don't give the mark's place away.
 - Noting a line sketches the marks within 7 squares. The sketch shows no hedges, pegs or player. If it doesn't all fit, it slides to show the chosen mark.
+- From a viewpoint, `g` goes to the noted mark on the crosshair's own square, even a faded one, and that becomes the chosen mark. Otherwise it goes to the chosen mark, which is the one last noted, gone to or picked with Tab. If there's too little daylight for the walk, the chosen mark stays as it was.
 - Each week has nine hours of daylight. A step takes 1 minute, or 5 into a hedge or a pond. Going to a viewpoint or a landmark takes 1 for each pace, a climb 15, a note 10 and a peg 5.
 - A walk with Shift stops at the first step that's refused, and keeps the steps before it.
 - Looking, coming down, pulling up a peg and choosing the trench take no time, so they can be done at dusk.
 - A week passes only when the player asks, and they start the next where they stood.
 - There are twelve pegs. If the harvest comes with no trench dug, they're still scored.
 - The first week shows at least two of the villa's corners, but no more than two of the dining room's. Corners show in at least three different weeks, and at least one never shows.
+- The help is one page at 80 by 24. It has the villa's plan and sizes, the ditch's distance, a warning about ring ditches, and the keys.
+- There are no saved games. A parish's number brings back the same parish, from the start of the summer.
 - While the terminal is too small to show the game, keys do nothing in it.
 - Waiting, digging and quitting mid-game ask first, and any key but y means no. Ctrl-C, Ctrl-L and Ctrl-Z keep their usual meanings.
