@@ -2,6 +2,8 @@
 import sockets { FakeSignals }
 import system { FakeEnv, FakeLog, FakeStdin, FakeStdout }
 import unix { FakeTerminal }
+import extra/tui { Frame }
+import ./screen { Cells }
 
 with Env = FakeEnv { vars: Map(), arguments: ["12"] },
   Log = FakeLog.new(),
@@ -41,4 +43,58 @@ test "the terminal is put back after SIGTERM" {
 test "it says so if there's no terminal" {
   Terminal.attached = false
   expect main() == 1 and Log.lines.any(line => line.contains("can't use the terminal"))
+}
+
+// Runs main until Ctrl-C, and returns its screen after the help is closed and the keys are typed.
+fn screen_of(arguments: List<Text>, vars: [(Text, Text)], keys: Str) -> Frame {
+  run_as_written()
+  (Env.arguments, Env.vars) = (arguments, Map.of_pairs(vars))
+  Env.trusts_arguments = true
+  Stdin.after(1s, "n{keys}")
+  Stdin.after(2s, "\x03")
+  start = Stdout.out.size
+  expect main() == 130
+
+  // The game's screen is gone once the terminal is put back.
+  (drawn, _) = Stdout.out[start..].cut_bytes("\x1b[?1049l")
+  var pane = tui.Pane.new(80, 24, 0)
+  _ = pane.push(drawn)
+  pane.frame(0)
+}
+
+const at_256_colors: List<(Text, Text)> = [("TERM", "xterm-256color")]
+
+test "with 256 colors, the view is a colored picture" {
+  frame = screen_of(["1"], at_256_colors, "3")
+  expect frame.text().count("▀") > 1500 and not frame.text().contains("#")
+  expect Cells.of(frame).pixel(40, 30) is some(:numbered(_))
+}
+
+test "with true color, the view is a picture in true color" {
+  frame = screen_of(["1"], at_256_colors + [("COLORTERM", "truecolor")], "3")
+  var state = screen.playing()
+  (shown, drawn) = (Cells.of(frame), Cells.of(screen.type_keys(edit state, "3")))
+  for y in 0..38 {
+    for x in 0..80 { expect shown.pixel(x, y) == drawn.pixel(x, y) }
+  }
+
+  expect shown.pixel(40, 30) is some(:rgb(_, _, _))
+}
+
+test "with fewer colors, or NO_COLOR, the view is in letters" {
+  vars: List<(Text, Text)> = each(
+    [("TERM", "xterm")],
+    [("TERM", "xterm-256color"), ("NO_COLOR", "1")],
+    [("TERM", "xterm-256color"), ("COLORTERM", "truecolor"), ("NO_COLOR", "1")],
+  )
+  view = screen_of(["1"], vars, "3").text().lines()[1..20].join("\n")
+  expect view.contains("###") and view.contains("ooo") and not view.contains("▀")
+}
+
+test "with no number, the parish isn't the same five times running" {
+  numbers = List.filled_by(5, _ => {
+    screen_of([], [], "").text().words().get(1)?.to_int() else panic("no parish in the header")
+  })
+
+  expect Set.of(numbers).size > 1 and numbers.all(number => 1 <= number <= 99_999)
 }
