@@ -22,7 +22,7 @@ fewer than 256 colors, or with `NO_COLOR` set, it draws in letters: `#` is a wal
 | Space or Enter | Note the two landmarks that line up with the mark | |
 | Tab | Offer another line | Look for another mark |
 | `d` | Come down | |
-| `g` | Go to the near landmark of the mark's first line | The same |
+| `g` | Choose the noted mark under the crosshair, if any, and go as on the ground | Go to the near landmark of the chosen mark's first line |
 | `p` | | Put in a peg, or pull it up |
 | `t` | | Dig the trench, which ends the game |
 

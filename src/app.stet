@@ -190,13 +190,26 @@ fn App.note_line(edit self) {
 }
 
 fn App.go_to_landmark(edit self) {
-  note = @selected_note() else {
+  // From a viewpoint, a noted mark under the crosshair comes before the chosen one.
+  spec is_aimed_at_note =
+    old @game.lookout is not none and old @game.notes.any(note => note.mark() == old @crosshair)
+  claim if succeeds and is_aimed_at_note { @selected_note()?.mark() == old @crosshair }
+  claim if not is_aimed_at_note { @selected == old @selected }
+
+  // The player never arrives at one mark's landmark with another mark in the panel.
+  claim if succeeds and @selected_note() is some(chosen) { @game.at == chosen.first.near.at }
+  claim if fails { identical(self, old self) }
+
+  aimed_at = if @game.lookout is none { none } else { @game.find_note(@crosshair) }
+  index = aimed_at else @selected
+  note = @game.notes.get(index) else {
     @message = "You haven't noted any lines yet."
     return
   }
 
   line = copy note.first
   @game.walk_to(line.near.at)
+  @selected = index
   away = bearing(line.direction().times(-1))
   @message = "Back away {away} from the {line.far.name}, keeping in line."
 }

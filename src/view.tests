@@ -178,6 +178,37 @@ test "g goes down to the first line's near landmark, and p pegs the square" {
   expect state.game.pegs == [near.at] and screen.contains("Pegs placed: 1 of 12")
 }
 
+// Notes marks A and B from the church tower. B is chosen, and the crosshair is on it.
+const two_marks = "3zHHHhJJjjj Ll "
+
+test "from a viewpoint, g goes to the noted mark under the crosshair, and chooses it" {
+  screen = screen_after(two_marks + "Hhg")
+  expect screen.contains("At the mossy elm") and screen.contains(" 9:59,")
+  expect screen.contains("Mark A: one line")
+}
+
+test "g goes to the mark under the crosshair even when it has faded" {
+  screen = screen_after(two_marks + "Hhwyg")
+  expect screen.contains("At the mossy elm") and screen.contains("Mark A: one line")
+}
+
+test "with the crosshair on no noted mark, or on the ground, g goes to the chosen mark" {
+  screen = screen_after(two_marks + each("kg", "Hhkg", "Hhdg"))
+  expect screen.contains("At the squat thorn") and screen.contains(" 9:54,")
+  expect screen.contains("Mark B: one line")
+}
+
+test "with too little daylight for the walk, g doesn't even choose the mark" {
+  var state = playing()
+
+  // This leaves 20 minutes, which would do for mark B's walk of 18, but not for mark A's 23.
+  _ = type_keys(edit state, two_marks + "Hh" + "d3".repeat(31) + "d" + "kj".repeat(2) + "3")
+  before = copy state
+  expect type_keys(edit state, "g").text().contains("isn't enough daylight")
+  expect state == App { ..before, message: state.message }
+  expect state.game.minutes_left == 20 and state.selected == 1
+}
+
 test "Space and g explain themselves when there's no line" {
   expect screen_after(" ").contains("To note a line")
   expect screen_after("g").contains("haven't noted")
