@@ -31,7 +31,7 @@ None.
 - A week passes only when the player asks, and they start the next where they stood.
 - There are twelve pegs. If the harvest comes with no trench dug, they're still scored.
 - The first week shows at least two of the villa's corners, but no more than two of the dining room's. Corners show in at least three different weeks, and at least one never shows.
-- The help is one page at 80 by 24. It has the villa's plan and sizes, the ditch's distance, a warning about ring ditches, and the keys.
+- The help is one page at 80 by 24. It has the villa's plan and sizes, the ditch's distance, a warning about ring ditches, and the keys. It also says that the back room is 5 paces or more from each end of the house, which a few parishes need.
 - There are no saved games. A parish's number brings back the same parish, from the start of the summer.
 - While the terminal is too small to show the game, keys do nothing in it.
 - Waiting, digging and quitting mid-game ask first, and any key but y means no. Ctrl-C, Ctrl-L and Ctrl-Z keep their usual meanings.

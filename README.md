@@ -31,8 +31,8 @@ and `q` quits.
 
 It takes two lines to fix a mark, usually from two sides of the parish. On the ground, each line has
 a picture of its landmarks, which slide together as you near it. Some corners never show, so work
-those out from their neighbors. It helps to know that the three rooms that jut out are 6 or 8 paces
-each way, and that the yard's ditch runs 3 paces beyond the outermost walls.
+those out from their neighbors. The help page gives the villa's sizes and the distance to the
+yard's ditch, which some parishes can't be solved without.
 
 For a first corner in parish 1:
 

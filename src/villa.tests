@@ -43,6 +43,23 @@ test "the mosaic is in the middle of the one largest room" (seed: u32) {
   expect villa.yard().squares().count(square => villa.remains_at(square) is :mosaic) == 9
 }
 
+fn sides_of(room: Rect) -> List<Int> { [room.right - room.left, room.bottom - room.top].sorted() }
+
+test "the villa has the sizes that the help page gives" (seed: u32) {
+  villa = villa_from(seed)
+  [a, b, c, d, ..] = villa.rooms() else panic("rooms")
+  house = Rect.enclosing([a, b, c, d].flat_map(room => room.corners())) else panic("no corners")
+  expect sides_of(house) is [6, 22..=26]
+  for room in Jut.all.map(jut => villa.jutting_room(jut)) {
+    expect sides_of(room) is [6 | 8, 6 | 8]
+    expect (sides_of(room) == [8, 8]) == room.has(villa.mosaic().center())
+  }
+
+  for corner in villa.jutting_room(:rear).corners().filter(each => house.has(each)) {
+    expect house.corners().all(end => end.squares_to(corner) >= 5)
+  }
+}
+
 test "a ditch runs right round the house, three paces clear of it, and nowhere else" (seed: u32) {
   villa = villa_from(seed)
   house = Rect.enclosing(villa.corners()) else panic("no corners")
