@@ -2,7 +2,8 @@
 import sockets { FakeSignals }
 import system { FakeEnv, FakeLog, FakeStdin, FakeStdout }
 import unix { FakeTerminal }
-import extra/tui { Frame }
+import extra/tui { Color, Frame }
+import ./grid
 import ./screen { Cells }
 
 with Env = FakeEnv { vars: Map(), arguments: ["12"] },
@@ -97,4 +98,22 @@ test "with no number, the parish isn't the same five times running" {
   })
 
   expect Set.of(numbers).size > 1 and numbers.all(number => 1 <= number <= 99_999)
+}
+
+// The colors in a box of the picture, which includes its edges.
+fn colors_in(cells: Cells, left: Int, top: Int, right: Int, bottom: Int) -> Set<Color> {
+  pixels = grid.Rect { left, top, right, bottom }.squares()
+  Set.of(pixels.filter_map(pixel => cells.pixel(pixel.x, pixel.y)))
+}
+
+test "with 256 colors, parish 1's beet and wheat are plain in week 5, apart from the marks" {
+  cells = Cells.of(screen_of(["1"], at_256_colors, "wywywywy3"))
+  [beet] = colors_in(cells, 36, 30, 42, 36).keys() else panic("the beet is blotched")
+  [wheat] = colors_in(cells, 60, 24, 68, 34).keys() else panic("the wheat is blotched")
+  (_, green, blue) = screen.parts_of(wheat)
+  expect green >= blue + 60  // Pink has about as much blue as green.
+
+  (walls, ditch) = (colors_in(cells, 36, 26, 41, 28), colors_in(cells, 44, 30, 47, 34))
+  expect walls.any(color => screen.brightness(color) >= screen.brightness(beet) + 50)
+  expect ditch.any(color => screen.brightness(color) <= screen.brightness(beet) - 40)
 }

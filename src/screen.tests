@@ -55,3 +55,26 @@ pub fn Cells.pixel(self, x: Int, y: Int) -> Color? {
   if cell.letter != '▀' { return none }
   if y % 2 == 0 { cell.style.color } else { cell.style.background }
 }
+
+// The red, green and blue that xterm shows for a color.
+pub fn parts_of(color: Color) -> (Int, Int, Int) {
+  levels = [0, 95, 135, 175, 215, 255]
+  match color {
+    :rgb(red, green, blue) => (red, green, blue)
+    :numbered(number) if number >= 232 => {
+      gray = 8 + 10 * (Int(number) - 232)
+      (gray, gray, gray)
+    }
+    :numbered(number) if number >= 16 => {
+      index = Int(number) - 16
+      (levels[index / 36], levels[index / 6 % 6], levels[index % 6])
+    }
+    else => panic("{color} depends on the terminal's theme")
+  }
+}
+
+// From 0 to 255.
+pub fn brightness(color: Color) -> Int {
+  (red, green, blue) = parts_of(color)
+  (30 * red + 59 * green + 11 * blue) / 100
+}
