@@ -1,11 +1,11 @@
 // These tests read the whole screen, at 80 by 24, as the player would see it.
 import extra/tui { Color }
 import ./camera { Zoom }
-import ./crops { Mark }
+import ./crops { Crop, Mark }
 import ./grid { Rect }
 import ./land { Landmark }
 import ./parish { Parish }
-import ./screen { Cells, playing, type_keys }
+import ./screen { Cells, ColorCheck, playing, type_keys }
 
 const picture_width = 80
 const picture_height = 38
@@ -35,9 +35,12 @@ fn squares_under(lens: Camera, x: Int, y: Int, height: Int) -> List<Point> {
 
 // What a player would call a color. This doesn't ask the palette, which might be wrong.
 fn mark_of_color(color: Color?) -> Mark? {
-  some(:rgb(red, green, blue)) = color else return none
+  (red, green, blue) = screen.parts_of(try color)
   if red >= 230 and green >= 220 and blue <= 200 { return :pale }
-  if red <= 50 and green >= 100 and blue <= 80 { :green } else { none }
+
+  // With 256 colors, there's no level between 0 and 95.
+  most_blue = if color is some(:numbered(_)) { 95 } else { 80 }
+  if red <= 50 and green >= 100 and blue <= most_blue { :green } else { none }
 }
 
 table mark_of_letter(letter: Char) -> Mark? {
@@ -58,8 +61,12 @@ fn obstructions(state: App, viewpoint: Viewpoint) -> Cells {
 }
 
 // Checks each pixel, or each letter, against the squares under it. Returns the marks that it saw.
-fn check_picture(edit state: App, viewpoint: Viewpoint, marks: Map<Point, Mark>) -> Set<Mark> {
-  cells = Cells.of(type_keys(edit state, ""))
+fn check_picture(
+  cells: Cells,
+  state: App,
+  viewpoint: Viewpoint,
+  marks: Map<Point, Mark>,
+) -> Set<Mark> {
   (lens, hidden) = (lens_for(state), obstructions(state, viewpoint))
   height = if state.has_color { 1 } else { 2 }
   var seen = Set<Mark>()
@@ -110,11 +117,112 @@ test "walls are drawn pale and ditches green, each on its own square and nowhere
     state.crosshair = site.villa.yard().center()
     for zoom in Zoom.all {
       state.zoom = zoom
-      seen.add_all(check_picture(edit state, viewpoint, marks))
+      cells = Cells.of(type_keys(edit state, ""))
+      seen.add_all(check_picture(cells, state, viewpoint, marks))
     }
   }
 
   expect seen == Set.of(Mark.all)
+}
+
+// A patch of ground that's in plain view, and the color of its pixel.
+data Patch { squares: List<Point>, color: Color }
+
+fn patches_in(cells: Cells, state: App, viewpoint: Viewpoint) -> List<Patch> {
+  (lens, hidden) = (lens_for(state), obstructions(state, viewpoint))
+  pixels = Rect { left: 0, top: 0, right: picture_width - 1, bottom: picture_height - 1 }.squares()
+  pixels.filter_map(pixel => {
+    if F64(pixel.y) < lens.skyline() or hidden.at(pixel.x, pixel.y / 2).letter != ' ' {
+      return none
+    }
+
+    Patch {
+      squares: squares_under(lens, pixel.x, pixel.y, 1),
+      color: try cells.pixel(pixel.x, pixel.y),
+    }
+  })
+}
+
+test "at 256 colors, crops are flat, hedges and woods are green, and only marks look like marks" {
+  set_time_limit(120s)
+  (viewpoint, week) = (each(Viewpoint.all), each(1..=6))
+  site = Parish.generate(1)
+  marks = marks_in_sight(site, viewpoint, week)
+  var state = screen.with_256_colors(looking_from(viewpoint, week))
+  var clear = ColorCheck.new(), hazy = ColorCheck.new()
+  state.crosshair = site.villa.yard().center()
+  for zoom in Zoom.all {
+    state.zoom = zoom
+    cells = screen.rounded_to_256(type_keys(edit state, ""))
+    _ = check_picture(cells, state, viewpoint, marks)
+    for patch in patches_in(cells, state, viewpoint) {
+      if patch.squares.any(square => marks.has(square)) { continue }
+      in_sight = patch.squares.count(square => site.land.is_in_sight(viewpoint, square))
+      if in_sight == patch.squares.size { clear.see(site.land, patch.squares, patch.color) }
+      if in_sight == 0 { hazy.see(site.land, patch.squares, patch.color) }
+    }
+  }
+
+  expect clear.crops_seen() >= 4 and hazy.crops_seen() >= 1 and clear.greens > 0 and hazy.greens > 0
+}
+
+// Every pixel of the crop is either close to the crop's own brightness, or is plainly a mark. So no
+// mark is too faint to see, even where it's thinner than a pixel or the ground is damp.
+test "at 256 colors, walls and ditches stand out from each crop in its week" {
+  set_time_limit(120s)
+  crop = each(Crop.all)
+  week = crop.week else return
+  var plain = Set<Int>(), walls = Set<Int>(), ditches = Set<Int>()
+  for number in 1..=4 {
+    site = Parish.generate(number)
+    var state = screen.with_256_colors(playing(number))
+    _ = type_keys(edit state, "wy".repeat(week - 1))
+    for viewpoint in Viewpoint.all {
+      cells = screen.rounded_to_256(type_keys(edit state, key_for(viewpoint)))
+      for patch in patches_in(cells, state, viewpoint) {
+        if not patch.squares.all(square => {
+          site.land.is_in_sight(viewpoint, square) and site.land.cover_at(square) == :crop(crop)
+        }) {
+          continue
+        }
+
+        brightness = screen.brightness(patch.color)
+        _ = match mark_of_color(patch.color) {
+          some(:pale) => walls.add(brightness)
+          some(:green) => ditches.add(brightness)
+          none => plain.add(brightness)
+        }
+      }
+    }
+  }
+
+  expect not plain.is_empty() and not walls.is_empty() and not ditches.is_empty()
+  for usual in plain {
+    expect plain.all(other => (other - usual).abs() <= 20)
+    expect walls.all(wall => wall >= usual + 50) and ditches.all(ditch => ditch <= usual - 40)
+  }
+}
+
+test "at 256 colors, trees are green, near and far" {
+  viewpoint = each(Viewpoint.all)
+  var state = screen.with_256_colors(looking_from(viewpoint, 6)), trees = 0
+  for zoom in Zoom.all {
+    state.zoom = zoom
+    var canvas = Picture.new(picture_width, picture_height / 2, palette.black)
+    var frame = Frame.new((80, 24))
+    draw_standing_things(edit canvas, lens_for(state), state, viewpoint)
+    canvas.paint(edit frame, 0, 1, has_color: true)
+    (cells, letters) = (screen.rounded_to_256(frame), obstructions(state, viewpoint))
+    for y in 0..picture_height by 2 {
+      for x in 0..picture_width {
+        if letters.at(x, y / 2).letter != '&' { continue }
+        expect [y, y + 1].any(row => cells.pixel(x, row) is some(color) and screen.is_green(color))
+        trees += 1
+      }
+    }
+  }
+
+  expect trees > 20
 }
 
 test "the crosshair is drawn on its own square, and so is each landmark" {

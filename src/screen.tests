@@ -2,6 +2,9 @@
 import extra/term_ui as ui
 import extra/tui { Color, Frame, Style }
 import ./app { App }
+import ./crops { Crop }
+import ./grid { Point }
+import ./land { Land }
 import ./view
 
 // A new game, with the help page closed.
@@ -78,3 +81,39 @@ pub fn brightness(color: Color) -> Int {
   (red, green, blue) = parts_of(color)
   (30 * red + 59 * green + 11 * blue) / 100
 }
+
+pub fn is_green(color: Color) -> Bool {
+  (red, green, blue) = parts_of(color)
+  green >= max(red, blue) + 30
+}
+
+// What a terminal with 256 colors shows when it's sent this frame.
+pub fn rounded_to_256(frame: Frame) -> Cells {
+  var display = tui.Display.new(tui.Modes { palette: :ansi256 })
+  var pane = tui.Pane.new(frame.columns, frame.rows, 0)
+  _ = pane.push(display.draw(frame).bytes)
+  Cells.of(pane.frame(0))
+}
+
+// The game as main sets it up for a terminal with 256 colors.
+pub fn with_256_colors(take state: App) -> App { state }
+
+// Checks each color that's seen against those that came before it.
+pub type ColorCheck { plain_crops: Map<Crop, Color> = Map(), pub readonly greens: Int = 0 }
+
+pub fn ColorCheck.new() -> ColorCheck { ColorCheck {} }
+
+// A crop that's dry and has no mark is the same color everywhere, and hedges and woods are green.
+pub fn ColorCheck.see(edit self, land: Land, squares: [Point], color: Color) {
+  [first, ..] = squares else return
+  if squares.all(square => not square.is_in_parish() or land.cover_at(square) is :hedge) {
+    expect is_green(color)
+    @greens += 1
+  } else if squares.all(square => square.is_in_parish() and land.dampness_at(square) == 0) {
+    :crop(crop) = land.cover_at(first) else return
+    if squares.any(square => land.cover_at(square) != :crop(crop)) { return }
+    expect @plain_crops.get_or_insert(crop, color) == color
+  }
+}
+
+pub fn ColorCheck.crops_seen(self) -> Int { @plain_crops.size }
