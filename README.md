@@ -99,7 +99,9 @@ In one longer run, outside the usual tests, the first won parishes 1 to 2,000, a
 
 The view from high ground is compared pixel by pixel with the squares under it, in color and in
 letters, from each viewpoint, in each week and at each zoom. That's in parish 1, at 80 by 24, as are
-most of the other tests of screens and keys. Nothing tests how it looks in 256 colors.
+most of the other tests of screens and keys. At 256 colors, the tests read the colors that the
+terminal is sent. They check that crops are flat, that hedges, trees and woods are green, and that
+both kinds of mark stand out from each crop in its week.
 
 ## The code
 

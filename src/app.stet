@@ -4,6 +4,7 @@ import ./camera { Zoom }
 import ./game { Game }
 import ./grid { Heading, Point }
 import ./land { Viewpoint }
+import ./palette { Scheme }
 import ./crops
 
 pub type Command =
@@ -31,6 +32,7 @@ pub data App {
   game: Game,
   // False on a terminal with too few colors for pictures, which are then drawn in letters.
   has_color: Bool = true,
+  scheme: Scheme = :true_color,
   // The page of the notebook that covers the parish, if one is open.
   page: Page? = none,
   question: Question? = none,

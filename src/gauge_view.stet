@@ -4,7 +4,7 @@ import ./alignment { Alignment }
 import ./app { App }
 import ./game { Game }
 import ./grid { Heading, Point }
-import ./palette
+import ./palette { Scheme }
 import ./picture { Picture, Pixel }
 import ./sprites
 import ./land { Viewpoint }
@@ -69,22 +69,22 @@ pub fn viewpoint_line(current: Game, viewpoint: Viewpoint) -> Text {
 fn draw_gauge(edit frame: Frame, row: Int, line: Alignment, goal: Point, state: App) {
   frame.put(2, row, "near: {line.near.name}", palette.plain)
   frame.put(2, row + 1, "far:  {line.far.name}", palette.plain)
-  sight(line, state.game.at).paint(edit frame, 2, row + 2, state.has_color)
+  sight(line, state.game.at, state.scheme).paint(edit frame, 2, row + 2, state.has_color)
   style = if line.error_at(state.game.at) == 0 { palette.good } else { palette.plain }
   frame.put(2, row + 2 + sight_rows, verdict(line, state.game.at, goal), style)
 }
 
 // The near landmark slides across the far one. They coincide only exactly on the line.
-fn sight(line: Alignment, from: Point) -> Picture {
+fn sight(line: Alignment, from: Point, scheme: Scheme) -> Picture {
   var canvas = Picture.new(sight_columns, sight_rows, sky)
   (middle, ground) = (F64(sight_columns) / 2.0, F64(canvas.height) - 0.5)
-  stubble = Pixel { color: palette.crop_color(:barley, 2), ink: :crop }
+  stubble = Pixel { color: palette.crop_color(:barley, 2, scheme), ink: :crop }
   canvas.fill_box(middle, ground, F64(sight_columns), 2.0, stubble)
 
   near_x = middle + F64(parallax(line, from))
-  sprites.draw_landmark(edit canvas, line.far.kind, far_color, middle, ground - 2.0, 2.2)
-  near_color = sprites.usual_color(line.near.kind)
-  sprites.draw_landmark(edit canvas, line.near.kind, near_color, near_x, ground, 2.7)
+  sprites.draw_landmark(edit canvas, line.far.kind, far_color, middle, ground - 2.0, 2.2, scheme)
+  near_color = sprites.usual_color(line.near.kind, scheme)
+  sprites.draw_landmark(edit canvas, line.near.kind, near_color, near_x, ground, 2.7, scheme)
   canvas
 }
 

@@ -5,7 +5,7 @@ import ./crops { Crop }
 import ./game { Game }
 import ./grid { Point }
 import ./land { Cover, LandmarkKind }
-import ./palette { Rgb }
+import ./palette { Rgb, Scheme }
 
 // A square is two columns wide, which makes it about as wide as it's tall.
 data Tile { text: Str, ink: Rgb, paper: Rgb }
@@ -25,26 +25,32 @@ table symbol(kind: LandmarkKind) -> Str {
   :gatepost => "╥ "
 }
 
-pub fn draw(edit frame: Frame, current: Game, note: Note?, has_color: Bool) {
+pub fn draw(edit frame: Frame, current: Game, note: Note?, has_color: Bool, scheme: Scheme) {
   (across, down) = (frame.columns / 2, frame.rows)
   corner = current.at.minus(Point { x: across / 2, y: down / 2 })
   for y in 0..down {
     for x in 0..across {
-      tile = tile_at(current, note, corner.plus(Point { x, y }))
+      tile = tile_at(current, note, corner.plus(Point { x, y }), scheme)
       style = Style { color: tile.ink.color(), background: tile.paper.color() }
       frame.put(2 * x, y, tile.text, if has_color { style } else { palette.plain })
     }
   }
 }
 
-fn tile_at(current: Game, note: Note?, square: Point) -> Tile {
+fn tile_at(current: Game, note: Note?, square: Point, scheme: Scheme) -> Tile {
   if not square.is_in_parish() {
     text = if palette.speckle(square) < 0.4 { "♣♣" } else { "::" }
-    return Tile { text, ink: palette.foliage, paper: palette.foliage.darker(0.4) }
+
+    // The flat scheme has no green that's darker than its foliage.
+    if scheme is :flat {
+      return Tile { text, ink: scheme.hedge, paper: scheme.foliage }
+    }
+
+    return Tile { text, ink: scheme.foliage, paper: scheme.foliage.darker(0.4) }
   }
 
   land = current.land()
-  paper = palette.ground_color(land, square, current.week)
+  paper = palette.ground_color(land, square, current.week, scheme)
   has_peg = current.pegs.has(square)
   if square == current.at {
     return Tile {
@@ -69,7 +75,7 @@ fn tile_at(current: Game, note: Note?, square: Point) -> Tile {
       return Tile { text: symbol(landmark.kind), ink: palette.black, paper: palette.sighted }
     }
 
-    backing = if landmark.kind is :gatepost { paper } else { palette.foliage }
+    backing = if landmark.kind is :gatepost { paper } else { scheme.foliage }
     return Tile {
       text: symbol(landmark.kind),
       ink: palette.white.toward(paper, 0.2),
@@ -77,7 +83,9 @@ fn tile_at(current: Game, note: Note?, square: Point) -> Tile {
     }
   }
 
-  Tile { text: texture(land.cover_at(square), square), ink: paper.darker(0.25), paper }
+  cover = land.cover_at(square)
+  ink = if cover is :hedge and scheme is :flat { scheme.foliage } else { paper.darker(0.25) }
+  Tile { text: texture(cover, square), ink, paper }
 }
 
 fn texture(cover: Cover, square: Point) -> Str {
@@ -105,8 +113,8 @@ pub fn whereabouts(current: Game) -> Text {
 }
 
 // A square looks the same on foot whatever is buried, and whatever has been sketched.
-pub proof fn tiles_hide_marks(a: Game, b: Game, note: Note?, square: Point) {
+pub proof fn tiles_hide_marks(a: Game, b: Game, note: Note?, square: Point, scheme: Scheme) {
   require identical(a.land(), b.land()), a.week == b.week, a.at == b.at, a.pegs == b.pegs
 
-  claim identical(tile_at(a, note, square), tile_at(b, note, square))
+  claim identical(tile_at(a, note, square, scheme), tile_at(b, note, square, scheme))
 }

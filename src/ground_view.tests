@@ -29,7 +29,7 @@ test "on foot, marks that have been noted and sketched look like any other crop"
     if square == state.game.at or site.land.landmark_at(square) is not none { continue }
     :crop(crop) = site.land.cover_at(square) else continue
     [left, right] = cells_of(cells, state, square)
-    paper = palette.ground_color(site.land, square, week)
+    paper = palette.ground_color(site.land, square, week, :true_color)
     expect stalks(crop).has("{left.letter}{right.letter}")
     expect left.style == Style { color: paper.darker(0.25).color(), background: paper.color() }
     if state.game.sketch.has(square) { marks += 1 }

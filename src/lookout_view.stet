@@ -5,9 +5,9 @@ import ./app { App }
 import ./camera { Camera }
 import ./game { Game }
 import ./grid { Point }
-import ./land { Viewpoint }
-import ./palette { Rgb }
-import ./picture { Ink, Picture, Pixel }
+import ./land { Viewpoint, plainly_damp }
+import ./palette { Rgb, Scheme }
+import ./picture { Picture, Pixel }
 import ./sprites
 
 const caption_rows = 2
@@ -24,7 +24,7 @@ pub fn draw(edit frame: Frame, state: App, viewpoint: Viewpoint) {
   foot = state.game.land().foot_of(viewpoint)
   (width, height) = (F64(canvas.width), F64(canvas.height))
   lens = Camera.aim(foot, viewpoint.facing, state.crosshair, state.zoom, width, height)
-  draw_ground(edit canvas, lens, state.game, viewpoint)
+  draw_ground(edit canvas, lens, state.game, viewpoint, state.scheme)
   if state.offered_line() is some(line) { draw_line(edit canvas, lens, line) }
   draw_standing_things(edit canvas, lens, state, viewpoint)
   canvas.paint(edit frame, 0, 0, state.has_color)
@@ -33,44 +33,53 @@ pub fn draw(edit frame: Frame, state: App, viewpoint: Viewpoint) {
   draw_caption(edit frame, state, viewpoint)
 }
 
-fn square_pixel(current: Game, viewpoint: Viewpoint, square: Point) -> Pixel {
+fn square_pixel(current: Game, viewpoint: Viewpoint, square: Point, scheme: Scheme) -> Pixel {
   claim if current.lookout == viewpoint {
     (result.ink is :pale_mark) == (current.visible_mark(square) == :pale)
       and (result.ink is :green_mark) == (current.visible_mark(square) == :green)
   }
 
   land = current.land()
-  ground = palette.ground_color(land, square, current.week)
+  ground = palette.ground_color(land, square, current.week, scheme)
   if not land.is_in_sight(viewpoint, square) {
-    return Pixel { color: ground.toward(haze, 0.45), ink: picture.cover_ink(land.cover_at(square)) }
+    color = scheme.fit(ground.toward(haze, 0.45))
+    return Pixel { color, ink: picture.cover_ink(land.cover_at(square)) }
   }
 
   match current.visible_mark(square) {
-    some(:pale) => Pixel { color: ground.toward(palette.pale_mark, 0.9), ink: :pale_mark }
-    some(:green) => Pixel { color: ground.toward(palette.green_mark, 0.9), ink: :green_mark }
+    some(:pale) => Pixel { color: palette.mark_color(:pale, ground, scheme), ink: :pale_mark }
+    some(:green) => Pixel { color: palette.mark_color(:green, ground, scheme), ink: :green_mark }
     none => Pixel { color: ground, ink: picture.cover_ink(land.cover_at(square)) }
   }
 }
 
-fn draw_ground(edit canvas: Picture, lens: Camera, current: Game, viewpoint: Viewpoint) {
-  pixels = grid.all_squares().map(square => square_pixel(current, viewpoint, square))
+fn draw_ground(
+  edit canvas: Picture,
+  lens: Camera,
+  current: Game,
+  viewpoint: Viewpoint,
+  scheme: Scheme,
+) {
+  pixels = grid.all_squares().map(square => square_pixel(current, viewpoint, square, scheme))
   for y in 0..canvas.height {
     for x in 0..canvas.width {
-      var color = palette.black, ink = Ink.blank
+      var blend = palette.black, chief = Pixel { color: palette.black, ink: :blank }
       for i, (dx, dy) in samples {
-        seen = pixel_seen(lens, pixels, F64(x) + dx, F64(y) + dy)
-        color = color.toward(seen.color, 1.0 / F64(i + 1))
-        if Int(seen.ink) > Int(ink) { ink = seen.ink }
+        seen = pixel_seen(lens, pixels, F64(x) + dx, F64(y) + dy, scheme)
+        blend = blend.toward(seen.color, 1.0 / F64(i + 1))
+        if Int(seen.ink) >= Int(chief.ink) { chief = seen }
       }
 
-      canvas.set(x, y, Pixel { color, ink })
+      // With 256 colors, a blend could lose a thin mark, or make a hedge's edge look like one.
+      canvas.set(x, y, if scheme is :flat { chief } else { Pixel { ..chief, color: blend } })
     }
   }
 }
 
-fn pixel_seen(lens: Camera, pixels: [Pixel], x: F64, y: F64) -> Pixel {
+fn pixel_seen(lens: Camera, pixels: [Pixel], x: F64, y: F64, scheme: Scheme) -> Pixel {
   square = lens.square_at(x, y) else return Pixel { color: sky_color(lens, x, y), ink: :blank }
   if square.is_in_parish() { return pixels[square.index()] }
+  if scheme is :flat { return Pixel { color: scheme.foliage, ink: :blank } }
   woods = palette.woods.darker(0.25 * palette.speckle(square))
   Pixel { color: woods.toward(haze, (lens.depth(square) / 250.0).clamp(0.0, 1.0)), ink: :blank }
 }
@@ -107,10 +116,18 @@ fn draw_standing_things(edit canvas: Picture, lens: Camera, state: App, viewpoin
     color = if is_sighted {
       palette.sighted
     } else {
-      sprites.usual_color(landmark.kind).toward(haze, hazing)
+      sprites.usual_color(landmark.kind, state.scheme).toward(haze, hazing)
     }
 
-    sprites.draw_landmark(edit canvas, landmark.kind, color, x, y, lens.scale_at(landmark.at))
+    sprites.draw_landmark(
+      edit canvas,
+      landmark.kind,
+      color,
+      x,
+      y,
+      lens.scale_at(landmark.at),
+      state.scheme,
+    )
   }
 }
 
@@ -178,7 +195,7 @@ fn describe(current: Game, viewpoint: Viewpoint, square: Point) -> Text {
     (:crop(crop), some(:pale)) => "A pale mark in the {crop.title}: a wall"
     (:crop(crop), some(:green)) => "A green mark in the {crop.title}: a ditch"
     (:crop(crop), none) => {
-      damp = if land.dampness_at(square) >= 10 { " on damp ground" } else { "" }
+      damp = if land.dampness_at(square) >= plainly_damp { " on damp ground" } else { "" }
       showing = if crop.week is some(week) { "week {week}" } else { "never shows marks" }
       "Plain {crop.title}{damp} ({showing})"
     }

@@ -5,7 +5,7 @@ import ./crops { Crop }
 import ./game { Game }
 import ./grid { Point, Rect }
 import ./land { Viewpoint }
-import ./palette
+import ./palette { Scheme }
 import ./picture { Picture, Pixel }
 import ./gauge_view
 
@@ -44,21 +44,21 @@ pub fn draw_help(edit frame: Frame) {
 // This includes the margins on both sides of the map.
 const legend_columns = 37
 
-pub fn draw_map(edit frame: Frame, current: Game, has_color: Bool) {
+pub fn draw_map(edit frame: Frame, current: Game, has_color: Bool, scheme: Scheme) {
   is_roomy = frame.columns >= grid.width + legend_columns and frame.rows > grid.height / 2
   shrink = if is_roomy { 1 } else { 2 }
   land = current.land()
   var canvas = Picture.new(grid.width / shrink, grid.height / shrink / 2, palette.black)
   for square in grid.all_squares().sorted_by(each => land.cover_at(each) is not :crop(_)) {
     cover = land.cover_at(square)
-    color = palette.ground_color(land, square, current.week)
+    color = palette.ground_color(land, square, current.week, scheme)
     ink = if cover is :crop(_) { picture.Ink.blank } else { picture.cover_ink(cover) }
     canvas.set(square.x / shrink, square.y / shrink, Pixel { color, ink })
   }
 
   canvas.paint(edit frame, 1, 1, has_color)
   for field in land.fields {
-    paper = palette.crop_color(field.crop, current.week)
+    paper = palette.crop_color(field.crop, current.week, scheme)
     pin(edit frame, field.center, shrink, field.crop.title, palette.label(paper))
   }
 
@@ -71,7 +71,7 @@ pub fn draw_map(edit frame: Frame, current: Game, has_color: Bool) {
   }
 
   pin(edit frame, current.at, shrink, "@", palette.label(palette.white))
-  draw_legend(edit frame, canvas.width + 3, current)
+  draw_legend(edit frame, canvas.width + 3, current, scheme)
 }
 
 fn pin(edit frame: Frame, square: Point, shrink: Int, text: Str, style: Style) {
@@ -79,12 +79,12 @@ fn pin(edit frame: Frame, square: Point, shrink: Int, text: Str, style: Style) {
   frame.put(1 + column, 1 + square.y / shrink / 2, text, style)
 }
 
-fn draw_legend(edit frame: Frame, column: Int, current: Game) {
+fn draw_legend(edit frame: Frame, column: Int, current: Game, scheme: Scheme) {
   frame.put(column, 1, "When marks show", palette.heading)
   for i, crop in Crop.all {
     when = if crop.week is some(week) { "week {week}" } else { "never" }
     style = if crop.week == current.week { palette.good } else { palette.plain }
-    frame.put(column, 2 + i, "  ", palette.label(palette.crop_color(crop, current.week)))
+    frame.put(column, 2 + i, "  ", palette.label(palette.crop_color(crop, current.week, scheme)))
     frame.put(column + 3, 2 + i, "{crop.title.pad_end(9)}{when}", style)
   }
 

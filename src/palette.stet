@@ -1,6 +1,6 @@
 // The colors of the parish as the summer goes on.
 import extra/tui { Color, Style }
-import ./crops { Crop, Week }
+import ./crops { Crop, Mark, Week }
 import ./grid { Point }
 import ./land { Land }
 
@@ -26,20 +26,38 @@ pub fn Rgb.color(self) -> Color { :rgb(channel(@red), channel(@green), channel(@
 
 fn channel(value: F64) -> u8 { u8(value.round().to_int_clamped(0, 255)) }
 
+// A terminal with 256 colors shows the nearest that it has. That turns faint shading into blotches,
+// and a dull green into gray, so the flat scheme has no shading and uses the terminal's own colors.
+pub table Scheme | hedge: Rgb    | foliage: Rgb  | bark: Rgb     | shading: F64 {
+  true_color     | hex(0x35492a) | hex(0x1f3d24) | hex(0x4a3420) | 1.0
+  flat           | hex(0x5f8700) | hex(0x005f00) | hex(0x5f5f00) | 0.0
+}
+
+// Leaves true color as it is. For the flat scheme, it's the nearest in the terminal's color cube.
+pub fn Scheme.fit(self, color: Rgb) -> Rgb {
+  if self is :true_color { return color }
+  Rgb { red: cube_level(color.red), green: cube_level(color.green), blue: cube_level(color.blue) }
+}
+
+fn cube_level(value: F64) -> F64 {
+  if value < 47.5 {
+    0.0
+  } else {
+    95.0 + 40.0 * ((value - 95.0) / 40.0).round().clamp(0.0, 4.0)
+  }
+}
+
 pub const black = hex(0x000000)
 pub const white = hex(0xffffff)
-pub const hedge = hex(0x35492a)
-pub const foliage = hex(0x1f3d24)
 pub const woods = hex(0x465c3c)
 pub const peg = hex(0xe0301e)
 pub const sighted = hex(0x30e0ff)
-pub const pale_mark = hex(0xfff3bd)
-pub const green_mark = hex(0x17753a)
 
 const water = hex(0x4f8fbf)
 pub const turf = hex(0x86a86a)
 const track = hex(0x9a8058)
 const rushes = hex(0x4f8a72)
+const flat_damp = hex(0x5fafaf)
 
 pub const plain = Style {}
 pub const faint = Style { dim: true }
@@ -60,23 +78,41 @@ table shades(crop: Crop) -> (Int, Int) {
 }
 
 // A crop is just turning in the week that it shows marks, and is ripe two weeks later.
-pub fn crop_color(crop: Crop, week: Week) -> Rgb {
+pub fn crop_color(crop: Crop, week: Week, scheme: Scheme) -> Rgb {
   (young, ripe) = shades(crop)
   weeks_ripening = week - (crop.week else crops.last_week - 1)
-  hex(young).toward(hex(ripe), (0.2 + 0.4 * F64(weeks_ripening)).clamp(0.0, 1.0))
+  scheme.fit(hex(young).toward(hex(ripe), (0.2 + 0.4 * F64(weeks_ripening)).clamp(0.0, 1.0)))
+}
+
+// Flat damp is one bluish patch, since rings of darker shades would look like a ring ditch.
+fn dampened(dry: Rgb, dampness: Int, scheme: Scheme) -> Rgb {
+  match scheme {
+    :true_color => dry.toward(rushes, F64(dampness) / 90.0)
+    :flat => if dampness < land.plainly_damp { dry } else { dry.toward(flat_damp, 0.55) }
+  }
+}
+
+// What a mark looks like, in a crop of this color.
+pub fn mark_color(mark: Mark, crop: Rgb, scheme: Scheme) -> Rgb {
+  match (scheme, mark) {
+    (:true_color, :pale) => crop.toward(hex(0xfff3bd), 0.9)
+    (:true_color, :green) => crop.toward(hex(0x17753a), 0.9)
+    (:flat, :pale) => hex(0xffffaf)
+    (:flat, :green) => hex(0x00875f)
+  }
 }
 
 // What a square looks like without any mark.
-pub fn ground_color(land: Land, square: Point, week: Week) -> Rgb {
+pub fn ground_color(land: Land, square: Point, week: Week, scheme: Scheme) -> Rgb {
   base = match land.cover_at(square) {
-    :crop(crop) => crop_color(crop, week).toward(rushes, F64(land.dampness_at(square)) / 90.0)
-    :hedge => hedge
+    :crop(crop) => dampened(crop_color(crop, week, scheme), land.dampness_at(square), scheme)
+    :hedge => scheme.hedge
     :gate => track
     :pond => water
     :hill => turf
   }
 
-  base.darker(0.05 * speckle(square))
+  scheme.fit(base.darker(0.05 * scheme.shading * speckle(square)))
 }
 
 // A fixed number from 0 to 1 for each square, which gives the ground some texture.

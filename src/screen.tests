@@ -96,7 +96,7 @@ pub fn rounded_to_256(frame: Frame) -> Cells {
 }
 
 // The game as main sets it up for a terminal with 256 colors.
-pub fn with_256_colors(take state: App) -> App { state }
+pub fn with_256_colors(take state: App) -> App { App { ..state, scheme: :flat } }
 
 // Checks each color that's seen against those that came before it.
 pub type ColorCheck { plain_crops: Map<Crop, Color> = Map(), pub readonly greens: Int = 0 }

@@ -1,15 +1,14 @@
 // Things that stand up from the ground. Each stands on (x, y), with `scale` pixels to a pace.
 import ./land { LandmarkKind, Viewpoint }
-import ./palette { Rgb }
+import ./palette { Rgb, Scheme }
 import ./picture { Picture, Pixel }
 
-const trunk = Pixel { color: palette.hex(0x4a3420), ink: :post }
 const stone = Pixel { color: palette.hex(0x9c968a), ink: :building }
 const slate = Pixel { color: palette.hex(0x4c5260), ink: :building }
 const sail = Pixel { color: palette.white, ink: :building }
 
-pub fn usual_color(kind: LandmarkKind) -> Rgb {
-  if kind is :gatepost { palette.hex(0x8a4a2c) } else { palette.foliage }
+pub fn usual_color(kind: LandmarkKind, scheme: Scheme) -> Rgb {
+  if kind is :gatepost { palette.hex(0x8a4a2c) } else { scheme.foliage }
 }
 
 pub fn draw_landmark(
@@ -19,16 +18,18 @@ pub fn draw_landmark(
   x: F64,
   y: F64,
   scale: F64,
+  scheme: Scheme,
 ) {
-  leaves = Pixel { color, ink: :tree }
+  (leaves, trunk) = (Pixel { color, ink: :tree }, Pixel { color: scheme.bark, ink: :post })
   if kind is not :gatepost {
     canvas.fill_box(x, y, 0.3 * scale, scale, if scale < 1.2 { leaves } else { trunk })
   }
 
   match kind {
     :gatepost => canvas.fill_box(x, y, 0.4 * scale, 1.3 * scale, Pixel { color, ink: :post })
-    :tree => canvas.fill_oval(x, y - 1.3 * scale, 0.95 * scale, 0.8 * scale, leaves)
-    :poplar => canvas.fill_oval(x, y - 1.6 * scale, 0.5 * scale, 1.25 * scale, leaves)
+    :tree => canvas.fill_oval(x, y - 1.3 * scale, 0.95 * scale, 0.8 * scale, leaves, scheme.shading)
+    :poplar =>
+      canvas.fill_oval(x, y - 1.6 * scale, 0.5 * scale, 1.25 * scale, leaves, scheme.shading)
   }
 }
 

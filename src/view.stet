@@ -97,7 +97,7 @@ fn draw_body(edit frame: Frame, state: App) {
 
   match (state.page, state.game.lookout) {
     (some(:help), _) => pages.draw_help(edit frame)
-    (some(:map), _) => pages.draw_map(edit frame, state.game, state.has_color)
+    (some(:map), _) => pages.draw_map(edit frame, state.game, state.has_color, state.scheme)
     (some(:sketch), _) => pages.draw_sketch(edit frame, state)
     (none, some(viewpoint)) => lookout_view.draw(edit frame, state, viewpoint)
     (none, none) => draw_on_foot(edit frame, state)
@@ -107,7 +107,7 @@ fn draw_body(edit frame: Frame, state: App) {
 fn draw_on_foot(edit frame: Frame, state: App) {
   split = Size(frame.columns - gauge_view.columns)
   var fields = Frame.new((split, frame.rows)), panel = Frame.new((gauge_view.columns, frame.rows))
-  ground_view.draw(edit fields, state.game, state.selected_note(), state.has_color)
+  ground_view.draw(edit fields, state.game, state.selected_note(), state.has_color, state.scheme)
   gauge_view.draw(edit panel, state)
   frame.put_frame(0, 0, fields)
   frame.put_frame(split, 0, panel)
