@@ -149,3 +149,40 @@ test "the help is whole at 80 by 24, with its twelve corners and its keys" {
     expect page.words().has(key)
   }
 }
+
+// A run of letters on the map, and the cell where it starts.
+data Word { text: Text, column: Int, row: Int }
+
+// The map's rows, as they're drawn in letters.
+fn map_rows(state: App, size: (Int, Int), shrink: Int) -> List<Text> {
+  var reading = App { ..state, page: :map, has_color: false }
+  lines = type_keys(edit reading, "", size).text().lines().map(line => line.pad_end(size.0))
+  lines[2..2 + grid.height / shrink / 2].map(line => Text(line[1..1 + grid.width / shrink]))
+}
+
+fn words_in(rows: [Text]) -> List<Word> {
+  var words = List<Word>()
+  for row, line in rows {
+    var column = 0
+    for run in line.bytes.chunks_by(letter => letter is 'a'..='z') {
+      if run[0] is 'a'..='z' { words.push(Word { text: run.utf8_lossy(), column, row }) }
+      column += run.size
+    }
+  }
+
+  words
+}
+
+test "the small maps of parishes 1, 3 and 22 have 20 whole names, and their pins haven't moved" {
+  (number, pins) = each(
+    (1, [(19, 0), (40, 9), (18, 15), (1, 9)]),
+    (3, [(19, 0), (40, 9), (22, 15), (1, 6)]),
+    (22, [(22, 0), (40, 10), (25, 15), (1, 7)]),
+  )
+  rows = map_rows(playing(number), (80, 24), 2)
+  words = words_in(rows)
+  expect words.filter(word => Crop.from_name(word.text) is none) == [] and words.size == 20
+
+  // The player starts in the church's cell, and hides its number.
+  for i, (column, row) in pins { expect rows[row][column] == "12@4"[i] }
+}
