@@ -1,4 +1,5 @@
 import random
+import ./land { Field, Land }
 import ./parish { Parish }
 import ./screen { Cells, ColorCheck, playing, type_keys, with_first_corner_noted }
 
@@ -185,4 +186,79 @@ test "the small maps of parishes 1, 3 and 22 have 20 whole names, and their pins
 
   // The player starts in the church's cell, and hides its number.
   for i, (column, row) in pins { expect rows[row][column] == "12@4"[i] }
+}
+
+fn cell_showing(square: Point, shrink: Int) -> (Int, Int) {
+  (square.x / shrink, square.y / (2 * shrink))
+}
+
+// The field whose crop covers most of each cell, for the cells that have one.
+fn fields_by_cell(land: Land, shrink: Int) -> Map<(Int, Int), Field> {
+  var counts = Map<((Int, Int), Field), Int>()
+  for square in grid.all_squares().filter(each => land.cover_at(each) is :crop(_)) {
+    field = land.fields.min_by(each => each.center.squared_distance(square)) else panic("no fields")
+    counts.increment((cell_showing(square, shrink), field))
+  }
+
+  Map.of_pairs(counts.filter_map((key, count) => if count > shrink * shrink { key } else { none }))
+}
+
+// The field that a word's middle letter is over, or both of its middle letters.
+fn field_under(word: Word, fields: Map<(Int, Int), Field>) -> Field? {
+  left = try fields.get((word.column + (word.text.size - 1) / 2, word.row))
+  right = try fields.get((word.column + word.text.size / 2, word.row))
+  if left == right { left } else { none }
+}
+
+// Checks every name and pin on the map, and returns how many names there are.
+fn check_map(state: App, size: (Int, Int), shrink: Int) -> Int {
+  (land, rows) = (state.game.land(), map_rows(state, size, shrink))
+  var pins = Map.of(state.game.pegs, peg => (cell_showing(peg, shrink), u8('P')))
+  for i, viewpoint in Viewpoint.all {
+    pins[cell_showing(land.foot_of(viewpoint), shrink)] = "1234"[i]
+  }
+
+  pins[cell_showing(state.game.at, shrink)] = '@'
+  for (column, row), letter in pins { expect rows[row][column] == letter }
+
+  // Two names that touched would be read as one word.
+  fields = fields_by_cell(land, shrink)
+  var named = Set<Field>()
+  for word in words_in(rows) {
+    expect field_under(word, fields) is some(field)
+      and word.text == field.crop.title
+      and named.add(field)
+  }
+
+  // Wherever a missing name might have gone, a pin is in the way.
+  for field in land.fields.filter(each => not named.has(each)) {
+    text = field.crop.title
+    for row, line in rows {
+      for column in 0..=line.size - text.size {
+        if field_under(Word { text, column, row }, fields) != field { continue }
+        expect pins.any((cell, _) => cell.1 == row and column <= cell.0 < column + text.size)
+      }
+    }
+  }
+
+  named.size
+}
+
+test "at either size of map, every field has its whole name over it" {
+  set_time_limit(120s)
+  state = playing(each(1..=100))
+  expect check_map(state, (80, 24), 2) == 20 and check_map(state, (130, 40), 1) == 20
+}
+
+test "names make way for pegs and the player, and are left out only for want of a place" {
+  set_time_limit(120s)
+  number = each(1..=40)
+  var state = playing(number), rng = random.new(number)
+  field = rng.choice(state.game.land().fields) else panic("no fields")
+  crowded = Rect.around(field.center, 6).squares().filter(square => square.is_in_parish())
+  for square in rng.sample(crowded, 12) {
+    state.game.walk_to(square)
+    _ = (check_map(state, (80, 24), 2), check_map(state, (130, 40), 1))
+    state.game.toggle_peg()
+  }
 }
