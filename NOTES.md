@@ -24,6 +24,7 @@ None.
 - A line's two landmarks are on the same side of the mark, within 24 paces of it. It can be noted only if it runs away from the viewpoint at least as much as across.
 - A mark keeps two lines, and a third replaces the oldest. Notes stay good after their marks have faded.
 - Following a gauge's arrow always ends IN LINE, though it may cross a slanting line on the way. With two lines the arrows lead toward the mark. With one they lead away from the landmarks, and don't give the mark's place away.
+- On the map, a name's middle letter (or both, if it has two) is in a cell that's mostly its own field's crop. Names in a row are at least a cell apart, and move out of the way of viewpoints' numbers, pegs and `@`. One is left out only if no arrangement has room for it.
 - Noting a line sketches the marks within 7 squares. The sketch shows no hedges, pegs or player. If it doesn't all fit, it slides to show the chosen mark.
 - From a viewpoint, `g` goes to the noted mark on the crosshair's own square, even a faded one, and that becomes the chosen mark. Otherwise it goes to the chosen mark, which is the one last noted, gone to or picked with Tab. If there's too little daylight for the walk, the chosen mark stays as it was.
 - Each week has nine hours of daylight. A step takes 1 minute, or 5 into a hedge or a pond. Going to a viewpoint or a landmark takes 1 for each pace, a climb 15, a note 10 and a peg 5.

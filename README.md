@@ -103,6 +103,8 @@ most of the other tests of screens and keys. At 256 colors, the tests read the c
 terminal is sent. They check that crops are flat, that hedges, trees and woods are green, and that
 both kinds of mark stand out from each crop in its week.
 
+The map's names are only tested: at both sizes in 100 parishes, and among pegs in 40.
+
 ## The code
 
 | In src/ | What's there |
@@ -111,4 +113,4 @@ both kinds of mark stand out from each crop in its week.
 | alignment, score, game | The rules of play |
 | app, view, main | The interface's state, its keys and layout, and the terminal |
 | ground_view, gauge_view, lookout_view, pages, results_view | The screens |
-| camera, picture, sprites, palette | Drawing |
+| camera, picture, sprites, palette, map_names | Drawing |

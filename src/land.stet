@@ -136,7 +136,7 @@ fn sow_fields(edit rng: Rng, heart: Point) -> List<Field> {
 }
 
 // A square belongs to the field whose center is nearest, so hedges run at all angles, unlike walls.
-fn Land.field_index(self, square: Point) -> Int {
+pub fn Land.field_index(self, square: Point) -> Int {
   @fields.find_min_by(field => field.center.squared_distance(square)) else panic("no fields")
 }
 

@@ -5,7 +5,8 @@ import ./crops { Crop }
 import ./game { Game }
 import ./grid { Point, Rect }
 import ./land { Viewpoint }
-import ./palette { Scheme }
+import ./map_names
+import ./palette { Rgb, Scheme }
 import ./picture { Picture, Pixel }
 import ./gauge_view
 
@@ -57,26 +58,35 @@ pub fn draw_map(edit frame: Frame, current: Game, has_color: Bool, scheme: Schem
   }
 
   canvas.paint(edit frame, 1, 1, has_color)
-  for field in land.fields {
-    paper = palette.crop_color(field.crop, current.week, scheme)
-    pin(edit frame, field.center, shrink, field.crop.title, palette.label(paper))
+  pins = pins_for(current)
+  for name in map_names.lay_out(land, shrink, pins.map(pin => map_names.cell_of(pin.at, shrink))) {
+    paper = palette.crop_color(name.crop, current.week, scheme)
+    frame.put(1 + name.start.x, 1 + name.start.y, name.crop.title, palette.label(paper))
   }
 
-  for peg in current.pegs {
-    pin(edit frame, peg, shrink, "P", palette.label(palette.peg))
+  for pin in pins {
+    cell = map_names.cell_of(pin.at, shrink)
+    frame.put(1 + cell.x, 1 + cell.y, pin.letter, palette.label(pin.paper))
   }
 
-  for i, viewpoint in Viewpoint.all {
-    pin(edit frame, land.foot_of(viewpoint), shrink, "{i + 1}", palette.label(palette.sighted))
-  }
-
-  pin(edit frame, current.at, shrink, "@", palette.label(palette.white))
   draw_legend(edit frame, canvas.width + 3, current, scheme)
 }
 
-fn pin(edit frame: Frame, square: Point, shrink: Int, text: Str, style: Style) {
-  column = (square.x / shrink - text.size / 2).clamp(0, grid.width / shrink - text.size)
-  frame.put(1 + column, 1 + square.y / shrink / 2, text, style)
+data Pin { at: Point, letter: Text, paper: Rgb }
+
+// Where two share a cell, the later one shows.
+fn pins_for(current: Game) -> List<Pin> {
+  var pins = current.pegs.map(peg => Pin { at: peg, letter: "P", paper: palette.peg })
+  for i, viewpoint in Viewpoint.all {
+    pins.push(Pin {
+      at: current.land().foot_of(viewpoint),
+      letter: "{i + 1}",
+      paper: palette.sighted,
+    })
+  }
+
+  pins.push(Pin { at: current.at, letter: "@", paper: palette.white })
+  pins
 }
 
 fn draw_legend(edit frame: Frame, column: Int, current: Game, scheme: Scheme) {
