@@ -29,7 +29,7 @@ pub fn lay_out(land: Land, shrink: Int, pins: [Point]) -> List<Name> {
     List.filled_by(land.fields.size, i => places_for(land.fields[i], crop_squares[i], shrink, pins))
   var left_out = 0
   loop {
-    if arrange(choices, left_out) is some(names) { return names }
+    if arrange(copy choices, left_out) is some(names) { return names }
     left_out += 1
   }
 }
@@ -60,15 +60,15 @@ fn places_for(
 
 // Picks a place from each list, apart from at most `left_out` of them, so that no two touch. The
 // shortest list goes first, so the search seldom has to go back.
-fn arrange(choices: [List<Name>], left_out: Int) -> List<Name>? {
+fn arrange(take choices: List<List<Name>>, left_out: Int) -> List<Name>? {
   shortest = choices.find_min_by(places => places.size) else return []
-  others = choices[..shortest] + choices[shortest + 1..]
-  for name in choices[shortest] {
-    remaining = others.map(places => places.filter(place => not place.touches(name)))
+  candidates = choices.remove(shortest)
+  for name in candidates {
+    remaining = choices.map(places => places.filter(place => not place.touches(name)))
     if arrange(remaining, left_out) is some(names) { return names + [name] }
   }
 
-  if left_out == 0 { none } else { arrange(others, left_out - 1) }
+  if left_out == 0 { none } else { arrange(choices, left_out - 1) }
 }
 
 fn oats_at(columns: [Int]) -> List<Name> {
@@ -81,6 +81,6 @@ test "a name gives up its best place if another would be left with none" {
 }
 
 test "of two names that need the same place, one is left out" {
-  choices = [oats_at([0]), oats_at([4]), oats_at([9])]
+  choices: List<List<Name>> = [oats_at([0]), oats_at([4]), oats_at([9])]
   expect arrange(choices, 0) is none and arrange(choices, 1)?.size == 2
 }
