@@ -10,7 +10,8 @@ the middle of the largest room.
     tmp/main 1      # parish 1, which is the same every time
 
 It needs a terminal of at least 80 by 24, and looks better on a larger one with true color. With
-fewer than 256 colors, or with `NO_COLOR` set, it draws in letters: `#` is a wall and `o` a ditch.
+256 colors its pictures are flat, with no shading in the fields. With fewer, or with `NO_COLOR` set,
+it draws in letters: `#` is a wall and `o` a ditch.
 
 ## Playing
 
@@ -65,6 +66,9 @@ Each proof is followed by where it stops.
   that show within 7 squares. The sketch has pale marks only over walls, and green ones only over
   ditches. Walking, climbing, waiting and digging leave your notes, sketch and pegs alone. Drawing
   the sketch is only tested.
+- **Going to a line.** If `g` takes you anywhere, it's to the chosen mark's first near landmark. From
+  a viewpoint, a noted mark under the crosshair becomes the chosen one, and otherwise the choice
+  stays. A walk that's refused leaves it alone too. That `g` walks when it can is only tested.
 - **The clock.** Each week starts with nine hours, and no move wins time back. A step, a long walk,
   a climb, a note, a peg and the trench each take the time that NOTES.md gives, and are refused for
   want of daylight only if less than that is left. Which key makes which move is only tested.
@@ -84,8 +88,8 @@ These cover calls that return. It isn't proved that the program never panics.
 
 Each parish is checked as it's made, and drawn again unless every corner either can be fixed by two
 lines or lies between two corners that can, and the marks show the size and place of each room that
-juts out. It's only tested that no other villa fits the same marks, in 60 parishes, and that a good
-parish turns up quickly.
+juts out. It's only tested that no other villa with the help page's sizes fits the same marks, in 60
+parishes, and that a good parish turns up quickly.
 
 Having enough daylight is only tested too. Two scripted players get every point:
 
