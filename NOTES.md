@@ -14,6 +14,9 @@ None.
 8. In any colors, what looks like a mark is a mark, and a mark stands out from its crop.
 9. A crop's name on the map is whole, and names the field that it's on.
 10. The game itself tells me all that I need to know to solve a parish.
+11. The board plots a wall or a ditch exactly where I sketched one within 7 squares of a pegged mark, which is one with two lines and a peg exactly on it. It gives away nothing else that's buried.
+12. Drawing and rubbing out change only the drawing, and never my notes, pegs, daylight or score.
+13. In any colors, pencil work never looks like a wall, a ditch or a peg. At the ground's scale it never hides one.
 
 ## Other rules that a player would notice
 - Barley shows in week 1, peas in 2, wheat in 3, oats in 4 and beet in 5. Pasture and hedges never show, and nothing does in week 6.
@@ -27,11 +30,20 @@ None.
 - On the map, a name's middle letter (or both, if it has two) is in a cell that's mostly its own field's crop. Names in a row are at least a cell apart, and move out of the way of viewpoints' numbers, pegs and `@`. One is left out only if no arrangement has room for it.
 - Noting a line sketches the marks within 7 squares. The sketch shows no hedges, pegs or player. If it doesn't all fit, it slides to show the chosen mark.
 - From a viewpoint, `g` goes to the noted mark on the crosshair's own square, even a faded one, and that becomes the chosen mark. Otherwise it goes to the chosen mark, which is the one last noted, gone to or picked with Tab. If there's too little daylight for the walk, the chosen mark stays as it was.
-- Each week has nine hours of daylight. A step takes 1 minute, or 5 into a hedge or a pond. Going to a viewpoint or a landmark takes 1 for each pace, a climb 15, a note 10 and a peg 5.
+- The board opens at the ground's scale each time, with the pencil where the player stands. `b` also opens it from the map, the sketch and the help. It shows no marks' letters, and nothing says whether a guess is right.
+- At the ground's scale the board keeps the pencil in the middle. At the sketch's, the plotted walls are in the middle, until it has to slide to show 7 squares around the pencil.
+- A square of the board has room for two signs, taken in this order: `@`, a peg, a wall or ditch, the pencil, pencil work, a hedge. The pencil's square is always lit, and one with no room for its pencil work is underlined. At the sketch's scale, pencil work covers walls and ditches, but not pegs.
+- On the board, Tab goes to the oldest peg, or from a peg to the next oldest. A peg that's pulled up and put back is the newest. Tab and `z` keep an unfinished shape.
+- A room whose sides are both an even number of paces gets a dot, and a line never does. Finishing on the starting square draws nothing. There's no limit on shapes, and they stay all summer.
+- `x` drops an unfinished shape, and so does leaving the board. Otherwise `x` rubs out the newest shape whose line, outline or dot is under the pencil.
+- From the board, `g` comes down and walks to the pencil, and leaves the chosen mark alone. With too little daylight nothing changes, and the board stays open with any unfinished shape.
+- The board's other keys are the map's: `1` to `4` climb, `m`, `s` and `?` turn to their pages, `q` asks to quit, and the rest only close it.
+- Each week has nine hours of daylight. A step takes 1 minute, or 5 into a hedge or a pond. Going to a viewpoint, a landmark or the pencil takes 1 for each pace, a climb 15, a note 10 and a peg 5.
 - A walk with Shift stops at the first step that's refused, and keeps the steps before it.
-- Looking, coming down, pulling up a peg and choosing the trench take no time, so they can be done at dusk.
+- Looking, using the board, coming down, pulling up a peg and choosing the trench take no time, so they can be done at dusk.
 - A week passes only when the player asks, and they start the next where they stood.
 - There are twelve pegs. If the harvest comes with no trench dug, they're still scored.
+- On the results, a corner's sign covers no peg but the one that's exactly on it. If it would, the peg stays in its true place, and the sign moves to the nearest free cell, on the far side of the corner if it can.
 - The first week shows at least two of the villa's corners, but no more than two of the dining room's. Corners show in at least three different weeks, and at least one never shows.
 - The help is one page at 80 by 24. It has the villa's plan and sizes, the ditch's distance, a warning about ring ditches, and the keys. It also says that the back room is 5 paces or more from each end of the house, which a few parishes need.
 - There are no saved games. A parish's number brings back the same parish, from the start of the summer.
