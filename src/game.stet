@@ -306,6 +306,33 @@ pub fn Game.toggle_peg(edit self) {
   @pegs.push(here)
 }
 
+// A peg on a mark with one line doesn't count, since that would give the mark's place away.
+pub fn Game.is_pegged(self, note: Note) -> Bool {
+  note.second is not none and @pegs.has(note.mark())
+}
+
+// What the drawing board shows of the sketch. A pegged mark ties what's around it to the ground.
+pub fn Game.plotted(self, square: Point) -> Mark? {
+  spec is_near_pegged_mark = any note in @notes {
+    mark = note.first.mark
+    note.second is not none
+      and @pegs.has(mark)
+      and (square.x - mark.x).abs() <= 7
+      and (square.y - mark.y).abs() <= 7
+  }
+
+  claim result == if is_near_pegged_mark { @sketch.get(square) } else { none }
+
+  // Nobody is sent to peg out a wall that isn't there, or takes a ditch for one.
+  claim if result == :pale { @parish.remains_at(square) is :wall }
+  claim if result == :green { @parish.remains_at(square) is :ditch }
+
+  sketched = try @sketch.get(square)
+  is_placed =
+    @notes.any(note => note.mark().squares_to(square) <= sketch_reach and @is_pegged(note))
+  if is_placed { sketched } else { none }
+}
+
 // Choosing the trench takes no daylight, so running out of it never costs the player their dig.
 pub fn Game.dig(edit self) {
   claim succeeds == (old @ending is none and old @lookout is none)

@@ -184,6 +184,45 @@ fn peg_out(edit game: Game) {
   }
 }
 
+fn plotted_squares(game: Game) -> Set<Point> {
+  Set.of(grid.all_squares().filter(square => game.plotted(square) is not none))
+}
+
+fn sketched_near(game: Game, centers: [Point]) -> Set<Point> {
+  Set.of(game.sketch.keys()
+    .filter(square => { centers.any(center => Rect.around(center, 7).has(square)) }))
+}
+
+test "a mark with one line plots nothing, even with a peg on it" {
+  var game = Game.new(1)
+  line = first_line(edit game)
+  _ = game.note(line)
+  game.walk_to(line.mark)
+  game.toggle_peg()
+  expect plotted_squares(game).is_empty()
+}
+
+test "each pegged mark plots all weeks' sketches around it, until its own peg is pulled up" {
+  var game = Game.new(each(1..=5))
+  for _ in 1..crops.last_week {
+    survey(edit game)
+    peg_out(edit game)
+    game.wait_a_week()
+  }
+
+  expect game.pegs.size >= 6
+  while game.pegs.first() is some(oldest) {
+    expect plotted_squares(game) == sketched_near(game, game.pegs)
+    game.walk_to(oldest)
+    game.toggle_peg()
+  }
+
+  // A peg that's a pace out doesn't do.
+  game.walk_to(game.at.plus(Point { x: 1, y: 0 }))
+  game.toggle_peg()
+  expect plotted_squares(game).is_empty()
+}
+
 // This makes only the moves that keys do. summer.tests plays by the screen too, which is slower.
 test "a careful player can get every point before the harvest" {
   var game = Game.new(each(1..=60))
