@@ -1,5 +1,6 @@
 // The state of the interface, and what each command does to it.
 import ./alignment { Alignment, Note }
+import ./board { Board }
 import ./camera { Zoom }
 import ./game { Game }
 import ./grid { Heading, Point }
@@ -23,7 +24,7 @@ pub type Command =
   | yes
   | other
 
-pub type Page = help | map | sketch
+pub type Page = help | map | sketch | board
 
 // What can't be undone is asked about first.
 pub type Question = wait | dig | quit
@@ -43,6 +44,7 @@ pub data App {
   line_choice: Size = 0,
   // The position in the game's notes of the mark that's being looked for on the ground.
   selected: Size = 0,
+  board: Board = Board.new(),
   message: Text = "",
   has_quit: Bool = false,
 }
@@ -104,7 +106,7 @@ fn App.obey(edit self, command: Command) {
     :note => @note_line()
     :go_to_landmark => @go_to_landmark()
     :peg => @game.toggle_peg()
-    :open(page) => @page = page
+    :open(page) => @open(page)
     :dig => {
       @game.check_on_ground()
       @question = :dig
@@ -115,8 +117,15 @@ fn App.obey(edit self, command: Command) {
   }
 }
 
-// Any key closes a page. Returns true if the command should go on to have its usual effect.
+fn App.open(edit self, page: Page) {
+  @page = page
+  if page is :board { @board.open_at(@game.at) }
+}
+
+// Any key that a page has no use for closes it. Returns true if the command should go on to have
+// its usual effect.
 fn App.leaves_page(edit self, page: Page, command: Command) -> Bool {
+  if page is :board and @use_board(command) { return false }
   if page is :sketch and command is :next {
     @select_next_mark()
     return false
@@ -129,6 +138,16 @@ fn App.leaves_page(edit self, page: Page, command: Command) -> Bool {
     :climb(_) | :quit => true
     else => false
   }
+}
+
+// Returns false if the command isn't one of the board's.
+fn App.use_board(edit self, command: Command) -> Bool {
+  match command {
+    :move(arrow, paces) => for _ in 0..paces { @board.move_pencil(arrow) }
+    else => return false
+  }
+
+  true
 }
 
 // The arrows move the player on the ground, and the crosshair from a viewpoint.

@@ -2,6 +2,7 @@
 import extra/term_ui as ui
 import extra/tui { Frame, Key, Style }
 import ./app { App, Command }
+import ./board_view
 import ./game { Game }
 import ./gauge_view
 import ./grid { Heading }
@@ -68,6 +69,7 @@ fn command_for(key: Key, has_shift: Bool) -> Command {
     :char('t') => :dig
     :char('m') => :open(:map)
     :char('s') => :open(:sketch)
+    :char('b') => :open(:board)
     :char('?') => :open(:help)
     :char('w') => :wait
     :char('q') => :quit
@@ -99,6 +101,7 @@ fn draw_body(edit frame: Frame, state: App) {
     (some(:help), _) => pages.draw_help(edit frame)
     (some(:map), _) => pages.draw_map(edit frame, state.game, state.has_color, state.scheme)
     (some(:sketch), _) => pages.draw_sketch(edit frame, state)
+    (some(:board), _) => board_view.draw(edit frame, state.game, state.board, state.has_color)
     (none, some(viewpoint)) => lookout_view.draw(edit frame, state, viewpoint)
     (none, none) => draw_on_foot(edit frame, state)
   }
@@ -141,6 +144,7 @@ fn key_help(state: App) -> Str {
   if state.game.ending is not none { return "q quit" }
   match (state.page, state.game.lookout) {
     (some(:sketch), _) => "Tab next mark  any other key closes this page"
+    (some(:board), _) => "1-4 climb a viewpoint  m map  s sketch  any other key closes the board"
     (some(_), _) => "1-4 climb a viewpoint  any other key closes this page"
     (none, some(_)) => "arrows aim  z zoom  Space note  Tab line  d down  1-4 climb  w week  ? help"
     (none, none) => "arrows walk  Tab mark  g go  p peg  t trench  m map  s sketch  w week  ? help"

@@ -1,0 +1,129 @@
+// The drawing board: the pegs and the sketch on one sheet, and a panel about the pencil's square.
+import extra/tui { Frame, Style }
+import ./board { Board }
+import ./game { Game }
+import ./grid { Point }
+import ./land { Cover }
+import ./palette { Rgb, hex }
+
+const panel_columns = 28
+
+// The board's colors are ones that a terminal with 256 has, so it needs only one scheme.
+const blank_paper = hex(0xffffd7)
+
+// What can be on a square, most important first. One that `fills` takes both of the square's cells
+// when it's alone there.
+table Sign | letter: Str | ink: Rgb      | paper: Rgb      | fills: Bool {
+  player   | "@"         | palette.black | palette.white   | false
+  peg      | "P"         | palette.white | palette.peg     | false
+  wall     | "#"         | hex(0xd7d7af) | hex(0x3a3a3a)   | true
+  ditch    | "o"         | hex(0xafffd7) | hex(0x00875f)   | true
+  pencil   | "+"         | palette.black | palette.sighted | false
+  hedge    | ":"         | hex(0x5f8700) | hex(0xafd787)   | true
+  outside  | "/"         | hex(0x9e9e9e) | hex(0xd0d0d0)   | true
+  blank    | " "         | palette.black | blank_paper     | true
+}
+
+fn Sign.style(self, has_color: Bool) -> Style {
+  if has_color { Style { color: @ink.color(), background: @paper.color() } } else { palette.plain }
+}
+
+fn pencil_style(has_color: Bool) -> Style {
+  if has_color { Sign.pencil.style(has_color) } else { Style { reverse: true } }
+}
+
+pub fn draw(edit frame: Frame, current: Game, sheet: Board, has_color: Bool) {
+  split = Size(frame.columns - panel_columns)
+  var page = Frame.new((split, frame.rows))
+  draw_at_ground_scale(edit page, current, sheet, has_color)
+  frame.put_frame(0, 0, page)
+  draw_panel(edit frame, split + 2, current, sheet)
+}
+
+// In the order of `Sign.all`. There's always at least one.
+fn signs_at(current: Game, sheet: Board, square: Point) -> List<Sign> {
+  if not square.is_in_parish() { return [:outside] }
+  var signs = List<Sign>()
+  if square == current.at { signs.push(:player) }
+  if current.pegs.has(square) { signs.push(:peg) }
+  if current.plotted(square) is some(mark) {
+    signs.push(if mark is :pale { :wall } else { :ditch })
+  }
+
+  if square == sheet.pencil { signs.push(:pencil) }
+  if current.land().cover_at(square) is :hedge | :gate { signs.push(:hedge) }
+  if signs.is_empty() { [:blank] } else { signs }
+}
+
+fn draw_at_ground_scale(edit frame: Frame, current: Game, sheet: Board, has_color: Bool) {
+  (across, down) = (frame.columns / 2, frame.rows)
+  corner = sheet.pencil.minus(Point { x: across / 2, y: down / 2 })
+  for y in 0..down {
+    for x in 0..across {
+      signs = signs_at(current, sheet, corner.plus(Point { x, y }))
+      draw_square(edit frame, 2 * x, y, signs, has_color)
+    }
+  }
+}
+
+// A square is two cells wide, so it has room for its two most important signs.
+fn draw_square(edit frame: Frame, column: Int, row: Int, signs: [Sign], has_color: Bool) {
+  left = signs[0]
+  right = signs.get(1) else if left.fills { left } else { Sign.blank }
+  var styles = [left.style(has_color), right.style(has_color)]
+
+  // A pencil that there's no room for lights up a cell instead, but never a peg's.
+  if signs.find(:pencil) is some(place) {
+    styles[if place == 0 or (place > 1 and left is :player) { 0 } else { 1 }] =
+      pencil_style(has_color)
+  }
+
+  frame.put(column, row, left.letter, styles[0])
+  frame.put(column + 1, row, right.letter, styles[1])
+}
+
+const advice = """
+  Peg a mark with two lines
+  to plot your sketch here.
+  """
+
+const key_help = """
+  arrows move the pencil
+  Shift  five at a time
+  b      close the board
+  """
+
+fn draw_panel(edit frame: Frame, column: Int, current: Game, sheet: Board) {
+  frame.put(column, 0, "Drawing board, north up", palette.heading)
+  for row, line in advice.lines() { frame.put(column, 1 + row, line, palette.faint) }
+
+  frame.put(column, 4, "Under the pencil (+)", palette.heading)
+  for row, line in describe(current, sheet.pencil) {
+    frame.put(column, 5 + row, line, palette.plain)
+  }
+
+  minutes = current.at.steps_to(sheet.pencil)
+  frame.put(column, 9, "{minutes.with_noun("minute", "minutes")} to walk there", palette.plain)
+  for row, line in key_help.lines() { frame.put(column, 12 + row, line, Style { color: :cyan }) }
+}
+
+fn describe(current: Game, square: Point) -> List<Text> {
+  var lines: List<Text> = [describe_cover(current.land().cover_at(square))]
+  if current.plotted(square) is some(mark) {
+    lines.push(if mark is :pale { "a wall" } else { "a ditch" })
+  }
+
+  if current.pegs.has(square) { lines.push("your peg") }
+  lines
+}
+
+fn describe_cover(cover: Cover) -> Text {
+  match cover {
+    :crop(crop) =>
+      "{crop.title}, {if crop.week is some(week) { "week {week}" } else { "never shows" }}"
+    :hedge => "a hedge"
+    :gate => "a gate in the hedge"
+    :pond => "a pond"
+    :hill => "rough grass"
+  }
+}

@@ -1,0 +1,160 @@
+import ./app { App }
+import ./grid { Rect }
+import ./parish { Parish }
+import ./screen { Cell, Cells, playing, type_keys }
+
+// This leaves the player on mark A, pegged, at 11:31.
+const first_peg = "3zHHHhJJjjj 4 gkkhkp"
+
+type Look = true_color | with_256_colors | letters
+
+// Parish 1 after some keys, and its screen as the terminal shows it.
+data Seen { state: App, cells: Cells, text: Text }
+
+fn after(keys: Str, look: Look = :letters) -> Seen {
+  var state = App { ..playing(), has_color: look is not :letters }
+  if look is :with_256_colors { state = screen.with_256_colors(state) }
+  frame = type_keys(edit state, keys)
+  cells = if look is :with_256_colors { screen.rounded_to_256(frame) } else { Cells.of(frame) }
+  Seen { state, cells, text: frame.text() }
+}
+
+fn Seen.panel(self) -> Text {
+  @text.lines()[1..22].map(line => line.pad_end(80)).map(line => Text(line[52..])).join("\n")
+}
+
+// The squares that fit at the ground's scale, where the pencil is in the middle.
+fn Seen.squares(self) -> List<Point> {
+  corner = @state.board.pencil.minus(Point { x: 13, y: 10 })
+  Rect.between(corner, corner.plus(Point { x: 25, y: 20 })).squares()
+}
+
+fn Seen.cells_of(self, square: Point) -> [Cell; 2] {
+  offset = square.minus(@state.board.pencil)
+  (column, row) = (26 + 2 * offset.x, 11 + offset.y)
+  [@cells.at(column, row), @cells.at(column + 1, row)]
+}
+
+// The squares that show this letter, in paces east and south of the player.
+fn Seen.places_of(self, letter: Char) -> Set<Point> {
+  showing = @squares().filter(square => @cells_of(square).any(cell => cell.letter == letter))
+  Set.of(showing.map(square => square.minus(@state.game.at)))
+}
+
+fn paces(east: Int, south: Int) -> Point { Point { x: east, y: south } }
+
+fn run_of(from: Point, to: Point) -> List<Point> { Rect.between(from, to).squares() }
+
+// The walls that the first peg plots, apart from the one under the player and the peg.
+fn first_walls() -> Set<Point> {
+  Set.of(
+    run_of(paces(1, 0), paces(6, 0))
+      + run_of(paces(0, -1), paces(0, -7))
+      + run_of(paces(-7, -6), paces(4, -6))
+      + [paces(-4, -7)]
+  )
+}
+
+fn first_ditch() -> Set<Point> { Set.of(run_of(paces(-5, 3), paces(6, 3))) }
+
+test "the first peg plots the walls and the ditch around it, and nothing else" {
+  seen = after(first_peg + "b", each(Look.all))
+  expect seen.places_of('#') == first_walls() and seen.places_of('o') == first_ditch()
+  expect seen.places_of('@') == Set.of([paces(0, 0)]) and seen.places_of('P') == seen.places_of('@')
+  expect seen.places_of('A').is_empty() and seen.panel().contains("a wall")
+}
+
+test "pulling up the peg takes its walls off the board" {
+  seen = after(first_peg + "bbpb")
+  expect seen.places_of('#').is_empty() and seen.places_of('o').is_empty()
+  expect seen.places_of('P').is_empty() and not seen.panel().contains("wall")
+}
+
+test "a peg on a real corner plots nothing while its mark has one line" {
+  seen = after("3zHHHhJJjjj gkkhkpb")
+  expect Parish.generate(1).villa.corners().has(seen.state.game.at)
+  expect seen.places_of('P') == Set.of([paces(0, 0)])
+  expect seen.places_of('#').is_empty() and seen.places_of('o').is_empty()
+  expect not seen.panel().contains("wall")
+}
+
+test "what was sketched far from a pegged mark is neither on the board nor in its panel" {
+  two_marks = "3zHHHhJJjjj HHhKk LLlJj4 gkkhkp"
+  seen = after(two_marks + "b")
+  expect seen.places_of('#') == first_walls() and seen.places_of('o') == first_ditch()
+
+  on_b = after(two_marks + "bHHhKk")
+  pencil = on_b.state.board.pencil
+  expect on_b.state.game.notes[1].mark() == pencil and on_b.state.game.sketch.get(pencil) == :pale
+  expect on_b.panel().contains("barley, week 1") and not on_b.panel().contains("wall")
+}
+
+test "the board shows the hedges where they are, and they're green" {
+  look = each(Look.all)
+  seen = after(first_peg + "bKK", look)
+  hedges =
+    seen.squares().filter(square => seen.state.game.land().cover_at(square) is :hedge | :gate)
+  expect seen.places_of(':') == Set.of(hedges.map(square => square.minus(seen.state.game.at)))
+  expect hedges.size > 20
+  if look is not :letters {
+    expect hedges.all(square => screen.is_green(seen.cells_of(square)[1].style.background))
+  }
+}
+
+fn is_lit(cell: Cell) -> Bool {
+  if cell.style.background is :usual { return cell.style.reverse }
+  screen.parts_of(cell.style.background) is (0..100, 200..=255, 200..=255)
+}
+
+test "the pencil's square is the only one that's lit, whatever else is on it" {
+  seen = after(first_peg + each("b", "bl", "blk", "bjjj", "jbk", "lb", "jb"), each(Look.all))
+  expect seen.squares().filter(square => seen.cells_of(square).any(cell => is_lit(cell)))
+    == [seen.state.board.pencil]
+}
+
+test "the pencil starts where the player stands each time, on the ground or up high" {
+  state = after(each("b", "2b", "bKKbkb", "bKKmb", "sb", "?b")).state
+  expect state.page == :board and state.board.pencil == state.game.at
+}
+
+test "arrows move the pencil north up, even from a viewpoint, and Shift moves it five" {
+  (before, seen) = (after("2").state, after("2b\x1b[A\x1b[1;2DHj\x1b[AK"))
+  expect seen.state.board.pencil.minus(before.game.at) == paces(-10, -6)
+  expect seen.state.game == before.game and seen.state.crosshair == before.crosshair
+}
+
+test "the pencil stays in the parish, and in view" {
+  (keys, corner) = each(("HK", paces(0, 0)), ("LJ", paces(grid.width - 1, grid.height - 1)))
+  seen = after("b" + keys.repeat(20))
+  expect seen.state.board.pencil == corner and seen.cells_of(corner)[0].letter == '+'
+}
+
+test "the panel says what's under the pencil, and how far it is" {
+  expect after(first_peg + "bLl").panel().contains("6 minutes to walk")
+  expect after(first_peg + "bLl").panel().contains("a wall")
+  expect after(first_peg + "bjjj").panel().contains("a ditch")
+  expect after(first_peg + "bj").panel().contains("1 minute to walk")
+
+  var state = after("b").state
+  for (cover, words) in [
+    (Cover.hedge, "a hedge"),
+    (Cover.gate, "a gate"),
+    (Cover.pond, "a pond"),
+    (Cover.hill, "rough grass"),
+    (Cover.crop(:oats), "oats, week 4"),
+    (Cover.crop(:pasture), "pasture, never"),
+  ] {
+    square = grid.all_squares().first_where(each => state.game.land().cover_at(each) == cover)
+    state.board.open_at(square else panic("there's no {cover}"))
+    expect type_keys(edit state, "").text().contains(words)
+  }
+}
+
+test "the other keys do what they do on the map" {
+  (place, key) = (each("", "3"), each("1", "3", "s", "?", "q", "w", "t", "p", "d", "y", "\x08"))
+  expect after("{place}b{key}").text == after("{place}m{key}").text
+}
+
+test "b closes the board, and m turns to the map" {
+  expect after("3bb").text == after("3mm").text and after("bm").text == after("m").text
+}
