@@ -144,6 +144,7 @@ fn App.leaves_page(edit self, page: Page, command: Command) -> Bool {
 fn App.use_board(edit self, command: Command) -> Bool {
   match command {
     :move(arrow, paces) => for _ in 0..paces { @board.move_pencil(arrow) }
+    :zoom => @board.switch_scale()
     else => return false
   }
 

@@ -1,7 +1,13 @@
 // The drawing board's own state. It holds nothing of the game, so it can't change that.
 import ./grid { Heading, Point }
 
-pub type Board { pub readonly pencil: Point = Point { x: 0, y: 0 } }
+// At the ground's scale a square is two cells wide, and at the sketch's it's half a cell high.
+pub type Scale = ground | sketch
+
+pub type Board {
+  pub readonly pencil: Point = Point { x: 0, y: 0 },
+  pub readonly scale: Scale = :ground,
+}
   claim @pencil.is_in_parish()
 
 pub fn Board.new() -> Board { Board {} }
@@ -9,10 +15,14 @@ pub fn Board.new() -> Board { Board {} }
 pub fn Board.open_at(edit self, square: Point) {
   require square.is_in_parish()
 
-  @pencil = square
+  (@pencil, @scale) = (square, :ground)
 }
 
 pub fn Board.move_pencil(edit self, heading: Heading) {
   target = @pencil.plus(heading.forward())
   if target.is_in_parish() { @pencil = target }
+}
+
+pub fn Board.switch_scale(edit self) {
+  @scale = if @scale is :ground { :sketch } else { :ground }
 }

@@ -4,6 +4,7 @@ import ./board { Board }
 import ./game { Game }
 import ./grid { Point }
 import ./land { Cover }
+import ./pages
 import ./palette { Rgb, hex }
 
 const panel_columns = 28
@@ -13,15 +14,15 @@ const blank_paper = hex(0xffffd7)
 
 // What can be on a square, most important first. One that `fills` takes both of the square's cells
 // when it's alone there.
-table Sign | letter: Str | ink: Rgb      | paper: Rgb      | fills: Bool {
-  player   | "@"         | palette.black | palette.white   | false
-  peg      | "P"         | palette.white | palette.peg     | false
-  wall     | "#"         | hex(0xd7d7af) | hex(0x3a3a3a)   | true
-  ditch    | "o"         | hex(0xafffd7) | hex(0x00875f)   | true
-  pencil   | "+"         | palette.black | palette.sighted | false
-  hedge    | ":"         | hex(0x5f8700) | hex(0xafd787)   | true
-  outside  | "/"         | hex(0x9e9e9e) | hex(0xd0d0d0)   | true
-  blank    | " "         | palette.black | blank_paper     | true
+table Sign | letter: Str | ink: Rgb      | paper: Rgb    | fills: Bool {
+  player   | "@"         | palette.black | palette.white | false
+  peg      | "P"         | palette.white | hex(0xd70000) | false
+  wall     | "#"         | hex(0xd7d7af) | hex(0x3a3a3a) | true
+  ditch    | "o"         | hex(0xafffd7) | hex(0x00875f) | true
+  pencil   | "+"         | palette.black | hex(0x00d7ff) | false
+  hedge    | ":"         | hex(0x5f8700) | hex(0xafd787) | true
+  outside  | "/"         | hex(0x9e9e9e) | hex(0xd0d0d0) | true
+  blank    | " "         | palette.black | blank_paper   | true
 }
 
 fn Sign.style(self, has_color: Bool) -> Style {
@@ -35,7 +36,11 @@ fn pencil_style(has_color: Bool) -> Style {
 pub fn draw(edit frame: Frame, current: Game, sheet: Board, has_color: Bool) {
   split = Size(frame.columns - panel_columns)
   var page = Frame.new((split, frame.rows))
-  draw_at_ground_scale(edit page, current, sheet, has_color)
+  match sheet.scale {
+    :ground => draw_at_ground_scale(edit page, current, sheet, has_color)
+    :sketch => draw_at_sketch_scale(edit page, current, sheet, has_color)
+  }
+
   frame.put_frame(0, 0, page)
   draw_panel(edit frame, split + 2, current, sheet)
 }
@@ -82,6 +87,32 @@ fn draw_square(edit frame: Frame, column: Int, row: Int, signs: [Sign], has_colo
   frame.put(column + 1, row, right.letter, styles[1])
 }
 
+fn draw_at_sketch_scale(edit frame: Frame, current: Game, sheet: Board, has_color: Bool) {
+  // Centering on all of the sketch's walls would give away the place of those that aren't plotted.
+  walls = grid.all_squares().filter(square => current.plotted(square) == :pale)
+  corner = pages.corner_of_page(walls, sheet.pencil, frame.columns, 2 * frame.rows)
+  for y in 0..frame.rows {
+    for x in 0..frame.columns {
+      upper = signs_at(current, sheet, corner.plus(Point { x, y: 2 * y }))
+      lower = signs_at(current, sheet, corner.plus(Point { x, y: 2 * y + 1 }))
+      (letter, style) = shared_cell(upper, lower, has_color)
+      frame.put(x, y, letter, style)
+    }
+  }
+}
+
+// In color each square has half of the cell, unless the player or the pencil needs all of it.
+fn shared_cell(upper: [Sign], lower: [Sign], has_color: Bool) -> (Str, Style) {
+  chief = if Int(upper[0]) < Int(lower[0]) { upper[0] } else { lower[0] }
+  if upper.has(:pencil) or lower.has(:pencil) {
+    sign = if chief is :player | :peg { chief } else { Sign.pencil }
+    return (sign.letter, pencil_style(has_color))
+  }
+
+  if chief is :player or not has_color { return (chief.letter, chief.style(has_color)) }
+  ("▀", Style { color: upper[0].paper.color(), background: lower[0].paper.color() })
+}
+
 const advice = """
   Peg a mark with two lines
   to plot your sketch here.
@@ -90,6 +121,7 @@ const advice = """
 const key_help = """
   arrows move the pencil
   Shift  five at a time
+  z      change the scale
   b      close the board
   """
 

@@ -158,3 +158,67 @@ test "the other keys do what they do on the map" {
 test "b closes the board, and m turns to the map" {
   expect after("3bb").text == after("3mm").text and after("bm").text == after("m").text
 }
+
+// The squares of the page at the sketch's scale, in the order of its pixels.
+fn Seen.small_squares(self) -> List<Point> {
+  walls = grid.all_squares().filter(square => @state.game.plotted(square) == :pale)
+  corner = pages.corner_of_page(walls, @state.board.pencil, 52, 42)
+  Rect.between(corner, corner.plus(Point { x: 51, y: 41 })).squares()
+}
+
+// The squares that are drawn in a sign's color, in paces east and south of the first peg.
+fn Seen.pixels_of(self, sign: Sign) -> Set<Point> {
+  var places = Set<Point>()
+  for i, square in @small_squares() {
+    color = @cells.pixel(i % 52, i / 52) else continue
+    if screen.parts_of(color) == screen.parts_of(sign.paper.color()) {
+      _ = places.add(square.minus(@state.game.pegs[0]))
+    }
+  }
+
+  places
+}
+
+test "z switches to the sketch's scale and back, and leaves the field glasses alone" {
+  expect after(first_peg + "bz").text != after(first_peg + "b").text
+  expect after(first_peg + each("bzz", "bzbb")).text == after(first_peg + "b").text
+  expect after("3bzb").state.zoom == after("3").state.zoom
+}
+
+test "at the sketch's scale, each wall, ditch and peg is one pixel in its true place" {
+  seen = after(first_peg + "LLbzL", each(Look.true_color, Look.with_256_colors))
+  expect seen.pixels_of(:wall) == first_walls()
+  expect seen.pixels_of(:ditch) == first_ditch()
+  expect seen.pixels_of(:peg) == Set.of([paces(0, 0)])
+  expect seen.cells.find('+') == (seen.cells.find('@').0 + 5, seen.cells.find('@').1)
+}
+
+test "at the sketch's scale in letters, the pencil lights a peg without hiding it" {
+  seen = after(first_peg + "LbzH")
+  (column, row) = seen.cells.find('@')
+  expect is_lit(seen.cells.at(column - 5, row)) and seen.text.lines()[row].contains("P####@#")
+  expect seen.text.contains("o".repeat(12))
+}
+
+test "at the sketch's scale, the whole villa is on the page while the pencil is on any corner" {
+  var seen = after(first_peg + "bz")
+  corners = Parish.generate(1).villa.corners()
+  for corner in corners {
+    seen.state.board.open_at(corner)
+    expect Set.of(seen.small_squares()).has_all(Set.of(corners))
+  }
+}
+
+test "at the sketch's scale too, the board scrolls to keep the pencil in view" {
+  seen = after(first_peg + "bz" + each("HK", "LK", "LJ", "HJ").repeat(20))
+  expect seen.cells.find('+').0 < 52
+}
+
+test "at neither scale does the board give away what's sketched but not plotted" {
+  keys = each("b", "bHH", "bz", "bzHH")
+  (one, two) = (after(first_peg + keys), after("3zHHHhJJjjj HHhKk LLlJj4 gkkhkp" + keys))
+  expect two.state.game.sketch.size > one.state.game.sketch.size
+
+  // The header has the time, which differs.
+  expect one.text.lines()[1..] == two.text.lines()[1..]
+}

@@ -123,7 +123,8 @@ pub fn draw_sketch(edit frame: Frame, state: App) {
   }
 
   var canvas = Picture.new(Size(frame.columns - list_columns), frame.rows, paper_color)
-  corner = sketch_corner(state.game, note.mark(), canvas)
+  walls = state.game.sketch.filter_map((square, mark) => if mark is :pale { square } else { none })
+  corner = corner_of_page(walls, note.mark(), canvas.width, canvas.height)
   for square, mark in state.game.sketch {
     pixel = match mark {
       :pale => Pixel { color: wall_color, ink: :pale_mark }
@@ -147,15 +148,14 @@ pub fn draw_sketch(edit frame: Frame, state: App) {
   list_marks(edit frame, canvas.width + 2, state)
 }
 
-// The square at the top left of the page. The walls are in the middle, unless the page has to slide
-// to take in what was sketched around the chosen mark.
-fn sketch_corner(current: Game, chosen: Point, page: Picture) -> Point {
-  walls = current.sketch.filter_map((square, mark) => if mark is :pale { square } else { none })
+// The square at the top left of a page at the sketch's scale. The walls are in the middle, unless
+// the page has to slide to take in what's around the chosen square.
+pub fn corner_of_page(walls: [Point], chosen: Point, width: Int, height: Int) -> Point {
   center = Rect.enclosing(walls)?.center() else chosen
   needed = Rect.around(chosen, game.sketch_reach)
   Point {
-    x: (center.x - page.width / 2).clamp(needed.right - page.width + 1, needed.left),
-    y: (center.y - page.height / 2).clamp(needed.bottom - page.height + 1, needed.top),
+    x: (center.x - width / 2).clamp(needed.right - width + 1, needed.left),
+    y: (center.y - height / 2).clamp(needed.bottom - height + 1, needed.top),
   }
 }
 
