@@ -145,6 +145,8 @@ fn App.use_board(edit self, command: Command) -> Bool {
   match command {
     :move(arrow, paces) => for _ in 0..paces { @board.move_pencil(arrow) }
     :zoom => @board.switch_scale()
+    :next if @game.pegs.is_empty() => @message = "You haven't put in any pegs yet."
+    :next => @board.move_to_next_peg(@game.pegs)
     else => return false
   }
 

@@ -23,6 +23,13 @@ pub fn Board.move_pencil(edit self, heading: Heading) {
   if target.is_in_parish() { @pencil = target }
 }
 
+// The pegs are oldest first.
+pub fn Board.move_to_next_peg(edit self, pegs: [Point]) {
+  require not pegs.is_empty(), pegs.all(peg => peg.is_in_parish())
+
+  @pencil = pegs[if pegs.find(@pencil) is some(index) { (index + 1) % pegs.size } else { 0 }]
+}
+
 pub fn Board.switch_scale(edit self) {
   @scale = if @scale is :ground { :sketch } else { :ground }
 }

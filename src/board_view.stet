@@ -121,6 +121,7 @@ const advice = """
 const key_help = """
   arrows move the pencil
   Shift  five at a time
+  Tab    to the next peg
   z      change the scale
   b      close the board
   """

@@ -222,3 +222,33 @@ test "at neither scale does the board give away what's sketched but not plotted"
   // The header has the time, which differs.
   expect one.text.lines()[1..] == two.text.lines()[1..]
 }
+
+// Where the pencil is after each of some presses of Tab, in paces north of the first square.
+fn tab_stops(keys: Str, presses: Int) -> List<Int> {
+  var state = after(keys).state
+  start = after("").state.game.at
+  List.filled_by(presses, _ => {
+    _ = type_keys(edit state, "\t")
+    start.y - state.board.pencil.y
+  })
+}
+
+test "Tab goes to the oldest peg, and from a peg to the next oldest, round and round" {
+  three_pegs = "kkkpjjpkp"
+  expect tab_stops(three_pegs + "lb", 5) == [3, 1, 2, 3, 1]
+  expect tab_stops(three_pegs + "jb", 3) == [2, 3, 1]
+  expect tab_stops(three_pegs + "lb\t\tl", 1) == [3]
+
+  // The oldest is pulled up and put back.
+  expect tab_stops(three_pegs + "kpplb", 3) == [1, 2, 3]
+}
+
+test "with no pegs, Tab says so, and the board stays as it is" {
+  seen = after("bK\t")
+  expect seen.text.contains("haven't put in any pegs") and seen.state.page == :board
+  expect seen.state.board == after("bK").state.board
+}
+
+test "Tab on the board doesn't choose another mark" {
+  expect after("3zHHHhJJjjj Ll dpb\t").state.selected == 1
+}
