@@ -15,6 +15,7 @@ pub type Command =
   | zoom
   | next
   | note
+  | rub_out
   | go_to_landmark
   | peg
   | dig
@@ -113,13 +114,18 @@ fn App.obey(edit self, command: Command) {
     }
     :wait => @question = :wait
     :quit => @question = :quit
-    :yes | :other => {}
+    :rub_out | :yes | :other => {}
   }
 }
 
 fn App.open(edit self, page: Page) {
   @page = page
   if page is :board { @board.open_at(@game.at) }
+}
+
+fn App.close_page(edit self) {
+  @page = none
+  @board.drop_unfinished()
 }
 
 // Any key that a page has no use for closes it. Returns true if the command should go on to have
@@ -131,7 +137,7 @@ fn App.leaves_page(edit self, page: Page, command: Command) -> Bool {
     return false
   }
 
-  @page = none
+  @close_page()
   if page is :help { @message = week_news(@game) }
   match command {
     :open(other) => other != page
@@ -147,6 +153,8 @@ fn App.use_board(edit self, command: Command) -> Bool {
     :zoom => @board.switch_scale()
     :next if @game.pegs.is_empty() => @message = "You haven't put in any pegs yet."
     :next => @board.move_to_next_peg(@game.pegs)
+    :note => @board.start_or_finish()
+    :rub_out => @board.rub_out()
     else => return false
   }
 

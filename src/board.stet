@@ -1,12 +1,31 @@
 // The drawing board's own state. It holds nothing of the game, so it can't change that.
-import ./grid { Heading, Point }
+import ./grid { Heading, Point, Rect }
 
 // At the ground's scale a square is two cells wide, and at the sketch's it's half a cell high.
 pub type Scale = ground | sketch
 
+// A room's outline, or a line if its opposite corners share a row or a column.
+pub data Shape { edges: Rect }
+
+pub fn Shape.between(a: Point, b: Point) -> Shape { Shape { edges: Rect.between(a, b) } }
+
+// Only a room whose sides are both an even number of paces has a middle square.
+fn Shape.dot(self) -> Point? {
+  (across, down) = (@edges.right - @edges.left, @edges.bottom - @edges.top)
+  if across > 0 and down > 0 and across % 2 == 0 and down % 2 == 0 { @edges.center() } else { none }
+}
+
+fn Shape.covers(self, square: Point) -> Bool { @edges.has_on_edge(square) or @dot() == square }
+
+pub type Stroke = dot | line | unfinished
+
 pub type Board {
   pub readonly pencil: Point = Point { x: 0, y: 0 },
   pub readonly scale: Scale = :ground,
+  // Where the unfinished shape starts. The pencil is at its other end.
+  pub readonly start: Point? = none,
+  // Oldest first.
+  pub readonly shapes: List<Shape> = [],
 }
   claim @pencil.is_in_parish()
 
@@ -17,6 +36,8 @@ pub fn Board.open_at(edit self, square: Point) {
 
   (@pencil, @scale) = (square, :ground)
 }
+
+pub fn Board.drop_unfinished(edit self) { @start = none }
 
 pub fn Board.move_pencil(edit self, heading: Heading) {
   target = @pencil.plus(heading.forward())
@@ -32,4 +53,25 @@ pub fn Board.move_to_next_peg(edit self, pegs: [Point]) {
 
 pub fn Board.switch_scale(edit self) {
   @scale = if @scale is :ground { :sketch } else { :ground }
+}
+
+pub fn Board.start_or_finish(edit self) {
+  start = @start.take() else {
+    @start = @pencil
+    return
+  }
+
+  if start != @pencil { @shapes.push(Shape.between(start, @pencil)) }
+}
+
+pub fn Board.rub_out(edit self) {
+  if @start is not none { return @drop_unfinished() }
+  newest = @shapes.find_last_where(shape => shape.covers(@pencil)) else return
+  _ = @shapes.remove(newest)
+}
+
+pub fn Board.stroke_at(self, square: Point) -> Stroke? {
+  if @shapes.any(shape => shape.dot() == square) { return :dot }
+  if @shapes.any(shape => shape.edges.has_on_edge(square)) { return :line }
+  if Rect.between(try @start, @pencil).has_on_edge(square) { :unfinished } else { none }
 }

@@ -1,7 +1,8 @@
 // The drawing board: the pegs and the sketch on one sheet, and a panel about the pencil's square.
 import extra/tui { Frame, Style }
-import ./board { Board }
+import ./board { Board, Stroke }
 import ./game { Game }
+import ./gauge_view
 import ./grid { Point }
 import ./land { Cover }
 import ./pages
@@ -11,18 +12,35 @@ const panel_columns = 28
 
 // The board's colors are ones that a terminal with 256 has, so it needs only one scheme.
 const blank_paper = hex(0xffffd7)
+const blue_pencil = hex(0x005fff)
 
 // What can be on a square, most important first. One that `fills` takes both of the square's cells
 // when it's alone there.
-table Sign | letter: Str | ink: Rgb      | paper: Rgb    | fills: Bool {
-  player   | "@"         | palette.black | palette.white | false
-  peg      | "P"         | palette.white | hex(0xd70000) | false
-  wall     | "#"         | hex(0xd7d7af) | hex(0x3a3a3a) | true
-  ditch    | "o"         | hex(0xafffd7) | hex(0x00875f) | true
-  pencil   | "+"         | palette.black | hex(0x00d7ff) | false
-  hedge    | ":"         | hex(0x5f8700) | hex(0xafd787) | true
-  outside  | "/"         | hex(0x9e9e9e) | hex(0xd0d0d0) | true
-  blank    | " "         | palette.black | blank_paper   | true
+table Sign   | letter: Str | ink: Rgb      | paper: Rgb    | fills: Bool {
+  player     | "@"         | palette.black | palette.white | false
+  peg        | "P"         | palette.white | hex(0xd70000) | false
+  wall       | "#"         | hex(0xd7d7af) | hex(0x3a3a3a) | true
+  ditch      | "o"         | hex(0xafffd7) | hex(0x00875f) | true
+  pencil     | "+"         | palette.black | hex(0x00d7ff) | false
+  dot        | "•"         | blue_pencil   | blank_paper   | false
+  line       | "*"         | blue_pencil   | blank_paper   | true
+  unfinished | "·"         | hex(0xaf00ff) | blank_paper   | true
+  hedge      | ":"         | hex(0x5f8700) | hex(0xafd787) | true
+  outside    | "/"         | hex(0x9e9e9e) | hex(0xd0d0d0) | true
+  blank      | " "         | palette.black | blank_paper   | true
+}
+
+table sign_for(stroke: Stroke) -> Sign {
+  :dot        => :dot
+  :line       => :line
+  :unfinished => :unfinished
+}
+
+fn Sign.is_pencil_work(self) -> Bool { self is :dot | :line | :unfinished }
+
+// Its color at the sketch's scale.
+fn Sign.pixel(self) -> Rgb {
+  if @is_pencil_work() { @ink } else { @paper }
 }
 
 fn Sign.style(self, has_color: Bool) -> Style {
@@ -56,6 +74,7 @@ fn signs_at(current: Game, sheet: Board, square: Point) -> List<Sign> {
   }
 
   if square == sheet.pencil { signs.push(:pencil) }
+  if sheet.stroke_at(square) is some(stroke) { signs.push(sign_for(stroke)) }
   if current.land().cover_at(square) is :hedge | :gate { signs.push(:hedge) }
   if signs.is_empty() { [:blank] } else { signs }
 }
@@ -83,8 +102,10 @@ fn draw_square(edit frame: Frame, column: Int, row: Int, signs: [Sign], has_colo
       pencil_style(has_color)
   }
 
-  frame.put(column, row, left.letter, styles[0])
-  frame.put(column + 1, row, right.letter, styles[1])
+  // Pencil work that there's no room for is an underline.
+  underline = signs.find_where(sign => sign.is_pencil_work()) is some(2..)
+  frame.put(column, row, left.letter, Style { ..styles[0], underline })
+  frame.put(column + 1, row, right.letter, Style { ..styles[1], underline })
 }
 
 fn draw_at_sketch_scale(edit frame: Frame, current: Game, sheet: Board, has_color: Bool) {
@@ -103,14 +124,21 @@ fn draw_at_sketch_scale(edit frame: Frame, current: Game, sheet: Board, has_colo
 
 // In color each square has half of the cell, unless the player or the pencil needs all of it.
 fn shared_cell(upper: [Sign], lower: [Sign], has_color: Bool) -> (Str, Style) {
-  chief = if Int(upper[0]) < Int(lower[0]) { upper[0] } else { lower[0] }
+  chief = topmost(upper + lower)
   if upper.has(:pencil) or lower.has(:pencil) {
     sign = if chief is :player | :peg { chief } else { Sign.pencil }
     return (sign.letter, pencil_style(has_color))
   }
 
   if chief is :player or not has_color { return (chief.letter, chief.style(has_color)) }
-  ("▀", Style { color: upper[0].paper.color(), background: lower[0].paper.color() })
+  ("▀", Style { color: topmost(upper).pixel().color(), background: topmost(lower).pixel().color() })
+}
+
+// With room for only one sign, pencil work goes over walls and ditches, or a line that was drawn
+// along a wall wouldn't show at all.
+fn topmost(signs: [Sign]) -> Sign {
+  signs.min_by(sign => (not (sign is :player | :peg or sign.is_pencil_work()), Int(sign)))
+    else panic("a square has no sign")
 }
 
 const advice = """
@@ -121,6 +149,9 @@ const advice = """
 const key_help = """
   arrows move the pencil
   Shift  five at a time
+  Space  start, or finish,
+         a line or a room
+  x      drop, or rub out
   Tab    to the next peg
   z      change the scale
   b      close the board
@@ -137,6 +168,11 @@ fn draw_panel(edit frame: Frame, column: Int, current: Game, sheet: Board) {
 
   minutes = current.at.steps_to(sheet.pencil)
   frame.put(column, 9, "{minutes.with_noun("minute", "minutes")} to walk there", palette.plain)
+  if sheet.start is some(start) {
+    distance = if start == sheet.pencil { "0" } else { gauge_view.tape(sheet.pencil.minus(start)) }
+    frame.put(column, 10, "From the start: {distance}", palette.good)
+  }
+
   for row, line in key_help.lines() { frame.put(column, 12 + row, line, Style { color: :cyan }) }
 }
 

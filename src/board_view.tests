@@ -1,3 +1,4 @@
+import extra/tui { Color }
 import ./app { App }
 import ./grid { Rect }
 import ./parish { Parish }
@@ -171,7 +172,7 @@ fn Seen.pixels_of(self, sign: Sign) -> Set<Point> {
   var places = Set<Point>()
   for i, square in @small_squares() {
     color = @cells.pixel(i % 52, i / 52) else continue
-    if screen.parts_of(color) == screen.parts_of(sign.paper.color()) {
+    if screen.parts_of(color) == screen.parts_of(sign.pixel().color()) {
       _ = places.add(square.minus(@state.game.pegs[0]))
     }
   }
@@ -251,4 +252,107 @@ test "with no pegs, Tab says so, and the board stays as it is" {
 
 test "Tab on the board doesn't choose another mark" {
   expect after("3zHHHhJJjjj Ll dpb\t").state.selected == 1
+}
+
+const dining_room = "bLKKKK LlllJjjj"
+
+test "the tape measures an unfinished shape, and an even room gets a dot" {
+  expect after(first_peg + dining_room).panel().contains("→8 ↓8")
+  expect after(first_peg + dining_room + "HHKK").panel().contains("↑2 ←2")
+  expect after(first_peg + dining_room).places_of('·').size == 32
+
+  seen = after(first_peg + dining_room + each(" ", "\r") + "hhhhkkkk")
+  outline = Rect.between(paces(5, -20), paces(13, -12))
+  expect seen.places_of('*') == Set.of(outline.squares().filter(each => outline.has_on_edge(each)))
+  expect seen.places_of('•') == Set.of([paces(9, -16)])
+  expect seen.places_of('+') == seen.places_of('•') and not seen.panel().contains("From the start")
+  expect seen.panel().contains("pasture, never") and seen.panel().contains("25 minutes")
+}
+
+const long_line = "bKk HHhh "
+
+test "a line along a wall leaves the wall in sight, stays all summer, and can be rubbed out" {
+  look = each(Look.all)
+  line = Set.of(run_of(paces(-12, -6), paces(0, -6)))
+  drawn = after(first_peg + long_line, look)
+  expect drawn.places_of('*') == line and drawn.text.contains("11:31")
+  expect drawn.places_of('#').intersection(line) == Set.of(run_of(paces(-7, -6), paces(0, -6)))
+
+  later = after(first_peg + long_line + "bwyb", look)
+  expect later.text.contains("Week 2") and later.places_of('*') == line
+  expect later.places_of('#') == first_walls()
+
+  rubbed = after(first_peg + long_line + "bwybKkx", look)
+  expect rubbed.places_of('*').is_empty() and rubbed.places_of('#') == first_walls()
+}
+
+test "however the board is left, an unfinished shape is dropped, and finished ones are kept" {
+  seen = after("bK K L K" + each("b", "m", "s", "?", "3", "qn", "w", "\x08") + "b")
+  expect seen.state.page == :board and seen.state.board.start is none
+  expect seen.state.board.shapes.size == 1 and seen.places_of('·').is_empty()
+}
+
+test "Tab and z keep an unfinished shape" {
+  expect after(first_peg + "bLK z\tz").panel().contains("↓5 ←5")
+}
+
+test "off the board, x and Space leave the drawing alone" {
+  expect after("b K bx mxsx").state.board.shapes.size == 1
+}
+
+// Lines along every row, which leave no square near the player bare.
+fn scribble() -> Text { "HHKK" + " LLLL j HHHH j".repeat(8) }
+
+test "at the ground's scale, pencil work hides no wall, ditch or peg, and doesn't look like one" {
+  (look, pegs) = (each(Look.all), first_peg + "lpjpjjpkkkkkh")
+  bare = after(pegs + "b", look)
+  covered = after(pegs + "b" + scribble() + "bb", look)
+  for letter in ['#', 'o', 'P', '@'] { expect covered.places_of(letter) == bare.places_of(letter) }
+
+  real = bare.squares()
+    .flat_map(square => copy bare.cells_of(square)[..])
+    .filter(cell => cell.letter is '#' | 'o' | 'P')
+  expect Set.of(real.map(cell => cell.letter)).size == 3
+  for place in Rect.between(paces(-10, -10), paces(10, 5)).squares() {
+    square = place.plus(bare.state.game.at)
+    (before, now) = (bare.cells_of(square), covered.cells_of(square))
+    expect now.any(cell => cell.letter == '*' or cell.style.underline)
+    if before[0].letter is '#' | 'o' | 'P' {
+      expect Style { ..now[0].style, underline: false } == before[0].style
+    }
+
+    for cell in now.filter(each => each.letter == '*' and look is not :letters) {
+      expect real.all(other => other.style.background != cell.style.background)
+      expect is_blue(cell.style.color)
+    }
+  }
+}
+
+fn is_blue(color: Color) -> Bool {
+  (red, green, blue) = screen.parts_of(color)
+  blue >= max(red, green) + 60
+}
+
+test "at the sketch's scale, pencil work has its own color or letter, and leaves pegs in sight" {
+  // The room has a corner on the peg, and two sides along walls.
+  keys = first_peg + "Jb\t LlKk HHHz"
+  room = Rect.between(paces(0, 0), paces(6, -6))
+  work = room.squares().filter(each => room.has_on_edge(each) and each != paces(0, 0))
+  seen = after(keys, each(Look.true_color, Look.with_256_colors))
+  expect seen.pixels_of(:line) == Set.of(work + [paces(3, -3)])
+  expect seen.pixels_of(:peg) == Set.of([paces(0, 0)])
+  expect seen.pixels_of(:wall) == first_walls().difference(Set.of(work))
+  for sign in Sign.all {
+    expect is_blue(sign.pixel().color()) == sign.is_pencil_work() or sign is :pencil
+  }
+
+  letters = after(keys).text
+  expect letters.contains("P******") and letters.contains("*  •  *")
+}
+
+test "the board takes no daylight, and works at dusk" {
+  dusk = "j" + "kj".repeat(267) + "p"
+  (before, seen) = (after(dusk).state, after(dusk + "bK LK z\tz K x"))
+  expect before.game.minutes_left == 0 and seen.state.game == before.game
+  expect seen.state.board.shapes.size == 1 and seen.state.message == ""
 }

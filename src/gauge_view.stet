@@ -121,7 +121,7 @@ fn draw_pegs(edit frame: Frame, at: Point, pegs: [Point]) {
   frame.put(2, frame.rows - 2, "Tape to a peg: {tape(nearest.minus(at))}", palette.faint)
 }
 
-fn tape(offset: Point) -> Text {
+pub fn tape(offset: Point) -> Text {
   Heading.all
     .filter(heading => offset.dot(heading.forward()) > 0)
     .map(heading => "{arrow(heading)}{offset.dot(heading.forward())}")

@@ -64,6 +64,7 @@ fn command_for(key: Key, has_shift: Bool) -> Command {
     :char('z') => :zoom
     :tab => :next
     :char(' ') | :enter => :note
+    :char('x') => :rub_out
     :char('g') => :go_to_landmark
     :char('p') => :peg
     :char('t') => :dig
