@@ -16,7 +16,7 @@ pub type Command =
   | next
   | note
   | rub_out
-  | go_to_landmark
+  | go
   | peg
   | dig
   | open(Page)
@@ -72,17 +72,21 @@ pub fn App.handle(edit self, command: Command) {
   @message = ""
   @obey(command) catch refusal {
     @message = refusal.message
-    if refusal is :no_daylight { @message.add(" {advice_at_dusk(@game)}") }
+    if refusal is :no_daylight { @message.add(" {@advice_at_dusk()}") }
   }
 }
 
-fn advice_at_dusk(current: Game) -> Str {
-  if current.week < crops.last_week { return "Press w to come back next week." }
-  if current.lookout is none {
-    "Press t where you want to dig."
-  } else {
-    "Press d to come down, and t to dig."
+fn App.advice_at_dusk(self) -> Str {
+  (has_next_week, is_up_high) = (@game.week < crops.last_week, @game.lookout is not none)
+
+  // On the board, each of these keys would only close it.
+  if @page is some(:board) {
+    if has_next_week { return "Press b, then w for next week." }
+    return if is_up_high { "Press b, then d, then t to dig." } else { "Press b, then t to dig." }
   }
+
+  if has_next_week { return "Press w to come back next week." }
+  if is_up_high { "Press d to come down, and t to dig." } else { "Press t where you want to dig." }
 }
 
 fn App.obey(edit self, command: Command) {
@@ -105,7 +109,7 @@ fn App.obey(edit self, command: Command) {
     :zoom => @zoom = @zoom.next()
     :next => @choose_next()
     :note => @note_line()
-    :go_to_landmark => @go_to_landmark()
+    :go => @go_to_landmark()
     :peg => @game.toggle_peg()
     :open(page) => @open(page)
     :dig => {
@@ -155,6 +159,10 @@ fn App.use_board(edit self, command: Command) -> Bool {
     :next => @board.move_to_next_peg(@game.pegs)
     :note => @board.start_or_finish()
     :rub_out => @board.rub_out()
+    :go => {
+      @game.walk_to(@board.pencil)
+      @close_page()
+    }
     else => return false
   }
 

@@ -154,6 +154,7 @@ const key_help = """
   x      drop, or rub out
   Tab    to the next peg
   z      change the scale
+  g      walk to the pencil
   b      close the board
   """
 

@@ -21,7 +21,9 @@ fn after(keys: Str, look: Look = :letters) -> Seen {
 }
 
 fn Seen.panel(self) -> Text {
-  @text.lines()[1..22].map(line => line.pad_end(80)).map(line => Text(line[52..])).join("\n")
+  List
+    .filled_by(21, row => List.filled_by(28, i => "{@cells.at(52 + i, 1 + row).letter}").join(""))
+    .join("\n")
 }
 
 // The squares that fit at the ground's scale, where the pencil is in the middle.
@@ -355,4 +357,67 @@ test "the board takes no daylight, and works at dusk" {
   (before, seen) = (after(dusk).state, after(dusk + "bK LK z\tz K x"))
   expect before.game.minutes_left == 0 and seen.state.game == before.game
   expect seen.state.board.shapes.size == 1 and seen.state.message == ""
+}
+
+test "g closes the board and walks to the pencil, and a guessed peg there plots no more" {
+  seen = after(first_peg + "bLlgp")
+  expect seen.state.page is none and seen.text.contains("11:42") and seen.text.contains("Mark A")
+  expect seen.state.game.pegs.map(peg => peg.minus(seen.state.game.at))
+    == [paces(-6, 0), paces(0, 0)]
+
+  (one, two) = (after(first_peg).state.game, seen.state.game)
+  expect grid.all_squares().all(square => one.plotted(square) == two.plotted(square))
+  results = after(first_peg + "bLlgpty").text
+  expect results.contains("135 of 960 points") and results.contains("Corners  100")
+}
+
+test "a room's dot leads to the whole mosaic" {
+  keys = first_peg + dining_room + " hhhhkkkkg"
+  expect after(keys).text.contains("11:56")
+  results = after(keys + "ty").text
+  expect results.contains("A dolphin, whole") and results.contains("410 of 960 points")
+}
+
+test "with too little daylight, g leaves the board open, and a shorter walk comes down first" {
+  up_high = first_peg + "1242"
+  expect after(up_high).text.contains("Up Windmill") and after(up_high).text.contains("17:25")
+  before = after(up_high + each("b\t", "b \t", "bz \t"))
+  expect before.state.board.pencil == before.state.game.pegs[0]
+  expect before.panel().contains("62 minutes")
+
+  var state = copy before.state
+  expect type_keys(edit state, "g").text().contains("isn't enough daylight")
+  expect state == App { ..before.state, message: state.message }
+
+  arrival = type_keys(edit state, "bbHHHHHHHg").text()
+  expect arrival.contains("In the beet")
+    and arrival.contains("18:00")
+    and state.game.lookout is none
+}
+
+test "g from the board keeps the chosen mark, even with the crosshair or the pencil on another" {
+  // Mark B is chosen, and the crosshair is on A.
+  var state = after("3zHHHhJJjjj Ll Hhb").state
+  state.board.open_at(state.game.notes[0].mark())
+  expect type_keys(edit state, " g").text().contains("Mark B: one line")
+  expect state.game.at == state.game.notes[0].mark() and state.board.start is none
+}
+
+test "when g is refused on the board, doing as it says leads to a new day or to the trench" {
+  (week, place) = (each(1, 6), each("", "3"))
+  var state = after("wy".repeat(week - 1) + "k" + "jk".repeat(255) + place + "bKKKKKKKKg").state
+  expect state.message.contains("isn't enough daylight") and state.message.size < 80
+
+  (_, some(steps)) = state.message.cut_text("Press ") else panic("no advice")
+  _ = type_keys(
+    edit state,
+    steps.replace(",", "").words().filter(word => word.size == 1).join("") + "y",
+  )
+  expect if week < 6 { state.game.week == week + 1 } else { state.game.ending is some(:dug(_)) }
+}
+
+test "the panel gives each of the board's keys, whole" {
+  panel = after("b").panel()
+  for line in key_help.lines() + advice.lines() { expect panel.contains(line) }
+  for key in "arrows Shift Space x Tab z g b".words() { expect panel.words().has(key) }
 }

@@ -65,7 +65,7 @@ fn command_for(key: Key, has_shift: Bool) -> Command {
     :tab => :next
     :char(' ') | :enter => :note
     :char('x') => :rub_out
-    :char('g') => :go_to_landmark
+    :char('g') => :go
     :char('p') => :peg
     :char('t') => :dig
     :char('m') => :open(:map)
