@@ -33,7 +33,7 @@ const steps = """
          with the corners on either side of it.
   t      Dig your one trench, 3 paces square, where you stand. This ends it.
   hjkl are arrows too, and Shift goes five paces.   d come down   w next week
-  m parish map   s your sketch   ? this page   q quit
+  m parish map   s your sketch   b drawing board   ? this page   q quit
   """
 
 pub fn draw_help(edit frame: Frame) {

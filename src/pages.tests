@@ -146,7 +146,7 @@ test "the help is whole at 80 by 24, with its twelve corners and its keys" {
   page = type_keys(edit state, "?").text()
   for line in story.lines() + steps.lines() { expect page.contains(line) }
   expect page.count("o─") + page.count("─o") - page.count("─o─") == 12
-  for key in "1-4 arrows, z. Space Tab g p t hjkl Shift d w m s ? q".words() {
+  for key in "1-4 arrows, z. Space Tab g p t hjkl Shift d w m s b ? q".words() {
     expect page.words().has(key)
   }
 }

@@ -138,7 +138,18 @@ fn draw_footer(edit frame: Frame, state: App) {
     frame.put(1, frame.rows - 2, state.message, palette.heading)
   }
 
-  frame.put(1, frame.rows - 1, key_help(state), palette.faint)
+  draw_keys(edit frame, frame.rows - 1, key_help(state))
+}
+
+// A line that's too long closes up its gaps, and then the keys are bold to set them apart.
+fn draw_keys(edit frame: Frame, row: Int, keys: Str) {
+  if keys.size < frame.columns { return frame.put(1, row, keys, palette.faint) }
+  var column = 1
+  for entry in keys.split_text("  ") {
+    frame.put(column, row, entry, palette.faint)
+    frame.put(column, row, entry.cut(' ').0, Style { bold: true })
+    column += entry.size + 1
+  }
 }
 
 fn key_help(state: App) -> Str {
@@ -148,6 +159,7 @@ fn key_help(state: App) -> Str {
     (some(:board), _) => "1-4 climb a viewpoint  m map  s sketch  any other key closes the board"
     (some(_), _) => "1-4 climb a viewpoint  any other key closes this page"
     (none, some(_)) => "arrows aim  z zoom  Space note  Tab line  d down  1-4 climb  w week  ? help"
-    (none, none) => "arrows walk  Tab mark  g go  p peg  t trench  m map  s sketch  w week  ? help"
+    (none, none) =>
+      "arrows walk  Tab mark  g go  p peg  t trench  m map  s sketch  b board  w week  ? help"
   }
 }

@@ -59,6 +59,14 @@ test "whenever daylight runs out, doing as the game says leads to a new day or t
   expect if week < 6 { state.game.week == week + 1 } else { state.game.ending is some(:dug(_)) }
 }
 
+test "the line of keys on the ground is whole at any width, and names b" {
+  var state = playing()
+  for columns in 80..=90 {
+    keys = type_keys(edit state, "", (columns, 24)).text().lines()[23].words().list().join(" ")
+    expect keys == "arrows walk Tab mark g go p peg t trench m map s sketch b board w week ? help"
+  }
+}
+
 test "a refusal is explained" { expect screen_after("J").contains("parish boundary") }
 
 test "a week passes only after y" {
@@ -281,10 +289,10 @@ test "the results put each corner's sign where the walls turn" {
 
 const some_keys = [
   "h", "j", "k", "l", "HHHH", "JJJJ", "KKKK", "LLLL", "1", "2", "3", "4", "d", "z", "\t", " ",
-  "g", "p", "t", "ty", "w", "wy", "y", "m", "s", "?", "n", "\x1b[15~",
+  "g", "p", "t", "ty", "w", "wy", "y", "m", "s", "?", "n", "\x1b[15~", "b", "b ", "bz", "x",
 ]
 
-type KeyIndex = Int where 0 <= it < 28
+type KeyIndex = Int where 0 <= it < 32
 type Extra = Int where 0 <= it <= 60
 
 test "any keys can be pressed, on a screen of any size" (
