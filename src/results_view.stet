@@ -2,7 +2,7 @@
 // score.
 import extra/tui { Frame, Style }
 import ./game { Game }
-import ./grid { Point }
+import ./grid { Point, Rect }
 import ./palette { Rgb }
 import ./parish { Parish }
 import ./picture { Ink, Picture, Pixel }
@@ -112,6 +112,11 @@ fn draw_plan(edit frame: Frame, current: Game, site: Parish, earned: Score, has_
         pixel = Pixel { color: pixel.color.toward(palette.sighted, 0.6), ink: :line }
       }
 
+      // This shows only where the corner's sign has had to move.
+      if site.villa.corners().find(square) is some(i) {
+        pixel.color = corner_sign(earned.corners[i]).1
+      }
+
       canvas.set(
         x,
         y,
@@ -121,11 +126,31 @@ fn draw_plan(edit frame: Frame, current: Game, site: Parish, earned: Score, has_
   }
 
   canvas.paint(edit frame, 1, 0, has_color)
-  for i, square in site.villa.corners() {
-    at = square.minus(corner)
+  pegs = current.pegs.map(peg => peg.minus(corner))
+  corners = site.villa.corners().map(square => square.minus(corner))
+  for i, cell in place_signs(corners, pegs, frame.rows) {
     (sign, paper) = corner_sign(earned.corners[i])
-    frame.put(1 + at.x, at.y / 2, sign, palette.label(paper))
+    frame.put(1 + cell.x, cell.y, sign, palette.label(paper))
   }
+}
+
+fn cell_of(pixel: Point) -> Point { Point { x: pixel.x, y: pixel.y.floor_div(2) } }
+
+// The cell for each corner's sign. A cell is two pixels high, so where the other one has a peg, the
+// sign moves to the nearest free cell, which is usually on the far side of the corner.
+fn place_signs(corners: [Point], pegs: [Point], rows: Int) -> List<Point> {
+  plan = Rect { left: 0, top: 0, right: plan_columns - 1, bottom: 2 * rows - 1 }
+  peg_cells = pegs.map(peg => cell_of(peg))
+  var cells = corners.map(corner => cell_of(corner))
+  for i, corner in corners {
+    if not pegs.any(peg => peg != corner and cell_of(peg) == cells[i]) { continue }
+    nearest = plan.squares()
+      .filter(pixel => not cells.has(cell_of(pixel)) and not peg_cells.has(cell_of(pixel)))
+      .min_by(pixel => (pixel.squared_distance(corner), (pixel.x - corner.x).abs()))
+    cells[i] = cell_of(nearest else panic("the plan is full"))
+  }
+
+  cells
 }
 
 fn corner_sign(points: Int) -> (Str, Rgb) {

@@ -1,0 +1,66 @@
+import random
+import ./app { App }
+import ./grid { Rect }
+import ./screen { Cells, playing, type_keys }
+
+test "the results show a corner's ~ and the peg one pace north of it" {
+  var state = App { ..playing(), has_color: each(true, false) }
+  frame = type_keys(edit state, "3zHHHhJJjjj 4 gkkhkp" + "pkpKKKty")
+  expect frame.text().contains("30 of 960 points")
+
+  cells = Cells.of(frame)
+  (column, row) = cells.find('~')
+  expect column <= plan_columns
+  if state.has_color {
+    expect cells.at(column, row - 1).style.color == palette.peg.color()
+  } else {
+    expect cells.at(column, row - 1).letter == '|'
+  }
+}
+
+// Pegs these squares, waits for the harvest, and looks for every peg and every sign on the plan.
+fn check_plan(number: Int, pegs: [Point]) {
+  var state = playing(number)
+  for peg in pegs {
+    state.game.walk_to(peg)
+    state.game.toggle_peg()
+  }
+
+  colors = Cells.of(type_keys(edit state, "wy".repeat(6)))
+  state.has_color = false
+  letters = Cells.of(type_keys(edit state, ""))
+  house = (state.game.revealed() else panic("the game isn't over")).villa
+  origin = house.yard().center().minus(Point { x: 20, y: 21 })
+  for peg in pegs.filter(each => not house.corners().has(each)) {
+    pixel = peg.minus(origin)
+    expect colors.pixel(pixel.x, pixel.y) == palette.peg.color()
+    expect letters.at(pixel.x, 1 + pixel.y / 2).letter == '|'
+  }
+
+  plan = Rect { left: 1, top: 1, right: plan_columns, bottom: 21 }.squares()
+  signs = plan.filter(cell => letters.at(cell.x, cell.y).letter is '✓' | '~' | '?')
+  expect signs.size == 12
+  for corner in house.corners() {
+    pixel = corner.minus(origin)
+    own = Point { x: pixel.x, y: 1 + pixel.y / 2 }
+    off = pegs.map(peg => peg.squares_to(corner)).min() else 3
+    letter = if off == 0 { '✓' } else if off <= 2 { '~' } else { '?' }
+    reach = if pegs.has(corner.plus(Point { x: 0, y: 1 - 2 * (pixel.y % 2) })) { 2 } else { 0 }
+    expect signs.any(cell => {
+      cell.squares_to(own) <= reach and letters.at(cell.x, cell.y).letter == letter
+    })
+  }
+}
+
+test "a peg that just missed is in its true place beside its corner's sign, on any side" {
+  (number, miss) = (each(1, 2), each(Rect.around(Point { x: 0, y: 0 }, 1).squares()))
+  check_plan(number, Parish.generate(number).villa.corners().map(corner => corner.plus(miss)))
+}
+
+test "with all twelve pegs crowded round one corner, every peg and every sign still shows" {
+  number = each(1..=24)
+  var rng = random.new(number)
+  corner = Parish.generate(number).villa.corners()[number % 12]
+  crowded = Rect { ..Rect.around(corner, 2), left: corner.x - 1, right: corner.x + 1 }
+  check_plan(number, rng.sample(crowded.squares(), 12))
+}
