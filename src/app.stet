@@ -69,6 +69,32 @@ pub fn App.handle(edit self, command: Command) {
 
   claim if @has_quit and not old @has_quit and old @game.ending is none { agreed_to == :quit }
 
+  // Work on the board changes nothing but the board.
+  spec is_on_board = old @page == :board and old @question is none and old @game.ending is none
+  claim if is_on_board and command is :move(_, _) | :zoom | :next | :note | :rub_out {
+    identical(self, App { ..old self, board: @board, message: @message })
+  }
+
+  // Nobody loses a finished shape except by rubbing it out, and an unfinished one isn't left
+  // behind.
+  claim if @board.shapes != old @board.shapes { is_on_board and command is :note | :rub_out }
+  claim if is_on_board and @page != :board { @board.start is none }
+
+  // From the board, g walks to the pencil at a minute a pace, or else changes nothing.
+  spec walk =
+    (old @board.pencil.x - old @game.at.x).abs() + (old @board.pencil.y - old @game.at.y).abs()
+  claim if is_on_board and command is :go {
+    if walk <= old @game.minutes_left {
+      @page is none
+        and @game.at == old @board.pencil
+        and @game.lookout is none
+        and @game.minutes_left == old @game.minutes_left - walk
+        and @selected == old @selected
+    } else {
+      identical(self, App { ..old self, message: @message })
+    }
+  }
+
   @message = ""
   @obey(command) catch refusal {
     @message = refusal.message

@@ -15,7 +15,20 @@ fn Shape.dot(self) -> Point? {
   if across > 0 and down > 0 and across % 2 == 0 and down % 2 == 0 { @edges.center() } else { none }
 }
 
-fn Shape.covers(self, square: Point) -> Bool { @edges.has_on_edge(square) or @dot() == square }
+fn Shape.covers(self, square: Point) -> Bool {
+  claim result == @is_drawn_on(square)
+
+  @edges.has_on_edge(square) or @dot() == square
+}
+
+// Whether the square is on one of its sides, or exactly halfway between both pairs of them.
+spec fn Shape.is_drawn_on(self, square: Point) -> Bool {
+  (left, top, right, bottom) = (@edges.left, @edges.top, @edges.right, @edges.bottom)
+  (x, y) = (square.x, square.y)
+  is_on_side = x == left or x == right or y == top or y == bottom
+  is_middle = 2 * x == left + right and 2 * y == top + bottom
+  left <= x <= right and top <= y <= bottom and (is_on_side or is_middle)
+}
 
 pub type Stroke = dot | line | unfinished
 
@@ -46,7 +59,8 @@ pub fn Board.move_pencil(edit self, heading: Heading) {
 
 // The pegs are oldest first.
 pub fn Board.move_to_next_peg(edit self, pegs: [Point]) {
-  require not pegs.is_empty(), pegs.all(peg => peg.is_in_parish())
+  require not pegs.is_empty()
+  proved require every peg in pegs { peg.is_in_parish() }
 
   @pencil = pegs[if pegs.find(@pencil) is some(index) { (index + 1) % pegs.size } else { 0 }]
 }
@@ -56,6 +70,13 @@ pub fn Board.switch_scale(edit self) {
 }
 
 pub fn Board.start_or_finish(edit self) {
+  claim @start == if old @start is none { old @pencil } else { none }
+  claim if old @start is some(from) and from != old @pencil {
+    @shapes == old @shapes + [Shape.between(from, old @pencil)]
+  } else {
+    @shapes == old @shapes
+  }
+
   start = @start.take() else {
     @start = @pencil
     return
@@ -65,12 +86,23 @@ pub fn Board.start_or_finish(edit self) {
 }
 
 pub fn Board.rub_out(edit self) {
+  claim @start is none
+  claim if old @start is none
+      and old @shapes.find_last_where(shape => shape.is_drawn_on(old @pencil)) is some(index) {
+    @shapes == (old @shapes)[..index] + (old @shapes)[index + 1..]
+  } else {
+    @shapes == old @shapes
+  }
+
   if @start is not none { return @drop_unfinished() }
   newest = @shapes.find_last_where(shape => shape.covers(@pencil)) else return
   _ = @shapes.remove(newest)
 }
 
 pub fn Board.stroke_at(self, square: Point) -> Stroke? {
+  // Whatever shows as finished can be rubbed out from there, and no finished shape is invisible.
+  claim (result is some(:dot | :line)) == @shapes.any(shape => shape.is_drawn_on(square))
+
   if @shapes.any(shape => shape.dot() == square) { return :dot }
   if @shapes.any(shape => shape.edges.has_on_edge(square)) { return :line }
   if Rect.between(try @start, @pencil).has_on_edge(square) { :unfinished } else { none }

@@ -65,6 +65,12 @@ pub fn draw(edit frame: Frame, current: Game, sheet: Board, has_color: Bool) {
 
 // In the order of `Sign.all`. There's always at least one.
 fn signs_at(current: Game, sheet: Board, square: Point) -> List<Sign> {
+  claim if square.is_in_parish() {
+    result.has(:wall) == (current.plotted(square) == :pale)
+      and result.has(:ditch) == (current.plotted(square) == :green)
+      and result.has(:peg) == current.pegs.has(square)
+  }
+
   if not square.is_in_parish() { return [:outside] }
   var signs = List<Sign>()
   if square == current.at { signs.push(:player) }
@@ -196,4 +202,14 @@ fn describe_cover(cover: Cover) -> Text {
     :pond => "a pond"
     :hill => "rough grass"
   }
+}
+
+// A square's signs and its description are the same whatever is buried, sketched or noted, so long
+// as the same thing is plotted there. So they can't say whether a peg or a shape is right.
+pub proof fn board_hides_the_rest(a: Game, b: Game, sheet: Board, square: Point) {
+  require identical(a.land(), b.land()), a.at == b.at, a.pegs == b.pegs
+  require a.plotted(square) == b.plotted(square)
+
+  claim signs_at(a, sheet, square) == signs_at(b, sheet, square)
+  claim describe(a, square) == describe(b, square)
 }

@@ -51,6 +51,7 @@ pub type Game {
 }
   claim @at.is_in_parish()
   claim @pegs.size <= villa.corner_count
+  claim every peg in @pegs { peg.is_in_parish() }
   // The sketch never sends anyone to empty ground, or passes a ditch off as a wall.
   claim every square, mark in @sketch {
     @parish.remains_at(square) == if mark is :pale { Remains.wall } else { Remains.ditch }
