@@ -11,6 +11,8 @@ pub fn Shape.between(a: Point, b: Point) -> Shape { Shape { edges: Rect.between(
 
 // Only a room whose sides are both an even number of paces has a middle square.
 fn Shape.dot(self) -> Point? {
+  claim every square: Point { (result == square) == @has_dot_on(square) }
+
   (across, down) = (@edges.right - @edges.left, @edges.bottom - @edges.top)
   if across > 0 and down > 0 and across % 2 == 0 and down % 2 == 0 { @edges.center() } else { none }
 }
@@ -21,13 +23,25 @@ fn Shape.covers(self, square: Point) -> Bool {
   @edges.has_on_edge(square) or @dot() == square
 }
 
-// Whether the square is on one of its sides, or exactly halfway between both pairs of them.
 spec fn Shape.is_drawn_on(self, square: Point) -> Bool {
-  (left, top, right, bottom) = (@edges.left, @edges.top, @edges.right, @edges.bottom)
-  (x, y) = (square.x, square.y)
-  is_on_side = x == left or x == right or y == top or y == bottom
-  is_middle = 2 * x == left + right and 2 * y == top + bottom
-  left <= x <= right and top <= y <= bottom and (is_on_side or is_middle)
+  @has_side_on(square) or @has_dot_on(square)
+}
+
+spec fn Shape.has_side_on(self, square: Point) -> Bool {
+  @edges.left <= square.x <= @edges.right
+    and @edges.top <= square.y <= @edges.bottom
+    and (square.x == @edges.left
+      or square.x == @edges.right
+      or square.y == @edges.top
+      or square.y == @edges.bottom)
+}
+
+// Whether the square is inside it, and exactly halfway between both pairs of sides.
+spec fn Shape.has_dot_on(self, square: Point) -> Bool {
+  @edges.left < square.x
+    and 2 * square.x == @edges.left + @edges.right
+    and @edges.top < square.y
+    and 2 * square.y == @edges.top + @edges.bottom
 }
 
 pub type Stroke = dot | line | unfinished
@@ -39,8 +53,17 @@ pub type Board {
   pub readonly start: Point? = none,
   // Oldest first.
   pub readonly shapes: List<Shape> = [],
+  // The squares of all the shapes, so that showing the board takes no longer for thousands of them.
+  lines: Set<Point> = Set(),
+  dots: Set<Point> = Set(),
 }
   claim @pencil.is_in_parish()
+  claim every square: Point {
+    @lines.has(square) == @shapes.any(shape => shape.has_side_on(square))
+  }
+  claim every square: Point {
+    @dots.has(square) == @shapes.any(shape => shape.has_dot_on(square))
+  }
 
 pub fn Board.new() -> Board { Board {} }
 
@@ -82,7 +105,13 @@ pub fn Board.start_or_finish(edit self) {
     return
   }
 
-  if start != @pencil { @shapes.push(Shape.between(start, @pencil)) }
+  if start != @pencil { @add(Shape.between(start, @pencil)) }
+}
+
+fn Board.add(edit self, shape: Shape) {
+  @shapes.push(shape)
+  @lines.extend(shape.edges.outline())
+  if shape.dot() is some(middle) { _ = @dots.add(middle) }
 }
 
 pub fn Board.rub_out(edit self) {
@@ -96,14 +125,20 @@ pub fn Board.rub_out(edit self) {
 
   if @start is not none { return @drop_unfinished() }
   newest = @shapes.find_last_where(shape => shape.covers(@pencil)) else return
-  _ = @shapes.remove(newest)
+  kept = @shapes[..newest] + @shapes[newest + 1..]
+  self = Board { pencil: @pencil, scale: @scale }
+  for done, shape in kept {
+    invariant @shapes == kept[..done] and @start is none
+
+    @add(shape)
+  }
 }
 
 pub fn Board.stroke_at(self, square: Point) -> Stroke? {
   // Whatever shows as finished can be rubbed out from there, and no finished shape is invisible.
   claim (result is some(:dot | :line)) == @shapes.any(shape => shape.is_drawn_on(square))
 
-  if @shapes.any(shape => shape.dot() == square) { return :dot }
-  if @shapes.any(shape => shape.edges.has_on_edge(square)) { return :line }
+  if @dots.has(square) { return :dot }
+  if @lines.has(square) { return :line }
   if Rect.between(try @start, @pencil).has_on_edge(square) { :unfinished } else { none }
 }

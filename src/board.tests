@@ -63,14 +63,15 @@ test "rubbing out takes the newest shape whose line, outline or dot is under the
     Shape.between(at(0, 2), at(2, 2)),
     Shape.between(at(5, 0), at(5, 4)),
   )
-  var sheet = Board { shapes: [room, line, other] }
+  var sheet = Board.new()
+  for shape in [room, line, other] { sheet.add(shape) }
   sheet.go_to(at(1, 1))
   sheet.rub_out()
   expect sheet.shapes == [room, line, other]
 
   sheet.go_to(each(at(0, 2), at(2, 2)))
   sheet.rub_out()
-  expect sheet.shapes == [room, other]
+  expect sheet.shapes == [room, other] and sheet.picture()[2] == "*.o.**"
   sheet.rub_out()
-  expect sheet.shapes == [other]
+  expect sheet.shapes == [other] and sheet.picture()[2] == ".....*"
 }

@@ -97,6 +97,17 @@ pub fn Rect.corners(self) -> List<Point> {
   [@left, @right].flat_map(x => [Point { x, y: @top }, Point { x, y: @bottom }])
 }
 
+// The squares on its edge, some of them more than once.
+pub fn Rect.outline(self) -> List<Point> {
+  claim every square: Point { result.has(square) == @has_on_edge(square) }
+
+  if @left > @right or @top > @bottom { return [] }
+  Rect { ..self, bottom: @top }.squares()
+    + Rect { ..self, top: @bottom }.squares()
+    + Rect { ..self, right: @left }.squares()
+    + Rect { ..self, left: @right }.squares()
+}
+
 // Row by row, from the north-west.
 pub fn Rect.squares(self) -> List<Point> {
   claim every square: Point { result.has(square) == @has(square) }
