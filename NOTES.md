@@ -32,7 +32,7 @@ None.
 - From a viewpoint, `g` goes to the noted mark on the crosshair's own square, even a faded one, and that becomes the chosen mark. Otherwise it goes to the chosen mark, which is the one last noted, gone to or picked with Tab. If there's too little daylight for the walk, the chosen mark stays as it was.
 - The board opens at the ground's scale each time, with the pencil where the player stands. `b` also opens it from the map, the sketch and the help. It shows no marks' letters, and nothing says whether a guess is right.
 - At the ground's scale the board keeps the pencil in the middle. At the sketch's, the plotted walls are in the middle, until it has to slide to show 7 squares around the pencil.
-- A square of the board has room for two signs, taken in this order: `@`, a peg, a wall or ditch, the pencil, pencil work, a hedge. The pencil's square is always lit, and one with no room for its pencil work is underlined. At the sketch's scale, pencil work covers walls and ditches, but not pegs.
+- A square of the board has room for two signs, taken in this order: `@`, a peg, a wall or ditch, the pencil, pencil work, a hedge. The pencil's square is always lit, and one with no room for its pencil work is underlined. At the sketch's scale, pencil work covers walls and ditches, but not pegs, and `@` and the pencil each take a whole cell, which is two squares.
 - On the board, Tab goes to the oldest peg, or from a peg to the next oldest. A peg that's pulled up and put back is the newest. Tab and `z` keep an unfinished shape.
 - A room whose sides are both an even number of paces gets a dot, and a line never does. Finishing on the starting square draws nothing. There's no limit on shapes, and they stay all summer.
 - `x` drops an unfinished shape, and so does leaving the board. Otherwise `x` rubs out the newest shape whose line, outline or dot is under the pencil.
@@ -43,9 +43,10 @@ None.
 - Looking, using the board, coming down, pulling up a peg and choosing the trench take no time, so they can be done at dusk.
 - A week passes only when the player asks, and they start the next where they stood.
 - There are twelve pegs. If the harvest comes with no trench dug, they're still scored.
-- On the results, a corner's sign covers no peg but the one that's exactly on it. If it would, the peg stays in its true place, and the sign moves to the nearest free cell, on the far side of the corner if it can.
+- On the results, a corner's sign covers no peg but the one that's exactly on it. If it would, the peg stays in its true place, and the sign moves to the nearest free cell, on the far side of the corner if it can. In color, the corner's own square then has the sign's color.
 - The first week shows at least two of the villa's corners, but no more than two of the dining room's. Corners show in at least three different weeks, and at least one never shows.
 - The help is one page at 80 by 24. It has the villa's plan and sizes, the ditch's distance, a warning about ring ditches, and the keys. It also says that the back room is 5 paces or more from each end of the house, which a few parishes need.
+- Below 87 columns, the line of keys on the ground has single spaces, and its keys are bold.
 - There are no saved games. A parish's number brings back the same parish, from the start of the summer.
 - While the terminal is too small to show the game, keys do nothing in it.
 - Waiting, digging and quitting mid-game ask first, and any key but y means no. Ctrl-C, Ctrl-L and Ctrl-Z keep their usual meanings.

@@ -27,8 +27,8 @@ it draws in letters: `#` is a wall and `o` a ditch.
 | `p` | | Put in a peg, or pull it up |
 | `t` | | Dig the trench, which ends the game |
 
-`m` opens the parish map, `s` your sketch of the marks, and `?` the help. `w` waits for next week,
-and `q` quits.
+`m` opens the parish map, `s` your sketch of the marks, `b` the drawing board and `?` the help. `w`
+waits for next week, and `q` quits.
 
 It takes two lines to fix a mark, usually from two sides of the parish. On the ground, each line has
 a picture of its landmarks, which slide together as you near it. Some corners never show, so work
@@ -44,6 +44,26 @@ For a first corner in parish 1:
 
 A corner earns 50 points for a peg that's exactly on it, 30 for one a square away and 10 for two.
 Each of the trench's nine squares earns 40 for mosaic, 10 for wall, 5 for floor and 2 for ditch.
+
+### The drawing board
+
+The board has the hedges (`:`), your pegs (`P`), you (`@`) and a pencil (`+`) on one sheet. Once a
+mark has two lines and a peg exactly on it, the walls (`#`) and ditches (`o`) that you sketched
+within 7 squares of it are plotted in their true places. Draw the rest yourself. It takes no
+daylight, and nothing says whether you're right.
+
+| Key | On the board |
+|-|-|
+| Arrows or `hjkl`, with Shift for five | Move the pencil |
+| Tab | Move it to the oldest peg, or from a peg to the next oldest |
+| `z` | Switch between the ground's scale and the sketch's |
+| Space or Enter | Start a shape, or finish it as a line or a room's outline |
+| `x` | Drop an unfinished shape, or else rub out the newest one under the pencil |
+| `g` | Close the board and walk to the pencil, at a minute a pace |
+| `b` | Close the board |
+
+Shapes are drawn with `*`, or `·` until they're finished. A room whose sides are both an even number
+of paces gets a `•` in its middle. A square that's too full to show your drawing is underlined.
 
 ## What's proved
 
@@ -66,9 +86,24 @@ Each proof is followed by where it stops.
   that show within 7 squares. The sketch has pale marks only over walls, and green ones only over
   ditches. Walking, climbing, waiting and digging leave your notes, sketch and pegs alone. Drawing
   the sketch is only tested.
-- **Going to a line.** If `g` takes you anywhere, it's to the chosen mark's first near landmark. From
-  a viewpoint, a noted mark under the crosshair becomes the chosen one, and otherwise the choice
-  stays. A walk that's refused leaves it alone too. That `g` walks when it can is only tested.
+- **Going to a line.** Off the board, if `g` takes you anywhere, it's to the chosen mark's first near
+  landmark. From a viewpoint, a noted mark under the crosshair becomes the chosen one, and otherwise
+  the choice stays. A walk that's refused leaves it alone too. That `g` walks when it can is only
+  tested.
+- **The board's plot.** A square is plotted exactly when you sketched it, and it's within 7 squares
+  of a mark that has two lines and a peg on it. What's plotted as a wall or a ditch really is one. A
+  square's signs, and the panel's words for what's on it, depend on nothing else that's buried,
+  sketched or noted. Putting the signs on the screen is only tested, and so are scrolling, and that
+  pencil work doesn't hide or look like a wall, a ditch or a peg.
+- **Drawing.** Moving the pencil, changing the scale, drawing and rubbing out change nothing in the
+  game, and not the chosen mark. Finishing a shape adds just that shape, unless it ends where it
+  began. Rubbing out drops an unfinished shape, or else removes just the newest one under the
+  pencil. No other command changes the finished shapes, and leaving the board drops an unfinished
+  one. A square has finished pencil work exactly when a shape's side or middle is on it. Where the
+  arrows and Tab take the pencil is only tested, apart from its staying in the parish.
+- **Going to the pencil.** If there's a minute left for each pace, `g` closes the board and puts you
+  on the ground at the pencil, that much later, with the same mark chosen. Otherwise nothing changes
+  but the message.
 - **The clock.** Each week starts with nine hours, and no move wins time back. A step, a long walk,
   a climb, a note, a peg and the trench each take the time that NOTES.md gives, and are refused for
   want of daylight only if less than that is left. Which key makes which move is only tested.
@@ -109,12 +144,16 @@ both kinds of mark stand out from each crop in its week.
 
 The map's names are only tested: at both sizes in 100 parishes, and among pegs in 40.
 
+The board is read back from the screen in true color, 256 colors and letters, and the built program
+draws 2,000 rooms on it. That the results show each near miss beside its corner's sign is tested for
+misses on every side, and with all twelve pegs round one corner.
+
 ## The code
 
 | In src/ | What's there |
 |-|-|
 | grid, villa, crops, land, parish | The world, and how it's made from a number |
 | alignment, score, game | The rules of play |
-| app, view, main | The interface's state, its keys and layout, and the terminal |
-| ground_view, gauge_view, lookout_view, pages, results_view | The screens |
+| app, board, view, main | The interface's state, the drawing, the keys and layout, and the terminal |
+| ground_view, gauge_view, lookout_view, board_view, pages, results_view | The screens |
 | camera, picture, sprites, palette, map_names | Drawing |
