@@ -1,7 +1,8 @@
 # Notes
 
 ## Open questions about the spec
-None.
+- Should the board letter a mark that's more than 7 squares from every pegged mark? That would give away where it's buried, against rule 11, so for now it doesn't. The panel doesn't name such a mark, and `n` passes it by.
+- Without color, a capital P can't be told from a peg, so there the board writes mark P as `p`. Is that near enough to the sketch's letter for rule 14? If not, it could be named only in the panel.
 
 ## Rules that must always hold
 1. A mark never lies. I see one exactly where there's a wall or a ditch, under a crop whose week it is, in soil that's dry enough. Walls are pale and ditches are green.
@@ -17,6 +18,9 @@ None.
 11. The board plots a wall or a ditch exactly where I sketched one within 7 squares of a pegged mark, which is one with two lines and a peg exactly on it. It gives away nothing else that's buried.
 12. Drawing and rubbing out change only the drawing, and never my notes, pegs, daylight or score.
 13. In any colors, pencil work never looks like a wall, a ditch or a peg. At the ground's scale it never hides one.
+14. A letter on the board is on its own mark's square, and is the one that the sketch gives that mark.
+15. In any colors, mark P never passes for a peg on the board.
+16. `n` moves only the pencil. It never changes the chosen mark, my drawing or my daylight.
 
 ## Other rules that a player would notice
 - Barley shows in week 1, peas in 2, wheat in 3, oats in 4 and beet in 5. Pasture and hedges never show, and nothing does in week 6.
@@ -30,10 +34,12 @@ None.
 - On the map, a name's middle letter (or both, if it has two) is in a cell that's mostly its own field's crop. Names in a row are at least a cell apart, and move out of the way of viewpoints' numbers, pegs and `@`. One is left out only if no arrangement has room for it.
 - Noting a line sketches the marks within 7 squares. The sketch shows no hedges, pegs or player. If it doesn't all fit, it slides to show the chosen mark.
 - From a viewpoint, `g` goes to the noted mark on the crosshair's own square, even a faded one, and that becomes the chosen mark. Otherwise it goes to the chosen mark, which is the one last noted, gone to or picked with Tab. If there's too little daylight for the walk, the chosen mark stays as it was.
-- The board opens at the ground's scale each time, with the pencil where the player stands. `b` also opens it from the map, the sketch and the help. It shows no marks' letters, and nothing says whether a guess is right.
+- The board opens at the ground's scale each time, with the pencil where the player stands. `b` also opens it from the map, the sketch and the help. Nothing says whether a guess is right.
+- A noted mark is on the board when its square is plotted, whether it has one line or two. At either scale, the panel names the one under the pencil in the words of the sketch's list. Marks A to Z are lettered, at the ground's scale only, and in color they're black on gold.
 - At the ground's scale the board keeps the pencil in the middle. At the sketch's, the plotted walls are in the middle, until it has to slide to show 7 squares around the pencil.
-- A square of the board has room for two signs, taken in this order: `@`, a peg, a wall or ditch, the pencil, pencil work, a hedge. The pencil's square is always lit, and one with no room for its pencil work is underlined. At the sketch's scale, pencil work covers walls and ditches, but not pegs, and `@` and the pencil each take a whole cell, which is two squares.
-- On the board, Tab goes to the oldest peg, or from a peg to the next oldest. A peg that's pulled up and put back is the newest. Tab and `z` keep an unfinished shape.
+- A square of the board has room for two signs, taken in this order: `@`, a peg, a mark's letter, a wall or ditch, the pencil, pencil work, a hedge. The pencil's square is always lit, and one with no room for its pencil work is underlined. At the sketch's scale, pencil work covers walls and ditches, but not pegs, and `@` and the pencil each take a whole cell, which is two squares.
+- On the board, Tab goes to the oldest peg, or from a peg to the next oldest. A peg that's pulled up and put back is the newest. Tab, `n` and `z` keep an unfinished shape.
+- On the board, `n` goes from a mark to the next that's on the board, in the order of the sketch's list, round and round. From anywhere else it goes to the first. With none, it says so and the board stays open.
 - A room whose sides are both an even number of paces gets a dot, and a line never does. Finishing on the starting square draws nothing. There's no limit on shapes, and they stay all summer.
 - `x` drops an unfinished shape, and so does leaving the board. Otherwise `x` rubs out the newest shape whose line, outline or dot is under the pencil.
 - From the board, `g` comes down and walks to the pencil, and leaves the chosen mark alone. With too little daylight nothing changes, and the board stays open with any unfinished shape.
