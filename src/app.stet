@@ -221,12 +221,6 @@ pub fn App.offered_line(self) -> Alignment? {
 
 pub fn App.selected_note(self) -> read Note? { @game.notes.get(@selected) }
 
-// With one line, a peg isn't called right or wrong, since that would give the mark's place away.
-pub fn App.progress(self, note: Note) -> Str {
-  if note.second is none { return "one line" }
-  if @game.is_pegged(note) { "pegged" } else { "two lines" }
-}
-
 // Marks are lettered A to Z, then A2 to Z2, and so on.
 pub fn label(index: Size) -> Text {
   letter = Char(u8('A') + u8(index % 26))

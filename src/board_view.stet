@@ -1,5 +1,6 @@
 // The drawing board: the pegs and the sketch on one sheet, and a panel about the pencil's square.
 import extra/tui { Frame, Style }
+import ./app
 import ./board { Board, Stroke }
 import ./game { Game }
 import ./gauge_view
@@ -190,6 +191,10 @@ fn describe(current: Game, square: Point) -> List<Text> {
   }
 
   if current.pegs.has(square) { lines.push("your peg") }
+  if current.find_plotted_note(square) is some(index) {
+    lines.push("mark {app.label(index)}: {current.progress(current.notes[index])}")
+  }
+
   lines
 }
 
@@ -205,10 +210,15 @@ fn describe_cover(cover: Cover) -> Text {
 }
 
 // A square's signs and its description are the same whatever is buried, sketched or noted, so long
-// as the same thing is plotted there. So they can't say whether a peg or a shape is right.
+// as the same thing is plotted there, and any plotted mark has the same entry in the notebook. So
+// they can't say whether a peg or a shape is right.
 pub proof fn board_hides_the_rest(a: Game, b: Game, sheet: Board, square: Point) {
   require identical(a.land(), b.land()), a.at == b.at, a.pegs == b.pegs
   require a.plotted(square) == b.plotted(square)
+  require if a.plotted(square) is not none { a.find_note(square) == b.find_note(square) }
+  require if a.plotted(square) is not none and a.find_note(square) is some(index) {
+    (a.notes[index].second is none) == (b.notes[index].second is none)
+  }
 
   claim signs_at(a, sheet, square) == signs_at(b, sheet, square)
   claim describe(a, square) == describe(b, square)

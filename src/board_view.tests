@@ -7,6 +7,15 @@ import ./screen { Cell, Cells, playing, type_keys }
 // This leaves the player on mark A, pegged, at 11:31.
 const first_peg = "3zHHHhJJjjj 4 gkkhkp"
 
+// The same at 11:51, with A chosen, and with two lines through mark B, 6 paces east.
+const two_close_marks = "3zHHHhJJjjj Ll 4 Jj gkkhkp"
+
+// Mark A is pegged, and B has one line, 6 paces east.
+const second_mark_unfixed = "3zHHHhJJjjj Ll Hh4 gkkhkp"
+
+// Mark A is pegged, and B has one line, 11 paces west and 6 north.
+const second_mark_far = "3zHHHhJJjjj HHhKk LLlJj4 gkkhkp"
+
 type Look = true_color | with_256_colors | letters
 
 // Parish 1 after some keys, and its screen as the terminal shows it.
@@ -82,11 +91,10 @@ test "a peg on a real corner plots nothing while its mark has one line" {
 }
 
 test "what was sketched far from a pegged mark is neither on the board nor in its panel" {
-  two_marks = "3zHHHhJJjjj HHhKk LLlJj4 gkkhkp"
-  seen = after(two_marks + "b")
+  seen = after(second_mark_far + "b")
   expect seen.places_of('#') == first_walls() and seen.places_of('o') == first_ditch()
 
-  on_b = after(two_marks + "bHHhKk")
+  on_b = after(second_mark_far + "bHHhKk")
   pencil = on_b.state.board.pencil
   expect on_b.state.game.notes[1].mark() == pencil and on_b.state.game.sketch.get(pencil) == :pale
   expect on_b.panel().contains("barley, week 1") and not on_b.panel().contains("wall")
@@ -219,7 +227,7 @@ test "at the sketch's scale too, the board scrolls to keep the pencil in view" {
 
 test "at neither scale does the board give away what's sketched but not plotted" {
   keys = each("b", "bHH", "bz", "bzHH")
-  (one, two) = (after(first_peg + keys), after("3zHHHhJJjjj HHhKk LLlJj4 gkkhkp" + keys))
+  (one, two) = (after(first_peg + keys), after(second_mark_far + keys))
   expect two.state.game.sketch.size > one.state.game.sketch.size
 
   // The header has the time, which differs.
@@ -420,4 +428,39 @@ test "the panel gives each of the board's keys, whole" {
   panel = after("b").panel()
   for line in key_help.lines() + advice.lines() { expect panel.contains(line) }
   for key in "arrows Shift Space x Tab z g b".words() { expect panel.words().has(key) }
+}
+
+// The panel's lines about the pencil's square, and the walk to it.
+fn Seen.under_pencil(self) -> Text {
+  @panel().lines()[5..10].map(line => line.trim()).filter(line => line != "").join("; ")
+}
+
+test "at either scale, the panel names the mark under the pencil, and keeps all its other words" {
+  scale = each("", "z")
+  expect after(first_peg + "b" + scale).under_pencil()
+    == "barley, week 1; a wall; your peg; mark A: pegged; 0 minutes to walk there"
+  expect after(first_peg + "bblb" + scale).under_pencil()
+    == "barley, week 1; a wall; 0 minutes to walk there"
+  expect after(first_peg + "bblbh" + scale).under_pencil()
+    == "barley, week 1; a wall; your peg; mark A: pegged; 1 minute to walk there"
+  expect after(two_close_marks + "bLl" + scale).under_pencil()
+    == "barley, week 1; a wall; mark B: two lines; 6 minutes to walk there"
+}
+
+test "a plotted mark with one line is named, and a peg on it isn't called right" {
+  seen = after(second_mark_unfixed + each("bLl", "bLlgpb"))
+  expect seen.panel().contains("mark B: one line")
+}
+
+test "the panel doesn't name a mark that isn't plotted, even under a peg" {
+  seen = after(
+    each(
+      second_mark_far + "bHHhKk",
+      second_mark_far + "bHHhKkgpb",
+      "3zHHHhJJjjj gkkhkpb",
+      first_peg + "pb",
+    )
+  )
+  expect seen.state.game.find_note(seen.state.board.pencil) is not none
+  expect not seen.under_pencil().contains("mark")
 }

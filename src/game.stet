@@ -312,6 +312,12 @@ pub fn Game.is_pegged(self, note: Note) -> Bool {
   note.second is not none and @pegs.has(note.mark())
 }
 
+// With one line, a peg isn't called right or wrong, since that would give the mark's place away.
+pub fn Game.progress(self, note: Note) -> Str {
+  if note.second is none { return "one line" }
+  if @is_pegged(note) { "pegged" } else { "two lines" }
+}
+
 // What the drawing board shows of the sketch. A pegged mark ties what's around it to the ground.
 pub fn Game.plotted(self, square: Point) -> Mark? {
   spec is_near_pegged_mark = any note in @notes {
@@ -332,6 +338,12 @@ pub fn Game.plotted(self, square: Point) -> Mark? {
   is_placed =
     @notes.any(note => note.mark().squares_to(square) <= sketch_reach and @is_pegged(note))
   if is_placed { sketched } else { none }
+}
+
+// A noted mark is on the board only where its square is plotted. Anywhere else, showing it would
+// give away its place.
+pub fn Game.find_plotted_note(self, square: Point) -> Size? {
+  if @plotted(square) is none { none } else { @find_note(square) }
 }
 
 // Choosing the trench takes no daylight, so running out of it never costs the player their dig.

@@ -35,7 +35,7 @@ pub fn draw(edit frame: Frame, state: App) {
   if note.is_fixed_at(state.game.at) {
     frame.put(2, 0, " {title}: this is it! ", Style { ..palette.good, reverse: true })
   } else {
-    frame.put(2, 0, "{title}: {state.progress(note)}", palette.heading)
+    frame.put(2, 0, "{title}: {state.game.progress(note)}", palette.heading)
   }
 
   for i, line in note.lines() {

@@ -163,7 +163,7 @@ fn list_marks(edit frame: Frame, column: Int, state: App) {
   frame.put(column, 0, "Sketch, north up", palette.heading)
   first = max(0, state.selected - (frame.rows - 3))
   for row, note in state.game.notes[first..] {
-    text = "{app.label(first + row).pad_end(3)}{state.progress(note)}"
+    text = "{app.label(first + row).pad_end(3)}{state.game.progress(note)}"
     frame.put(column, 2 + row, text, Style { reverse: first + row == state.selected })
   }
 }
