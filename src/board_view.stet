@@ -16,10 +16,11 @@ const blank_paper = hex(0xffffd7)
 const blue_pencil = hex(0x005fff)
 
 // What can be on a square, most important first. One that `fills` takes both of the square's cells
-// when it's alone there.
+// when it's alone there. A mark has a letter of its own.
 table Sign   | letter: Str | ink: Rgb      | paper: Rgb    | fills: Bool {
   player     | "@"         | palette.black | palette.white | false
   peg        | "P"         | palette.white | hex(0xd70000) | false
+  mark       | ""          | palette.black | hex(0xffd700) | false
   wall       | "#"         | hex(0xd7d7af) | hex(0x3a3a3a) | true
   ditch      | "o"         | hex(0xafffd7) | hex(0x00875f) | true
   pencil     | "+"         | palette.black | hex(0x00d7ff) | false
@@ -38,6 +39,10 @@ table sign_for(stroke: Stroke) -> Sign {
 }
 
 fn Sign.is_pencil_work(self) -> Bool { self is :dot | :line | :unfinished }
+
+fn Sign.text(self, mark_letter: Text?) -> Str {
+  if self is :mark and mark_letter is some(letter) { letter } else { @letter }
+}
 
 // Its color at the sketch's scale.
 fn Sign.pixel(self) -> Rgb {
@@ -64,7 +69,7 @@ pub fn draw(edit frame: Frame, current: Game, sheet: Board, has_color: Bool) {
   draw_panel(edit frame, split + 2, current, sheet)
 }
 
-// In the order of `Sign.all`. There's always at least one.
+// The signs that both scales have, in the order of `Sign.all`. There's always at least one.
 fn signs_at(current: Game, sheet: Board, square: Point) -> List<Sign> {
   claim if square.is_in_parish() {
     result.has(:wall) == (current.plotted(square) == :pale)
@@ -91,14 +96,34 @@ fn draw_at_ground_scale(edit frame: Frame, current: Game, sheet: Board, has_colo
   corner = sheet.pencil.minus(Point { x: across / 2, y: down / 2 })
   for y in 0..down {
     for x in 0..across {
-      signs = signs_at(current, sheet, corner.plus(Point { x, y }))
-      draw_square(edit frame, 2 * x, y, signs, has_color)
+      square = corner.plus(Point { x, y })
+      letter = letter_at(current, square, has_color)
+      draw_square(edit frame, 2 * x, y, signs_at(current, sheet, square), letter, has_color)
     }
   }
 }
 
+// A name such as A2 doesn't fit in a cell. Without color, only its case tells mark P from a peg.
+fn letter_at(current: Game, square: Point, has_color: Bool) -> Text? {
+  name = app.label(try current.find_plotted_note(square))
+  if name.size > 1 { return none }
+  if name == Sign.peg.letter and not has_color { name.lower_ascii() } else { name }
+}
+
 // A square is two cells wide, so it has room for its two most important signs.
-fn draw_square(edit frame: Frame, column: Int, row: Int, signs: [Sign], has_color: Bool) {
+fn draw_square(
+  edit frame: Frame,
+  column: Int,
+  row: Int,
+  take signs: List<Sign>,
+  mark_letter: Text?,
+  has_color: Bool,
+) {
+  if mark_letter is not none {
+    signs.push(:mark)
+    signs.sort_by(sign => Int(sign))
+  }
+
   left = signs[0]
   right = signs.get(1) else if left.fills { left } else { Sign.blank }
   var styles = [left.style(has_color), right.style(has_color)]
@@ -111,8 +136,8 @@ fn draw_square(edit frame: Frame, column: Int, row: Int, signs: [Sign], has_colo
 
   // Pencil work that there's no room for is an underline.
   underline = signs.find_where(sign => sign.is_pencil_work()) is some(2..)
-  frame.put(column, row, left.letter, Style { ..styles[0], underline })
-  frame.put(column + 1, row, right.letter, Style { ..styles[1], underline })
+  frame.put(column, row, left.text(mark_letter), Style { ..styles[0], underline })
+  frame.put(column + 1, row, right.text(mark_letter), Style { ..styles[1], underline })
 }
 
 fn draw_at_sketch_scale(edit frame: Frame, current: Game, sheet: Board, has_color: Bool) {

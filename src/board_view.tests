@@ -1,6 +1,7 @@
 import extra/tui { Color }
 import ./app { App }
 import ./grid { Rect }
+import ./land { Viewpoint }
 import ./parish { Parish }
 import ./screen { Cell, Cells, playing, type_keys }
 
@@ -21,8 +22,10 @@ type Look = true_color | with_256_colors | letters
 // Parish 1 after some keys, and its screen as the terminal shows it.
 data Seen { state: App, cells: Cells, text: Text }
 
-fn after(keys: Str, look: Look = :letters) -> Seen {
-  var state = App { ..playing(), has_color: look is not :letters }
+fn after(keys: Str, look: Look = :letters) -> Seen { going_on(playing(), keys, look) }
+
+fn going_on(start: App, keys: Str, look: Look = :letters) -> Seen {
+  var state = App { ..start, has_color: look is not :letters }
   if look is :with_256_colors { state = screen.with_256_colors(state) }
   frame = type_keys(edit state, keys)
   cells = if look is :with_256_colors { screen.rounded_to_256(frame) } else { Cells.of(frame) }
@@ -463,4 +466,116 @@ test "the panel doesn't name a mark that isn't plotted, even under a peg" {
   )
   expect seen.state.game.find_note(seen.state.board.pencil) is not none
   expect not seen.under_pencil().contains("mark")
+}
+
+// What a mark's square reads, where A is 0.
+fn Seen.reading(self, mark: Size) -> Text {
+  @cells_of(@state.game.notes[mark].mark()).map(cell => "{cell.letter}").join("")
+}
+
+test "a mark's letter comes after @ and a peg, and before the wall, or else is left out" {
+  (keys, mark, expected) = each(
+    (first_peg + "b", 0, "@P"),
+    (first_peg + "bblb", 0, "PA"),
+    (first_peg + "bblbh", 0, "PA"),
+    (two_close_marks + "b", 1, "B#"),
+    (two_close_marks + "bLl", 1, "B#"),
+    (two_close_marks + "Llb", 1, "@B"),
+    (second_mark_unfixed + "b", 1, "B#"),
+  )
+  expect after(keys, each(Look.all)).reading(mark) == expected
+}
+
+test "a lettered square is still lit by the pencil, and underlined by pencil work" {
+  (keys, look) = (two_close_marks + each("b", "jb", "Llb"), each(Look.all))
+  seen = after(keys + "\t Ll ", look)
+  mark = seen.state.game.notes[1].mark()
+  expect seen.squares().filter(square => seen.cells_of(square).any(cell => is_lit(cell))) == [mark]
+  expect seen.cells_of(mark).all(cell => cell.style.underline)
+  expect seen.reading(1) == after(keys, look).reading(1)
+}
+
+test "a mark that isn't plotted has no letter" {
+  expect after(second_mark_far + each("b", "bHHhKk")).places_of('B').is_empty()
+  expect after(each(first_peg + "plb", "3zHHHhJJjjj gkkhkplb")).places_of('A').is_empty()
+}
+
+// The first peg, and 27 more marks on the walls and the ditch that it plots, as far as B2. The
+// player stands next to the peg.
+fn with_many_marks() -> App {
+  var state = after(first_peg).state
+  peg = state.game.pegs[0]
+  for viewpoint in [Viewpoint.church, Viewpoint.knoll] {
+    state.handle(:climb(viewpoint))
+    for place in first_ditch().union(first_walls()) {
+      state.crosshair = peg.plus(place)
+      is_new = state.game.find_note(state.crosshair) is none
+      if is_new and state.game.notes.size < 28 { state.handle(:note) }
+    }
+  }
+
+  expect state.game.notes.size == 28
+  state.game.wait_a_week()
+  state.game.walk_to(peg.plus(paces(0, 1)))
+  state
+}
+
+test "each letter from A to Z is on its own mark's square, and no other square has one" {
+  look = each(Look.all)
+  seen = going_on(with_many_marks(), "b", look)
+  letters = "ABCDEFGHIJKLMNO{if look is :letters { "p" } else { "P" }}QRSTUVWXYZ".char_list()
+  for index, note in seen.state.game.notes {
+    under = if seen.state.game.sketch.get(note.mark()) == :pale { "#" } else { "o" }
+    expect seen.reading(index) == match index {
+      0 => "PA"
+      1..=25 => "{letters[index]}{under}"
+      else => under.repeat(2)
+    }
+  }
+
+  for square in seen.squares().filter(each => seen.state.game.find_note(each) is none) {
+    expect not seen.cells_of(square).any(cell => letters.has(cell.letter))
+  }
+}
+
+test "the panel names each mark as the sketch's list does, past Z too" {
+  var state = going_on(with_many_marks(), "b").state
+  for index, note in copy state.game.notes {
+    state.board.open_at(note.mark())
+    sketch = going_on(App { ..state, selected: index }, "s")
+    (name, progress) = (app.label(index), if index == 0 { "pegged" } else { "one line" })
+    expect sketch.text.contains("{name.pad_end(3)}{progress}")
+    expect going_on(state, "").under_pencil().contains("; mark {name}: {progress};")
+  }
+
+  expect going_on(state, "").panel().contains("mark B2: one line")
+}
+
+test "mark P doesn't pass for a peg in any colors, under the pencil, the player or a real peg" {
+  (look, (keys, expected)) =
+    (each(Look.all), each(("kb", "?#"), ("b", "@?"), ("kbj", "?#"), ("pkb", "P?"), ("pkbj", "P?")))
+  var state = with_many_marks()
+  (peg, mark) = (state.game.pegs[0], state.game.notes[15].mark())
+  state.game.walk_to(mark)
+  seen = going_on(state, keys, look)
+  expect seen.reading(15) == expected.replace("?", if look is :letters { "p" } else { "P" })
+
+  // A peg is red, and the letter is on a much lighter color, even with the pencil lighting it.
+  if look is not :letters {
+    paper = seen.cells_of(mark)[expected.find('?') else panic("no letter")].style.background
+    expect screen.brightness(paper) > screen.brightness(seen.cells_of(peg)[0].style.background) + 80
+  }
+}
+
+test "the sheet at the sketch's scale has no letters" {
+  look = each(Look.all)
+  many = going_on(with_many_marks(), "bz", look)
+  one = after(first_peg + "jbz", look)
+  for row in 1..22 {
+    for column in 0..52 {
+      expect many.cells.at(column, row) == one.cells.at(column, row)
+    }
+  }
+
+  expect not many.cells.rows[1..22].any(row => row.first_items(52).any(cell => cell.letter == 'A'))
 }
