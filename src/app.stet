@@ -14,6 +14,7 @@ pub type Command =
   | descend
   | zoom
   | next
+  | next_mark
   | note
   | rub_out
   | go
@@ -71,7 +72,7 @@ pub fn App.handle(edit self, command: Command) {
 
   // Work on the board changes nothing but the board.
   spec is_on_board = old @page == :board and old @question is none and old @game.ending is none
-  claim if is_on_board and command is :move(_, _) | :zoom | :next | :note | :rub_out {
+  claim if is_on_board and command is :move(_, _) | :zoom | :next | :next_mark | :note | :rub_out {
     identical(self, App { ..old self, board: @board, message: @message })
   }
 
@@ -144,7 +145,7 @@ fn App.obey(edit self, command: Command) {
     }
     :wait => @question = :wait
     :quit => @question = :quit
-    :rub_out | :yes | :other => {}
+    :next_mark | :rub_out | :yes | :other => {}
   }
 }
 
@@ -182,7 +183,8 @@ fn App.use_board(edit self, command: Command) -> Bool {
     :move(arrow, paces) => for _ in 0..paces { @board.move_pencil(arrow) }
     :zoom => @board.switch_scale()
     :next if @game.pegs.is_empty() => @message = "You haven't put in any pegs yet."
-    :next => @board.move_to_next_peg(@game.pegs)
+    :next => @board.move_to_next(@game.pegs)
+    :next_mark => @move_pencil_to_next_mark()
     :note => @board.start_or_finish()
     :rub_out => @board.rub_out()
     :go => {
@@ -193,6 +195,16 @@ fn App.use_board(edit self, command: Command) -> Bool {
   }
 
   true
+}
+
+fn App.move_pencil_to_next_mark(edit self) {
+  marks = @game.plotted_marks()
+  if marks.is_empty() {
+    @message = "There's no mark to go to. Peg one with two lines, to put it on the board."
+    return
+  }
+
+  @board.move_to_next(marks)
 }
 
 // The arrows move the player on the ground, and the crosshair from a viewpoint.

@@ -80,12 +80,12 @@ pub fn Board.move_pencil(edit self, heading: Heading) {
   if target.is_in_parish() { @pencil = target }
 }
 
-// The pegs are oldest first.
-pub fn Board.move_to_next_peg(edit self, pegs: [Point]) {
-  require not pegs.is_empty()
-  proved require every peg in pegs { peg.is_in_parish() }
+// Goes from one of the stops to the next, round and round, or from anywhere else to the first.
+pub fn Board.move_to_next(edit self, stops: [Point]) {
+  require not stops.is_empty()
+  proved require every stop in stops { stop.is_in_parish() }
 
-  @pencil = pegs[if pegs.find(@pencil) is some(index) { (index + 1) % pegs.size } else { 0 }]
+  @pencil = stops[if stops.find(@pencil) is some(index) { (index + 1) % stops.size } else { 0 }]
 }
 
 pub fn Board.switch_scale(edit self) {

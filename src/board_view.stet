@@ -185,6 +185,7 @@ const key_help = """
          a line or a room
   x      drop, or rub out
   Tab    to the next peg
+  n      to the next mark
   z      change the scale
   g      walk to the pencil
   b      close the board
@@ -206,7 +207,7 @@ fn draw_panel(edit frame: Frame, column: Int, current: Game, sheet: Board) {
     frame.put(column, 10, "From the start: {distance}", palette.good)
   }
 
-  for row, line in key_help.lines() { frame.put(column, 12 + row, line, Style { color: :cyan }) }
+  for row, line in key_help.lines() { frame.put(column, 11 + row, line, Style { color: :cyan }) }
 }
 
 fn describe(current: Game, square: Point) -> List<Text> {

@@ -430,7 +430,7 @@ test "when g is refused on the board, doing as it says leads to a new day or to 
 test "the panel gives each of the board's keys, whole" {
   panel = after("b").panel()
   for line in key_help.lines() + advice.lines() { expect panel.contains(line) }
-  for key in "arrows Shift Space x Tab z g b".words() { expect panel.words().has(key) }
+  for key in "arrows Shift Space x Tab n z g b".words() { expect panel.words().has(key) }
 }
 
 // The panel's lines about the pencil's square, and the walk to it.
@@ -578,4 +578,84 @@ test "the sheet at the sketch's scale has no letters" {
   }
 
   expect not many.cells.rows[1..22].any(row => row.first_items(52).any(cell => cell.letter == 'A'))
+}
+
+test "n goes from mark to mark, round and round, and takes no time" {
+  scale = each("", "z")
+  on_b = after(two_close_marks + "b" + scale + "n")
+  expect on_b.under_pencil().ends_with("mark B: two lines; 6 minutes to walk there")
+  back = after(two_close_marks + "b" + scale + "nn")
+  expect back.under_pencil().ends_with("mark A: pegged; 0 minutes to walk there")
+  expect back.text.contains("11:51") and back.state == after(two_close_marks + "b" + scale).state
+}
+
+test "n and g lead to mark B, and leave A chosen" {
+  pegged = after(two_close_marks + "bngp")
+  expect pegged.text.contains("12:02") and pegged.text.contains("Mark A: pegged")
+  seen = going_on(pegged.state, "b")
+  expect seen.panel().contains("mark B: pegged") and seen.reading(0) == "PA"
+}
+
+test "n keeps an unfinished shape, so it can draw a line from mark to mark" {
+  seen = after(two_close_marks + "bz n")
+  expect seen.panel().contains("mark B: two lines") and seen.panel().contains("From the start: →6")
+  expect not seen.cells.rows[1..22].any(
+    row => row.first_items(52).any(cell => cell.letter is 'A' | 'B')
+  )
+  for line in key_help.lines() { expect seen.panel().contains(line) }
+
+  marks = seen.state.game.notes.map(note => note.mark())
+  expect going_on(seen.state, " ").state.board.shapes == [board.Shape.between(marks[0], marks[1])]
+}
+
+test "from anywhere else n goes to the first mark, even once it has faded" {
+  seen = after(two_close_marks + "wyb" + each("KK", "Lll", "nk") + "n")
+  expect seen.text.contains("Week 2") and seen.state.board.pencil == seen.state.game.notes[0].mark()
+}
+
+test "at the start of the summer, n leaves the pencil where the player stands" {
+  seen = after("bn")
+  expect seen.text.contains("no mark to go to") and seen.text.contains(" 9:00,")
+  expect seen.state.page == :board and seen.state.board.pencil == seen.state.game.at
+}
+
+test "a peg isn't a mark, and n stays on the only mark" {
+  expect after(first_peg + "kpb").under_pencil()
+    == "barley, week 1; a wall; your peg; 0 minutes to walk there"
+  seen = after(first_peg + "kpb" + each("n", "nn"))
+  expect seen.under_pencil().ends_with("mark A: pegged; 1 minute to walk there")
+  expect seen.state.message == ""
+}
+
+test "with no mark on the board, n says so, and the board stays as it is" {
+  keys = each("b", "bz K", "3zHHHhJJjjj 4 b", "3zHHHhJJjjj gkkhkpbK", first_peg + "pbK")
+  (before, seen) = (after(keys), after(keys + "n"))
+  expect seen.text.contains("There's no mark to go to.") and seen.state.message.size < 80
+  expect seen.state == App { ..before.state, message: seen.state.message }
+  expect seen.state.page == :board
+}
+
+test "n passes by a mark that isn't plotted, even from its own square" {
+  // A is noted 11 paces west and 6 north of B, which is pegged. C is 6 paces east of B.
+  keys = "3zHHHhJJjjjHHhKk LLlJj 4 3Ll Hhgkkhkpb"
+  seen = after(keys + each("nn", "HHhKkn"))
+  expect seen.state.game.notes.size == 3 and seen.panel().contains("mark B: pegged")
+  expect seen.reading(2) == "C#" and seen.places_of('A').is_empty()
+  expect going_on(seen.state, "n").panel().contains("mark C: one line")
+}
+
+test "n visits every mark in the order of the sketch's list, past Z too, and moves only the pencil" {
+  before = going_on(with_many_marks(), "b K " + each("", "z L")).state
+  var state = copy before
+  for note in before.game.notes + [before.game.notes[0]] {
+    _ = type_keys(edit state, "n")
+    expect state.board.pencil == note.mark() and state == App { ..before, board: state.board }
+    expect state.board.shapes == before.board.shapes and state.board.start == before.board.start
+    expect state.board.scale == before.board.scale
+  }
+}
+
+test "off the board, n does what a key with no use does" {
+  keys = two_close_marks + each("", "3", "m", "s", "?", "w", "t", "bq", "ty")
+  expect after(keys + "n").state == after(keys + "u").state
 }

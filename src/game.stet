@@ -346,6 +346,11 @@ pub fn Game.find_plotted_note(self, square: Point) -> Size? {
   if @plotted(square) is none { none } else { @find_note(square) }
 }
 
+// The squares of the marks that are on the board, in the order of the notebook.
+pub fn Game.plotted_marks(self) -> List<Point> {
+  @notes.map(note => note.mark()).filter(square => @plotted(square) is not none)
+}
+
 // Choosing the trench takes no daylight, so running out of it never costs the player their dig.
 pub fn Game.dig(edit self) {
   claim succeeds == (old @ending is none and old @lookout is none)

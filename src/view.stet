@@ -63,6 +63,7 @@ fn command_for(key: Key, has_shift: Bool) -> Command {
     :char('d') => :descend
     :char('z') => :zoom
     :tab => :next
+    :char('n') => :next_mark
     :char(' ') | :enter => :note
     :char('x') => :rub_out
     :char('g') => :go

@@ -17,7 +17,8 @@ const first_corner = [
 ]
 
 const last_moves = [
-  ("bKKKKK LL", "From the start: →10"),
+  ("bKKn", "mark A: pegged"),
+  ("KKKKK LL", "From the start: →10"),
   ("b", "Pegs placed: 1 of 12"),
   ("LllllKKKkty", "410 of 960 points"),
 ]
