@@ -76,6 +76,20 @@ pub fn App.handle(edit self, command: Command) {
     identical(self, App { ..old self, board: @board, message: @message })
   }
 
+  // On the board itself, n moves only the pencil. That ends on a plotted mark if there is one, and
+  // otherwise stays put, so it can't give a hidden mark's place away.
+  claim if is_on_board and command is :next_mark {
+    @board.start == old @board.start and @board.scale == old @board.scale
+  }
+
+  claim if is_on_board and command is :next_mark {
+    if @game.notes.any(note => @game.plotted(note.first.mark) is not none) {
+      @game.has_plotted_mark_on(@board.pencil)
+    } else {
+      @board.pencil == old @board.pencil
+    }
+  }
+
   // Nobody loses a finished shape except by rubbing it out, and an unfinished one isn't left
   // behind.
   claim if @board.shapes != old @board.shapes { is_on_board and command is :note | :rub_out }

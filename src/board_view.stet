@@ -105,6 +105,22 @@ fn draw_at_ground_scale(edit frame: Frame, current: Game, sheet: Board, has_colo
 
 // A name such as A2 doesn't fit in a cell. Without color, only its case tells mark P from a peg.
 fn letter_at(current: Game, square: Point, has_color: Bool) -> Text? {
+  // Each plotted mark from A to Z has the sketch's letter, and no other square has any.
+  claim if not current.has_plotted_mark_on(square) { result is none }
+  claim every i in 0..current.notes.size {
+    if current.notes[i].first.mark == square and current.plotted(square) is not none {
+      if i >= 26 {
+        result is none
+      } else {
+        result is some(letter)
+          and if i == 15 and not has_color { letter == "p" } else { letter == app.label(i) }
+      }
+    }
+  }
+
+  // Where there are only letters to go by, nobody takes a mark for a peg.
+  claim if not has_color and result is some(letter) { letter != Sign.peg.letter }
+
   name = app.label(try current.find_plotted_note(square))
   if name.size > 1 { return none }
   if name == Sign.peg.letter and not has_color { name.lower_ascii() } else { name }
@@ -238,7 +254,7 @@ fn describe_cover(cover: Cover) -> Text {
 // A square's signs and its description are the same whatever is buried, sketched or noted, so long
 // as the same thing is plotted there, and any plotted mark has the same entry in the notebook. So
 // they can't say whether a peg or a shape is right.
-pub proof fn board_hides_the_rest(a: Game, b: Game, sheet: Board, square: Point) {
+pub proof fn board_hides_the_rest(a: Game, b: Game, sheet: Board, square: Point, has_color: Bool) {
   require identical(a.land(), b.land()), a.at == b.at, a.pegs == b.pegs
   require a.plotted(square) == b.plotted(square)
   require if a.plotted(square) is not none { a.find_note(square) == b.find_note(square) }
@@ -247,5 +263,6 @@ pub proof fn board_hides_the_rest(a: Game, b: Game, sheet: Board, square: Point)
   }
 
   claim signs_at(a, sheet, square) == signs_at(b, sheet, square)
+  claim letter_at(a, square, has_color) == letter_at(b, square, has_color)
   claim describe(a, square) == describe(b, square)
 }

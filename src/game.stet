@@ -52,6 +52,11 @@ pub type Game {
   claim @at.is_in_parish()
   claim @pegs.size <= villa.corner_count
   claim every peg in @pegs { peg.is_in_parish() }
+  claim every note in @notes { note.mark().is_in_parish() }
+  // No mark is noted twice, so none has two letters.
+  claim every i in 0..@notes.size {
+    every j in 0..i { @notes[i].mark() != @notes[j].mark() }
+  }
   // The sketch never sends anyone to empty ground, or passes a ditch off as a wall.
   claim every square, mark in @sketch {
     @parish.remains_at(square) == if mark is :pale { Remains.wall } else { Remains.ditch }
@@ -346,8 +351,14 @@ pub fn Game.find_plotted_note(self, square: Point) -> Size? {
   if @plotted(square) is none { none } else { @find_note(square) }
 }
 
+pub spec fn Game.has_plotted_mark_on(self, square: Point) -> Bool {
+  @plotted(square) is not none and @notes.any(note => note.first.mark == square)
+}
+
 // The squares of the marks that are on the board, in the order of the notebook.
 pub fn Game.plotted_marks(self) -> List<Point> {
+  claim every square: Point { result.has(square) == @has_plotted_mark_on(square) }
+
   @notes.map(note => note.mark()).filter(square => @plotted(square) is not none)
 }
 
