@@ -52,10 +52,16 @@ mark has two lines and a peg exactly on it, the walls (`#`) and ditches (`o`) th
 within 7 squares of it are plotted in their true places. Draw the rest yourself. It takes no
 daylight, and nothing says whether you're right.
 
+A mark that you noted is on the board once its square is plotted. The panel names the one under the
+pencil, as in "mark A: pegged". At the ground's scale its square has its letter if there's room, so
+mark A with a peg on it reads `PA`. A mark past Z is named only in the panel. In color the letters
+are black on gold, and without it mark P is written `p`, so that it can't pass for a peg.
+
 | Key | On the board |
 |-|-|
 | Arrows or `hjkl`, with Shift for five | Move the pencil |
 | Tab | Move it to the oldest peg, or from a peg to the next oldest |
+| `n` | Move it to the first mark on the board, or from a mark to the next in the sketch's list |
 | `z` | Switch between the ground's scale and the sketch's |
 | Space or Enter | Start a shape, or finish it as a line or a room's outline |
 | `x` | Drop an unfinished shape, or else rub out the newest one under the pencil |
@@ -92,9 +98,17 @@ Each proof is followed by where it stops.
   tested.
 - **The board's plot.** A square is plotted exactly when you sketched it, and it's within 7 squares
   of a mark that has two lines and a peg on it. What's plotted as a wall or a ditch really is one. A
-  square's signs, and the panel's words for what's on it, depend on nothing else that's buried,
-  sketched or noted. Putting the signs on the screen is only tested, and so are scrolling, and that
-  pencil work doesn't hide or look like a wall, a ditch or a peg.
+  square's signs, its letter and the panel's words for what's on it depend on nothing else that's
+  buried, sketched or noted, apart from a plotted mark's own name and count of lines. Putting the
+  signs on the screen is only tested, and so are scrolling, and that pencil work doesn't hide or
+  look like a wall, a ditch or a peg.
+- **The board's letters.** No mark is noted twice. A square is given a letter exactly when it's
+  plotted and one of marks A to Z is noted there, and it's that mark's letter. Without color it's
+  never a peg's `P`, since mark P's is `p`. Fitting the letter into its square is only tested, and so
+  are its colors, the panel's name for the mark, and that the sketch's list shows the same name.
+- **Going to a mark.** On the board, `n` changes nothing but the pencil's place and the message. The
+  pencil ends on a plotted mark if there is one, and otherwise stays put. That it takes the marks in
+  order is only tested.
 - **Drawing.** Moving the pencil, changing the scale, drawing and rubbing out change nothing in the
   game, and not the chosen mark. Finishing a shape adds just that shape, unless it ends where it
   began. Rubbing out drops an unfinished shape, or else removes just the newest one under the
@@ -145,8 +159,9 @@ both kinds of mark stand out from each crop in its week.
 The map's names are only tested: at both sizes in 100 parishes, and among pegs in 40.
 
 The board is read back from the screen in true color, 256 colors and letters, and the built program
-draws 2,000 rooms on it. That the results show each near miss beside its corner's sign is tested for
-misses on every side, and with all twelve pegs round one corner.
+draws 2,000 rooms on it. Its letters and `n` are tested with 28 marks, which takes in P and two past
+Z. That the results show each near miss beside its corner's sign is tested for misses on every side,
+and with all twelve pegs round one corner.
 
 ## The code
 
