@@ -307,7 +307,9 @@ test "any keys can be pressed, on a screen of any size" (
   }
 
   expect state.game.land() == Game.new(1).land()
-  _ = type_keys(edit state, "nn" + "wy".repeat(6))
+
+  // u has no use, so it closes any page or question.
+  _ = type_keys(edit state, "uu" + "wy".repeat(6))
   expect state.game.revealed() is some(site) and site == parish.Parish.generate(1)
 }
 
