@@ -73,65 +73,64 @@ of paces gets a `•` in its middle. A square that's too full to show your drawi
 
 ## What's proved
 
-Each proof is followed by where it stops.
+The proofs are about the game's rules. For every rule below, two things are only tested: that each
+key makes the move that it should, and that the screen shows the outcome in the right words, colors
+and places. It isn't proved that the program never crashes. Any other gap is given with its rule.
 
-- **Marks.** A square has a pale mark exactly when a wall lies under a crop whose week it is, in
-  soil that's dry enough for that crop, and a green one likewise for a ditch. No two crops share a
-  week. What's under each square, how moist it is, and each crop's week and limit are only tested.
-- **Seeing them.** The game gives the screen no mark while you're on the ground, and each square
-  there looks the same whatever is buried or sketched. From a viewpoint, it gives exactly the marks
-  within 50 paces. Their colors and their places in the picture are only tested.
-- **Lines.** A line is offered only through a mark that you can see, and two of the parish's
-  landmarks that are within 24 paces and exactly in line with it. A gauge's verdict is IN LINE on
-  that line and nowhere else, and the gap that it works out for its picture is zero only there. Off
-  the line, its heading is toward the line, and takes you a step nearer to one square that's on it.
-  That square is the mark, once it has two lines. A mark's two lines both close on that mark and
-  nowhere else. That no line is missed is only tested, and so is drawing the names, the pictures
-  and the arrows.
+- **Marks.** A square has a pale mark exactly when there's a wall under it, it's that crop's week,
+  and the soil is dry enough for the crop. A ditch makes a green mark in the same way. No two crops
+  share a week. What's under each square, how moist it is, and each crop's week and need for water
+  are only tested.
+- **Seeing them.** On the ground, no mark shows, and a square looks the same whatever is under it.
+  From a viewpoint, exactly the marks within 50 paces show, though a tree, a hill or a tower may
+  stand in front of one.
+- **Lines.** You can note a line only through a mark that shows. It runs exactly through two of the
+  parish's landmarks, each within 24 paces of the mark. That the lines on offer are all the ones
+  that you can note, and no others, is only tested.
+- **Walking a line.** A gauge says IN LINE on its line and nowhere else, and only there does the gap
+  between its landmarks close. Off the line, its arrow points toward the line, and never sends you
+  in circles. Once a mark has two lines, the arrows lead toward it, and it's the only square that's
+  on both.
 - **The notebook.** Noting a line leaves other marks' notes alone, and sketches exactly the marks
   that show within 7 squares. The sketch has pale marks only over walls, and green ones only over
-  ditches. Walking, climbing, waiting and digging leave your notes, sketch and pegs alone. Drawing
-  the sketch is only tested.
-- **Going to a line.** Off the board, if `g` takes you anywhere, it's to the chosen mark's first near
-  landmark. From a viewpoint, a noted mark under the crosshair becomes the chosen one, and otherwise
-  the choice stays. A walk that's refused leaves it alone too. That `g` walks when it can is only
-  tested.
+  ditches. Walking, climbing, waiting and digging leave your notes, sketch and pegs alone.
+- **Going to a line.** The walk ends at the near landmark of the chosen mark's first line. From a
+  viewpoint, a noted mark under the crosshair becomes the chosen one. Otherwise, or if the walk is
+  refused, the choice stays. That you do walk whenever there's time is only tested.
 - **The board's plot.** A square is plotted exactly when you sketched it, and it's within 7 squares
-  of a mark that has two lines and a peg on it. What's plotted as a wall or a ditch really is one. A
-  square's signs, its letter and the panel's words for what's on it depend on nothing else that's
-  buried, sketched or noted, apart from a plotted mark's own name and count of lines. Putting the
-  signs on the screen is only tested, and so are scrolling, and that pencil work doesn't hide or
-  look like a wall, a ditch or a peg.
-- **The board's letters.** No mark is noted twice. A square is given a letter exactly when it's
-  plotted and one of marks A to Z is noted there, and it's that mark's letter. Without color it's
-  never a peg's `P`, since mark P's is `p`. Fitting the letter into its square is only tested, and so
-  are its colors, the panel's name for the mark, and that the sketch's list shows the same name.
-- **Going to a mark.** On the board, `n` changes nothing but the pencil's place and the message. The
-  pencil ends on a plotted mark if there is one, and otherwise stays put. That it takes the marks in
-  order is only tested.
-- **Drawing.** Moving the pencil, changing the scale, drawing and rubbing out change nothing in the
-  game, and not the chosen mark. Finishing a shape adds just that shape, unless it ends where it
-  began. Rubbing out drops an unfinished shape, or else removes just the newest one under the
-  pencil. No other command changes the finished shapes, and leaving the board drops an unfinished
-  one. A square has finished pencil work exactly when a shape's side or middle is on it. Where the
-  arrows and Tab take the pencil is only tested, apart from its staying in the parish.
+  of a mark that has two lines and a peg on it. What's plotted as a wall or a ditch really is one.
+  Neither a square nor the panel's words for it give away anything else that's buried. That the
+  board's scrolling gives nothing away is only tested, and so is that pencil work can't hide or pass
+  for a wall, a ditch or a peg.
+- **The board's letters.** No mark is noted twice. Each of the first 26 marks gets its letter on its
+  own square once that's plotted, and no other square gets one. Without color, mark P is `p`, and no
+  letter is a peg's `P`. That each mark has a name of its own, and that the sketch and the panel use
+  the same one, is only tested.
+- **Going to a mark.** On the board, `n` changes only the pencil's place and the message. The pencil
+  ends on a plotted mark if there is one, and otherwise stays put. That it takes the marks in order
+  is only tested.
+- **Pencil work.** Using the pencil or the scale changes nothing in the game, nor the chosen mark.
+  Finishing a shape adds one shape, unless it ends where it began. Rubbing out drops an unfinished
+  shape, or else just the newest one under the pencil. Nothing else changes the finished shapes, and
+  leaving the board drops an unfinished one. Finished work is on just the squares of the shapes'
+  sides and middles, and the pencil stays in the parish. That a shape runs between the two squares
+  that you chose is only tested, and so is where the arrows and Tab take the pencil.
 - **Going to the pencil.** If there's a minute left for each pace, `g` closes the board and puts you
   on the ground at the pencil, that much later, with the same mark chosen. Otherwise nothing changes
   but the message.
 - **The clock.** Each week starts with nine hours, and no move wins time back. A step, a long walk,
-  a climb, a note, a peg and the trench each take the time that NOTES.md gives, and are refused for
-  want of daylight only if less than that is left. Which key makes which move is only tested.
-- **The score.** Each of the villa's corners is on a wall, and earns the points above for your best
-  peg. No peg scores for two corners. The trench earns the points above for the nine squares around
-  where you dug. The total is the sum of those, from 0 to 960. That the corners are where the
-  buried walls turn is only tested, and so is the results screen.
-- **The villa.** No move or command changes the villa or anything else in the parish. A move that's
-  refused changes nothing in the game. A walk with Shift counts as five moves.
-- **The end.** Digging ends the game, and so does waiting past the sixth week. No move or command
-  changes the game after that. A command passes a week, digs or quits mid-game only if it's a yes
-  to that question. That the question is on the screen is only tested. Ctrl-C doesn't ask.
-
-These cover calls that return. It isn't proved that the program never panics.
+  a climb, a note, a peg and the trench each take the time that NOTES.md gives. None is refused for
+  want of daylight while that much is left.
+- **The score.** Each corner earns the points above for your best peg, and no peg scores for two
+  corners. The trench earns the points above for the nine squares around where you dug. The total is
+  their sum, from 0 to 960. Each corner is on one of the villa's walls. That the walls turn there,
+  and that no ring ditch cuts through them, is only tested.
+- **The villa.** Nothing that you do changes the villa, or anything else in the parish.
+- **Refusals.** A move that's refused changes nothing in the game. A walk with Shift is five moves,
+  so it can stop partway.
+- **The end.** Digging ends the game, and so does waiting past the sixth week. Nothing changes the
+  game after that. You pass a week, dig or quit mid-game only by saying yes when you're asked,
+  though Ctrl-C quits without asking.
 
 ## What's checked or tested
 
