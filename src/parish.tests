@@ -100,3 +100,27 @@ test "each parish leaves something to find, to come back for and to work out" {
   dining = parish.villa.dining_room()
   expect dining.corners().count(corner => weeks_seen(parish, corner).has(1)) <= 2
 }
+
+// A checksum of where a parish's corners and mosaic are, and of every mark and its lines.
+fn fingerprint(number: Int) -> u32 {
+  parish = Parish.generate(number)
+  var facts = "{parish.villa.corners()} {parish.villa.mosaic()}", sum: u32 = 0
+  for square in grid.all_squares() {
+    week = parish.week_showing(square) else continue
+    facts.add("{square} {week} {parish.remains_at(square)}")
+    for line in Viewpoint.all.flat_map(viewpoint => parish.lines_from(viewpoint, square)) {
+      facts.add("{line.near} {line.far}")
+    }
+  }
+
+  for byte in facts.bytes { sum = sum *% 31 +% u32(byte) }
+  sum
+}
+
+// Players pass parishes on by number, so these must never change.
+test fingerprint {
+  1      => 452084688
+  145    => 3555087816
+  3684   => 2088861173
+  99_999 => 271243496
+}
