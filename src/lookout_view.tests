@@ -6,6 +6,7 @@ import ./grid { Rect }
 import ./land { Landmark }
 import ./parish { Parish }
 import ./screen { Cells, ColorCheck, playing, type_keys }
+import ./villa
 
 const picture_width = 80
 const picture_height = 38
@@ -327,4 +328,47 @@ test "Tab offers each line in turn, and the picture lights up the pair that's na
   }
 
   expect named.size == count and count > 1
+}
+
+// What's said of the square under the crosshair, without the way that the player faces.
+fn caption_after(edit state: App, keys: Str) -> Text {
+  type_keys(edit state, keys).text().lines()[20].cut_text("Facing ").0.trim()
+}
+
+test "in parish 3684, the barley where the wing's wall stops isn't called damp" {
+  var state = playing(3684)
+  expect caption_after(edit state, "3Khhhh") == "A pale mark in the barley: a wall"
+  expect caption_after(edit state, "h") == "Plain barley (week 1)"
+}
+
+test "in parish 3684 at 256 colors, that square is the color of dry barley" {
+  var state = screen.with_256_colors(playing(3684))
+  _ = type_keys(edit state, "3Khhhhh")
+  square = copy state.crosshair
+  cells = screen.rounded_to_256(type_keys(edit state, "Lzz"))
+  (x, y) = lens_for(state).project(square)
+  color = cells.pixel(picture.pixel_at(x), picture.pixel_at(y)) else panic("it's covered")
+  expect screen.parts_of(color) == (0xaf, 0xaf, 0x5f)
+}
+
+test "in parish 145, only the squares that could hide a wall are called damp" {
+  var state = playing(145)
+  expect caption_after(edit state, "3Kkhhh") == "Plain barley (week 1)"
+  for remains in [villa.Remains.nothing, :wall] {
+    expect caption_after(edit state, "k") == "Plain barley on damp ground (week 1)"
+    expect Parish.generate(145).remains_at(state.crosshair) == remains
+  }
+}
+
+test "in parish 1, the storm makes wheat damp from week 3 on" {
+  var state = playing()
+  expect caption_after(edit state, "3HHHHHHJJJJJ") == "Plain wheat (week 3)"
+  expect caption_after(edit state, "wy") == "Plain wheat (week 3)"
+  expect caption_after(edit state, "wy") == "Plain wheat on damp ground (week 3)"
+  expect caption_after(edit state, "wy") == "Plain wheat on damp ground (week 3)"
+}
+
+test "pasture beside a pond isn't called damp" {
+  var state = playing()
+  expect caption_after(edit state, "3HHHHHHhhJJ") == "Plain pasture (never shows marks)"
 }
