@@ -39,8 +39,9 @@ test "on foot, marks that have been noted and sketched look like any other crop"
 }
 
 test "at 256 colors on foot, crops are flat, and hedges, trees and woods are green" {
-  var state = screen.with_256_colors(playing()), check = ColorCheck.new()
+  var state = screen.with_256_colors(playing())
   _ = type_keys(edit state, "wy".repeat(each(0..6)))
+  var check = ColorCheck.new(state)
   land = copy state.game.land()
   for (x, y) in [(8, 8), (40, 10), (75, 30), (45, 40), (10, 56)] {
     state.game.walk_to(Point { x, y })
@@ -50,11 +51,11 @@ test "at 256 colors on foot, crops are flat, and hedges, trees and woods are gre
       [cell, _] = cells_of(cells, state, square)
       if cell.letter is '♣' | '♠' | '▒' { expect screen.is_green(cell.style.background) }
       if cell.letter == '▒' { expect screen.is_green(cell.style.color) }
-      if land.landmark_at(square) is none { check.see(land, [square], cell.style.background) }
+      if land.landmark_at(square) is none { check.see([square], cell.style.background) }
     }
   }
 
-  expect check.crops_seen() == 6 and check.greens > 0
+  expect check.crops_seen() == 6 and check.greens > 0 and check.has_seen_damp()
 }
 
 test "at 256 colors, a tree in a gauge is green" {

@@ -187,7 +187,8 @@ fn describe_lines(state: App) -> Text {
   "In line with the {line.near.name} and the {line.far.name}{others}"
 }
 
-fn describe(current: Game, viewpoint: Viewpoint, square: Point) -> Text {
+// What the caption says of a square.
+pub fn describe(current: Game, viewpoint: Viewpoint, square: Point) -> Text {
   land = current.land()
   if not land.is_in_sight(viewpoint, square) { return "Too far off to make out from here" }
   if land.landmark_at(square) is some(landmark) { return "The {landmark.name}" }

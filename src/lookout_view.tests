@@ -150,7 +150,7 @@ test "at 256 colors, crops are flat, hedges and woods are green, and only marks 
   site = Parish.generate(1)
   marks = marks_in_sight(site, viewpoint, week)
   var state = screen.with_256_colors(looking_from(viewpoint, week))
-  var clear = ColorCheck.new(), hazy = ColorCheck.new()
+  var clear = ColorCheck.new(state), hazy = ColorCheck.new(state)
   state.crosshair = site.villa.yard().center()
   for zoom in Zoom.all {
     state.zoom = zoom
@@ -159,12 +159,13 @@ test "at 256 colors, crops are flat, hedges and woods are green, and only marks 
     for patch in patches_in(cells, state, viewpoint) {
       if patch.squares.any(square => marks.has(square)) { continue }
       in_sight = patch.squares.count(square => site.land.is_in_sight(viewpoint, square))
-      if in_sight == patch.squares.size { clear.see(site.land, patch.squares, patch.color) }
-      if in_sight == 0 { hazy.see(site.land, patch.squares, patch.color) }
+      if in_sight == patch.squares.size { clear.see(patch.squares, patch.color) }
+      if in_sight == 0 { hazy.see(patch.squares, patch.color) }
     }
   }
 
   expect clear.crops_seen() >= 4 and hazy.crops_seen() >= 1 and clear.greens > 0 and hazy.greens > 0
+  expect clear.has_seen_damp() or hazy.has_seen_damp()
 }
 
 // Every pixel of the crop is either close to the crop's own brightness, or is plainly a mark. So no
@@ -371,4 +372,25 @@ test "in parish 1, the storm makes wheat damp from week 3 on" {
 test "pasture beside a pond isn't called damp" {
   var state = playing()
   expect caption_after(edit state, "3HHHHHHhhJJ") == "Plain pasture (never shows marks)"
+}
+
+test "in every week, a crop is called damp exactly where it would hide a wall" {
+  set_time_limit(120s)
+  storm_week = each(2..=5)
+  var number = 1
+  while Parish.generate(number).weather.storm_week != storm_week { number += 1 }
+  site = Parish.generate(number)
+  var current = Game.new(number)
+  for week in 1..=6 {
+    for viewpoint in Viewpoint.all {
+      current.climb(viewpoint)
+      for square in grid.all_squares().filter(each => site.land.is_in_sight(viewpoint, each)) {
+        is_damp = screen.would_hide_wall(site, square, week)
+        expect describe(current, viewpoint, square).contains("damp")
+          == (is_damp and site.land.landmark_at(square) is none)
+      }
+    }
+
+    current.wait_a_week()
+  }
 }

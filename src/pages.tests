@@ -14,17 +14,18 @@ test "the map is the same whether or not marks have been seen" {
 
 test "at 256 colors, the map's crops are flat and its hedges are green" {
   (size, shrink) = each(((80, 24), 2), ((130, 40), 1))
-  var state = screen.with_256_colors(playing()), check = ColorCheck.new()
+  var state = screen.with_256_colors(playing())
   cells = screen.rounded_to_256(type_keys(edit state, "wy".repeat(each(0..6)) + "m", size))
+  var check = ColorCheck.new(state)
   for y in 0..grid.height by shrink {
     for x in 0..grid.width by shrink {
       color = cells.pixel(1 + x / shrink, 2 + y / shrink) else continue
       squares = Rect { left: x, top: y, right: x + shrink - 1, bottom: y + shrink - 1 }.squares()
-      check.see(state.game.land(), squares, color)
+      check.see(squares, color)
     }
   }
 
-  expect check.crops_seen() == 6 and check.greens > 0
+  expect check.crops_seen() == 6 and check.greens > 0 and check.has_seen_damp()
 }
 
 test "the sketch draws each wall dark and each ditch green, north up, around the mark's letter" {

@@ -2,9 +2,9 @@
 import extra/term_ui as ui
 import extra/tui { Color, Frame, Style }
 import ./app { App }
-import ./crops { Crop }
+import ./crops { Crop, Weather }
 import ./grid { Point }
-import ./land { Land }
+import ./parish { Parish }
 import ./view
 
 // A new game, with the help page closed.
@@ -98,22 +98,49 @@ pub fn rounded_to_256(frame: Frame) -> Cells {
 // The game as main sets it up for a terminal with 256 colors.
 pub fn with_256_colors(take state: App) -> App { App { ..state, scheme: :flat } }
 
-// Checks each color that's seen against those that came before it.
-pub type ColorCheck { plain_crops: Map<Crop, Color> = Map(), pub readonly greens: Int = 0 }
+// Whether a wall under this square's crop would fail to show in the crop's own week, going by the
+// weather up to `today`.
+pub fn would_hide_wall(site: Parish, square: Point, today: Int) -> Bool {
+  :crop(crop) = site.land.cover_at(square) else return false
+  week = crop.week else return false
 
-pub fn ColorCheck.new() -> ColorCheck { ColorCheck {} }
+  // No crop shows in week 6, so a storm then is as good as none.
+  weather = if today >= site.weather.storm_week { site.weather } else { Weather { storm_week: 6 } }
+  crops.mark_over(:wall, crop, week, weather.moisture(week) + site.land.dampness_at(square)) is none
+}
 
-// A crop that's dry and has no mark is the same color everywhere, and hedges and woods are green.
-pub fn ColorCheck.see(edit self, land: Land, squares: [Point], color: Color) {
+// Checks each color that's seen in one week against those that came before it.
+pub type ColorCheck {
+  site: Parish,
+  week: Int,
+  dry_crops: Map<Crop, Color> = Map(),
+  damp_crops: Map<Crop, Color> = Map(),
+  pub readonly greens: Int = 0,
+}
+
+pub fn ColorCheck.new(state: App) -> ColorCheck {
+  ColorCheck { site: Parish.generate(state.game.number), week: state.game.week }
+}
+
+// A crop that has no mark is one color wherever it's dry, and a bluer one wherever it would hide a
+// wall. Hedges and woods are green.
+pub fn ColorCheck.see(edit self, squares: [Point], color: Color) {
   [first, ..] = squares else return
-  if squares.all(square => not square.is_in_parish() or land.cover_at(square) is :hedge) {
+  if squares.all(square => not square.is_in_parish() or @site.land.cover_at(square) is :hedge) {
     expect is_green(color)
     @greens += 1
-  } else if squares.all(square => square.is_in_parish() and land.dampness_at(square) == 0) {
-    :crop(crop) = land.cover_at(first) else return
-    if squares.any(square => land.cover_at(square) != :crop(crop)) { return }
-    expect @plain_crops.get_or_insert(crop, color) == color
+  } else if squares.all(square => square.is_in_parish()) {
+    :crop(crop) = @site.land.cover_at(first) else return
+    if squares.any(square => @site.land.cover_at(square) != :crop(crop)) { return }
+    damp_squares = squares.count(square => would_hide_wall(@site, square, @week))
+    if damp_squares == 0 { expect @dry_crops.get_or_insert(crop, color) == color }
+    if damp_squares == squares.size { expect @damp_crops.get_or_insert(crop, color) == color }
+    if @dry_crops.get(crop) is some(dry) and @damp_crops.get(crop) is some(damp) {
+      expect parts_of(damp).2 > parts_of(dry).2
+    }
   }
 }
 
-pub fn ColorCheck.crops_seen(self) -> Int { @plain_crops.size }
+pub fn ColorCheck.crops_seen(self) -> Int { @dry_crops.size }
+
+pub fn ColorCheck.has_seen_damp(self) -> Bool { not @damp_crops.is_empty() }

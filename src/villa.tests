@@ -1,6 +1,7 @@
 import random
-import ./crops
+import ./game { Game }
 import ./land { Viewpoint }
+import ./lookout_view
 import ./parish { Parish }
 
 fn villa_from(seed: u32) -> Villa {
@@ -69,21 +70,43 @@ test "a ditch runs right round the house, three paces clear of it, and nowhere e
   }
 }
 
-// Whether some viewpoint would show another mark on this square, if `other` were buried instead.
-fn tells_apart(site: Parish, other: Villa, square: Point) -> Bool {
-  if not Viewpoint.all.any(viewpoint => site.land.is_in_sight(viewpoint, square)) { return false }
-  :crop(crop) = site.land.cover_at(square) else return false
-  week = crop.week else return false
-  moisture = site.moisture_at(square, week)
-  crops.mark_over(site.villa.remains_at(square), crop, week, moisture)
-    != crops.mark_over(other.remains_at(square), crop, week, moisture)
+// What the captions tell a player about each square, in its crop's week: that it has a wall, a
+// ditch, or neither, which is `:nothing`. Damp ground tells nothing, and nor does a ring ditch.
+fn read_clues(number: Int, site: Parish) -> Map<Point, Remains> {
+  var current = Game.new(number), clues = Map<Point, Remains>()
+  for week in 1..=5 {
+    turning = grid.all_squares()
+      .filter(square => site.land.cover_at(square) is :crop(crop) and crop.week == week)
+    for viewpoint in Viewpoint.all {
+      current.climb(viewpoint)
+      for square in turning.filter(each => not clues.has(each)) {
+        caption = lookout_view.describe(current, viewpoint, square)
+        if caption.ends_with("a wall") { clues[square] = :wall }
+        if caption.ends_with("a ditch") and site.villa.yard().has(square) { clues[square] = :ditch }
+        if caption.starts_with("Plain") and not caption.contains("damp") {
+          clues[square] = :nothing
+        }
+      }
+    }
+
+    current.wait_a_week()
+  }
+
+  clues
+}
+
+// Whether the clue on this square rules out `other`.
+fn tells_apart(clues: Map<Point, Remains>, other: Villa, square: Point) -> Bool {
+  clue = clues.get(square) else return false
+  remains = other.remains_at(square)
+  clue != if remains is :wall | :ditch { remains } else { Remains.nothing }
 }
 
 test "the marks of parish 2 show how long its left wing is" {
   site = Parish.generate(2)
-  wing = site.villa.left_wing
+  (clues, wing) = (read_clues(2, site), site.villa.left_wing)
   other = Villa { ..site.villa, left_wing: Room { ..wing, length: 14 - wing.length } }
-  expect grid.all_squares().any(square => tells_apart(site, other, square))
+  expect grid.all_squares().any(square => tells_apart(clues, other, square))
 }
 
 // Every villa that could be built around this square.
@@ -110,10 +133,10 @@ fn every_villa(center: Point) -> List<Villa> {
   villas
 }
 
-// The villas centered within 4 squares of the real one that would show just the same marks.
-fn villas_that_fit(site: Parish) -> List<Villa> {
-  marks = site.villa.yard().squares().filter(square => site.week_showing(square) is not none)
-  ditches = marks.filter(square => site.villa.remains_at(square) is :ditch)
+// The villas centered within 4 squares of the real one that no clue rules out.
+fn villas_that_fit(site: Parish, clues: Map<Point, Remains>) -> List<Villa> {
+  marks = clues.keys().filter(square => clues.get(square) != :nothing)
+  ditches = marks.filter(square => clues.get(square) == :ditch)
   shifts = Rect.around(Point { x: 0, y: 0 }, 4).squares()
   var fitting = List<Villa>()
   for plan in every_villa(site.villa.center) {
@@ -122,8 +145,8 @@ fn villas_that_fit(site: Parish) -> List<Villa> {
     // The ditch rules out most of them quickly.
     for shift in shifts.filter(offset => ditches.all(at => yard.has_on_edge(at.minus(offset)))) {
       other = Villa { ..plan, center: plan.center.plus(shift) }
-      if marks.any(square => tells_apart(site, other, square)) { continue }
-      if other.yard().squares().any(square => tells_apart(site, other, square)) { continue }
+      if marks.any(square => tells_apart(clues, other, square)) { continue }
+      if other.yard().squares().any(square => tells_apart(clues, other, square)) { continue }
       fitting.push(other)
     }
   }
@@ -131,9 +154,11 @@ fn villas_that_fit(site: Parish) -> List<Villa> {
   fitting
 }
 
-// Rule 7, for a player who isn't told which marks are corners.
-test "only one villa fits the marks that a parish shows over the summer" {
+// Rule 7, for a player who isn't told which marks are corners, or how moist any square is. In the
+// last six parishes, only plain squares near a pond rule out a second villa.
+test "only one villa fits what the captions say over the summer" {
   set_time_limit(120s)
-  site = Parish.generate(each(1..=60))
-  expect villas_that_fit(site) == [site.villa]
+  number = each(List.filled_by(60, i => i + 1) + [145, 206, 340, 504, 767, 3684])
+  site = Parish.generate(number)
+  expect villas_that_fit(site, read_clues(number, site)) == [site.villa]
 }
