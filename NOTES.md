@@ -11,7 +11,7 @@
 4. My pegs are scored against the real corners, and no peg counts for two.
 5. The villa never moves.
 6. I get one trench, and only before harvest.
-7. Every parish can be solved in the time that I have, without a guess: only one villa fits the summer's marks.
+7. Every parish can be solved in the time that I have, without a guess: only one villa fits what the game shows and tells me over the summer, without my knowing how moist any square is.
 8. In any colors, what looks like a mark is a mark, and a mark stands out from its crop.
 9. A crop's name on the map is whole, and names the field that it's on.
 10. The game itself tells me all that I need to know to solve a parish.
@@ -21,10 +21,12 @@
 14. A letter on the board is on its own mark's square, and is the one that the sketch gives that mark.
 15. In any colors, mark P never passes for a peg on the board.
 16. `n` moves only the pencil. It never changes the chosen mark, my drawing or my daylight.
+17. A crop is called damp exactly where a wall under it wouldn't show in that crop's own week, whatever is really buried there. The storm counts from the week that it comes, and only for that week's crop. Pasture is never called damp.
+18. A number always gives the same parish, with the same marks, lines and points.
 
 ## Other rules that a player would notice
 - Barley shows in week 1, peas in 2, wheat in 3, oats in 4 and beet in 5. Pasture and hedges never show, and nothing does in week 6.
-- Ground near a pond can be too damp to show. One week from 2 to 5 has a storm, which widens the damp patches.
+- Ground near a pond can be too damp to show. One week from 2 to 5 has a storm, which widens the damp patches in that week's crop. In true color, the ground's tint shows only how near a pond is.
 - Marks can be made out up to 50 paces from a viewpoint. Ring ditches show too, but aren't part of the villa.
 - At 256 colors, plain, dry crop is one flat color, from a viewpoint, on the ground and on the map. Haze makes it paler, and ground that the caption calls damp is one bluish patch. Walls are cream, ditches a deep blue-green, hedges olive green, and trees and woods dark green. Two crops can share a color.
 - From a viewpoint, a tree, a hill or a tower hides the ground behind it, marks included.

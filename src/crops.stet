@@ -25,9 +25,11 @@ pub data Weather { storm_week: Week }
 
 const storm_moisture = 14
 
-// The moisture of well-drained soil. Damp ground has more.
+// The moisture of well-drained soil in a week with no storm. Ground near a pond has more.
+pub fn usual_moisture(week: Week) -> Int { 34 - 4 * week }
+
 pub fn Weather.moisture(self, week: Week) -> Int {
-  34 - 4 * week + if week == @storm_week { storm_moisture } else { 0 }
+  usual_moisture(week) + if week == @storm_week { storm_moisture } else { 0 }
 }
 
 pub fn mark_over(remains: Remains, crop: Crop, week: Week, moisture: Int) -> Mark? {

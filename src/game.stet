@@ -103,6 +103,8 @@ pub spec fn Game.site(self) -> Parish { @parish.value }
 
 pub fn Game.is_after_storm(self) -> Bool { @week == @parish.weather.storm_week }
 
+pub fn Game.is_damp(self, square: Point) -> Bool { @parish.is_damp(square, @week) }
+
 pub fn Game.visible_mark(self, square: Point) -> Mark? {
   claim if @lookout is none { result is none }
   claim if @lookout is some(viewpoint) and @parish.land.is_in_sight(viewpoint, square) {

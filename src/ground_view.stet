@@ -1,4 +1,4 @@
-// The fields around the player, seen on foot. It's drawn from the Land alone, so no mark can show.
+// The fields around the player, seen on foot. Nothing buried goes into it, so no mark can show.
 import extra/tui { Frame, Style }
 import ./alignment { Note }
 import ./crops { Crop }
@@ -50,7 +50,7 @@ fn tile_at(current: Game, note: Note?, square: Point, scheme: Scheme) -> Tile {
   }
 
   land = current.land()
-  paper = palette.ground_color(land, square, current.week, scheme)
+  paper = palette.ground_color(current, square, scheme)
   has_peg = current.pegs.has(square)
   if square == current.at {
     return Tile {
@@ -115,6 +115,7 @@ pub fn whereabouts(current: Game) -> Text {
 // A square looks the same on foot whatever is buried, and whatever has been sketched.
 pub proof fn tiles_hide_marks(a: Game, b: Game, note: Note?, square: Point, scheme: Scheme) {
   require identical(a.land(), b.land()), a.week == b.week, a.at == b.at, a.pegs == b.pegs
+  require a.site().weather == b.site().weather
 
   claim identical(tile_at(a, note, square, scheme), tile_at(b, note, square, scheme))
 }

@@ -23,13 +23,13 @@ test "on foot, marks that have been noted and sketched look like any other crop"
   var state = with_first_corner_noted()
   state.game.walk_to(state.crosshair.plus(Point { x: 1, y: 1 }))
   cells = Cells.of(type_keys(edit state, ""))
-  (site, week) = (Parish.generate(1), state.game.week)
+  site = Parish.generate(1)
   var marks = 0
   for square in squares_shown(state) {
     if square == state.game.at or site.land.landmark_at(square) is not none { continue }
     :crop(crop) = site.land.cover_at(square) else continue
     [left, right] = cells_of(cells, state, square)
-    paper = palette.ground_color(site.land, square, week, :true_color)
+    paper = palette.ground_color(state.game, square, :true_color)
     expect stalks(crop).has("{left.letter}{right.letter}")
     expect left.style == Style { color: paper.darker(0.25).color(), background: paper.color() }
     if state.game.sketch.has(square) { marks += 1 }

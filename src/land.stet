@@ -12,9 +12,6 @@ const pond_dampness = 50
 // Beyond this many paces, marks are lost in the haze.
 pub const sight_range = 50
 
-// Ground with this much dampness is called damp.
-pub const plainly_damp = 10
-
 pub type Cover = crop(Crop) | hedge | gate | pond | hill
 
 pub data Field { center: Point, crop: Crop }

@@ -5,7 +5,7 @@ import ./app { App }
 import ./camera { Camera }
 import ./game { Game }
 import ./grid { Point }
-import ./land { Viewpoint, plainly_damp }
+import ./land { Viewpoint }
 import ./palette { Rgb, Scheme }
 import ./picture { Picture, Pixel }
 import ./sprites
@@ -40,7 +40,7 @@ fn square_pixel(current: Game, viewpoint: Viewpoint, square: Point, scheme: Sche
   }
 
   land = current.land()
-  ground = palette.ground_color(land, square, current.week, scheme)
+  ground = palette.ground_color(current, square, scheme)
   if not land.is_in_sight(viewpoint, square) {
     color = scheme.fit(ground.toward(haze, 0.45))
     return Pixel { color, ink: picture.cover_ink(land.cover_at(square)) }
@@ -196,7 +196,7 @@ pub fn describe(current: Game, viewpoint: Viewpoint, square: Point) -> Text {
     (:crop(crop), some(:pale)) => "A pale mark in the {crop.title}: a wall"
     (:crop(crop), some(:green)) => "A green mark in the {crop.title}: a ditch"
     (:crop(crop), none) => {
-      damp = if land.dampness_at(square) >= plainly_damp { " on damp ground" } else { "" }
+      damp = if current.is_damp(square) { " on damp ground" } else { "" }
       showing = if crop.week is some(week) { "week {week}" } else { "never shows marks" }
       "Plain {crop.title}{damp} ({showing})"
     }

@@ -6,7 +6,6 @@ import ./grid { Rect }
 import ./land { Landmark }
 import ./parish { Parish }
 import ./screen { Cells, ColorCheck, playing, type_keys }
-import ./villa
 
 const picture_width = 80
 const picture_height = 38
@@ -355,9 +354,9 @@ test "in parish 3684 at 256 colors, that square is the color of dry barley" {
 test "in parish 145, only the squares that could hide a wall are called damp" {
   var state = playing(145)
   expect caption_after(edit state, "3Kkhhh") == "Plain barley (week 1)"
-  for remains in [villa.Remains.nothing, :wall] {
+  for has_wall in [false, true] {
     expect caption_after(edit state, "k") == "Plain barley on damp ground (week 1)"
-    expect Parish.generate(145).remains_at(state.crosshair) == remains
+    expect (Parish.generate(145).remains_at(state.crosshair) is :wall) == has_wall
   }
 }
 

@@ -52,7 +52,7 @@ pub fn draw_map(edit frame: Frame, current: Game, has_color: Bool, scheme: Schem
   var canvas = Picture.new(grid.width / shrink, grid.height / shrink / 2, palette.black)
   for square in grid.all_squares().sorted_by(each => land.cover_at(each) is not :crop(_)) {
     cover = land.cover_at(square)
-    color = palette.ground_color(land, square, current.week, scheme)
+    color = palette.ground_color(current, square, scheme)
     ink = if cover is :crop(_) { picture.Ink.blank } else { picture.cover_ink(cover) }
     canvas.set(square.x / shrink, square.y / shrink, Pixel { color, ink })
   }

@@ -1,8 +1,8 @@
 // The colors of the parish as the summer goes on.
 import extra/tui { Color, Style }
 import ./crops { Crop, Mark, Week }
+import ./game { Game }
 import ./grid { Point }
-import ./land { Land }
 
 // Each part is from 0 to 255.
 pub data Rgb { red: F64, green: F64, blue: F64 }
@@ -85,10 +85,10 @@ pub fn crop_color(crop: Crop, week: Week, scheme: Scheme) -> Rgb {
 }
 
 // Flat damp is one bluish patch, since rings of darker shades would look like a ring ditch.
-fn dampened(dry: Rgb, dampness: Int, scheme: Scheme) -> Rgb {
+fn dampened(dry: Rgb, current: Game, square: Point, scheme: Scheme) -> Rgb {
   match scheme {
-    :true_color => dry.toward(rushes, F64(dampness) / 90.0)
-    :flat => if dampness < land.plainly_damp { dry } else { dry.toward(flat_damp, 0.55) }
+    :true_color => dry.toward(rushes, F64(current.land().dampness_at(square)) / 90.0)
+    :flat => if current.is_damp(square) { dry.toward(flat_damp, 0.55) } else { dry }
   }
 }
 
@@ -103,9 +103,9 @@ pub fn mark_color(mark: Mark, crop: Rgb, scheme: Scheme) -> Rgb {
 }
 
 // What a square looks like without any mark.
-pub fn ground_color(land: Land, square: Point, week: Week, scheme: Scheme) -> Rgb {
-  base = match land.cover_at(square) {
-    :crop(crop) => dampened(crop_color(crop, week, scheme), land.dampness_at(square), scheme)
+pub fn ground_color(current: Game, square: Point, scheme: Scheme) -> Rgb {
+  base = match current.land().cover_at(square) {
+    :crop(crop) => dampened(crop_color(crop, current.week, scheme), current, square, scheme)
     :hedge => scheme.hedge
     :gate => track
     :pond => water

@@ -41,6 +41,15 @@ pub fn Parish.mark_at(self, square: Point, week: Week) -> Mark? {
   crops.mark_over(@remains_at(square), crop, week, @moisture_at(square, week))
 }
 
+// Whether the soil is too wet for a wall to show in its crop's own week. A storm that's still to
+// come doesn't count.
+pub fn Parish.is_damp(self, square: Point, today: Week) -> Bool {
+  :crop(crop) = @land.cover_at(square) else return false
+  week = crop.week else return false
+  moisture = if today < week { crops.usual_moisture(week) } else { @weather.moisture(week) }
+  moisture + @land.dampness_at(square) >= crop.thirsty_below
+}
+
 // The week in which a square shows a mark, if it ever does.
 pub fn Parish.week_showing(self, square: Point) -> Week? {
   :crop(crop) = @land.cover_at(square) else return none
