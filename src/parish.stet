@@ -41,13 +41,47 @@ pub fn Parish.mark_at(self, square: Point, week: Week) -> Mark? {
   crops.mark_over(@remains_at(square), crop, week, @moisture_at(square, week))
 }
 
+// The week of the storm, once it has come.
+pub spec fn Parish.storm_by(self, today: Week) -> Week? {
+  if today >= @weather.storm_week { @weather.storm_week } else { none }
+}
+
 // Whether the soil is too wet for a wall to show in its crop's own week. A storm that's still to
 // come doesn't count.
 pub fn Parish.is_damp(self, square: Point, today: Week) -> Bool {
+  spec cover = @land.cover_at(square)
+  claim if cover is :crop(sown) and sown.week is some(own_week) {
+    soil = if @storm_by(today) == own_week {
+      @weather.moisture(own_week)
+    } else {
+      crops.usual_moisture(own_week)
+    }
+
+    result == (crops.mark_over(:wall, sown, own_week, soil + @land.dampness_at(square)) is none)
+  } else {
+    not result
+  }
+
+  // Nobody gives up on ground that would show a mark, or takes a hidden wall for empty ground.
+  claim if result {
+    every any_week: Week { @mark_at(square, any_week) is none }
+  }
+
+  claim if not result and cover is :crop(sown) and sown.week == today {
+    (@mark_at(square, today) is none) == (@remains_at(square) is not :wall | :ditch)
+  }
+
   :crop(crop) = @land.cover_at(square) else return false
   week = crop.week else return false
   moisture = if today < week { crops.usual_moisture(week) } else { @weather.moisture(week) }
   moisture + @land.dampness_at(square) >= crop.thirsty_below
+}
+
+// What's called damp gives away nothing that's buried, and no storm that's still to come.
+pub proof fn damp_hides_the_rest(a: Parish, b: Parish, square: Point, today: Week) {
+  require square.is_in_parish(), identical(a.land, b.land), a.storm_by(today) == b.storm_by(today)
+
+  claim a.is_damp(square, today) == b.is_damp(square, today)
 }
 
 // The week in which a square shows a mark, if it ever does.
