@@ -117,3 +117,26 @@ test "with 256 colors, parish 1's beet and wheat are plain in week 5, apart from
   expect walls.any(color => screen.brightness(color) >= screen.brightness(beet) + 50)
   expect ditch.any(color => screen.brightness(color) <= screen.brightness(beet) - 40)
 }
+
+fn trench_colors(cells: Cells) -> Set<Color> { colors_in(cells, 41, 20, 58, 37) }
+
+test "with 256 colors, a trench of soil is all one brown, which is the plan's soil" {
+  cells = Cells.of(screen_of(["1"], at_256_colors, "ty"))
+  soil = cells.pixel(1, 41) else panic("there's no plan")
+  expect trench_colors(cells) == Set.of([soil]) and screen.is_brown(soil)
+}
+
+test "with 256 colors, a trench on a corner has just the plan's soil, wall and floor" {
+  frame = screen_of(["1"], at_256_colors, "3zHHHhJJjjj 4 gkkhkty")
+  expect frame.text().contains("35 of 960 points")
+
+  // This strip of the plan runs from outside the house, through its wall and into a room.
+  on_plan = colors_in(Cells.of(frame), 7, 22, 9, 22)
+  expect trench_colors(Cells.of(frame)) == on_plan and on_plan.size == 3
+}
+
+test "with 256 colors, Beacon Hill is one green from side to side" {
+  cells = Cells.of(screen_of(["1"], at_256_colors, "3KKKKKKKzz"))
+  [hill] = colors_in(cells, 14, 23, 49, 25).keys() else panic("the hill is striped")
+  expect screen.is_green(hill)
+}

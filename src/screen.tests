@@ -87,6 +87,12 @@ pub fn is_green(color: Color) -> Bool {
   green >= max(red, blue) + 30
 }
 
+// Pink has as much blue as green.
+pub fn is_brown(color: Color) -> Bool {
+  (red, green, blue) = parts_of(color)
+  red > green and green >= blue + 30 and brightness(color) < 128
+}
+
 // What a terminal with 256 colors shows when it's sent this frame.
 pub fn rounded_to_256(frame: Frame) -> Cells {
   var display = tui.Display.new(tui.Modes { palette: :ansi256 })
