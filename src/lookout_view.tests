@@ -204,16 +204,21 @@ test "at 256 colors, walls and ditches stand out from each crop in its week" {
   }
 }
 
+// The trees, hills and towers on a black ground, as a terminal with 256 colors shows them.
+fn standing_things_at_256(state: App, viewpoint: Viewpoint) -> Cells {
+  var canvas = Picture.new(picture_width, picture_height / 2, palette.black)
+  var frame = Frame.new((80, 24))
+  draw_standing_things(edit canvas, lens_for(state), state, viewpoint)
+  canvas.paint(edit frame, 0, 1, has_color: true)
+  screen.rounded_to_256(frame)
+}
+
 test "at 256 colors, trees are green, near and far" {
   viewpoint = each(Viewpoint.all)
   var state = screen.with_256_colors(looking_from(viewpoint, 6)), trees = 0
   for zoom in Zoom.all {
     state.zoom = zoom
-    var canvas = Picture.new(picture_width, picture_height / 2, palette.black)
-    var frame = Frame.new((80, 24))
-    draw_standing_things(edit canvas, lens_for(state), state, viewpoint)
-    canvas.paint(edit frame, 0, 1, has_color: true)
-    (cells, letters) = (screen.rounded_to_256(frame), obstructions(state, viewpoint))
+    (cells, letters) = (standing_things_at_256(state, viewpoint), obstructions(state, viewpoint))
     for y in 0..picture_height by 2 {
       for x in 0..picture_width {
         if letters.at(x, y / 2).letter != '&' { continue }
@@ -224,6 +229,32 @@ test "at 256 colors, trees are green, near and far" {
   }
 
   expect trees > 20
+}
+
+test "at 256 colors, every hill is one green, which no mark or other ground has" {
+  (viewpoint, week) = (each(Viewpoint.all), each(1..=6))
+  var state = screen.with_256_colors(looking_from(viewpoint, week)), colors = Set<Color>()
+  for hill in Viewpoint.all.filter(other => not other.is_tower and other != viewpoint) {
+    state.crosshair = state.game.land().foot_of(hill)
+    for zoom in Zoom.all {
+      state.zoom = zoom
+      (cells, letters) = (standing_things_at_256(state, viewpoint), obstructions(state, viewpoint))
+      for y in 0..picture_height {
+        for x in 0..picture_width {
+          if letters.at(x, y / 2).letter != '^' { continue }
+          color = cells.pixel(x, y) else panic("there's no picture")
+          if screen.brightness(color) > 0 { colors.add(color) }
+        }
+      }
+    }
+  }
+
+  [grass] = colors.keys() else panic("the hills have {colors.size} colors")
+  expect screen.is_green(grass) and mark_of_color(grass) is none
+  for square in grid.all_squares() {
+    ground = square_pixel(state.game, viewpoint, square, :flat).color.color()
+    expect screen.parts_of(ground) != screen.parts_of(grass)
+  }
 }
 
 test "the crosshair is drawn on its own square, and so is each landmark" {

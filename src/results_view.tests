@@ -1,4 +1,5 @@
 import random
+import extra/tui { Color }
 import ./app { App }
 import ./grid { Rect }
 import ./screen { Cells, playing, type_keys }
@@ -63,4 +64,62 @@ test "with all twelve pegs crowded round one corner, every peg and every sign st
   corner = Parish.generate(number).villa.corners()[number % 12]
   crowded = Rect { ..Rect.around(corner, 2), left: corner.x - 1, right: corner.x + 1 }
   check_plan(number, rng.sample(crowded.squares(), 12))
+}
+
+// The one color that the plan has for each kind of remains, at 256 colors.
+fn plan_colors(site: Parish, number: Int) -> Map<Remains, Color> {
+  var state = screen.with_256_colors(playing(number)), colors = Map<Remains, Color>()
+  cells = screen.rounded_to_256(type_keys(edit state, "wy".repeat(6)))
+  origin = site.villa.yard().center().minus(Point { x: 20, y: 21 })
+  for pixel in Rect { left: 1, top: 0, right: plan_columns, bottom: 41 }.squares() {
+    color = cells.pixel(pixel.x, pixel.y) else continue
+    expect colors.get_or_insert(site.remains_at(origin.plus(pixel)), color) == color
+  }
+
+  colors
+}
+
+// Digs here, and returns the results.
+fn dig_at(take state: App, square: Point) -> Frame {
+  state.game.walk_to(square)
+  type_keys(edit state, "ty")
+}
+
+fn trench_pixel(cells: Cells, pixel: Point) -> Color {
+  cells.pixel(41 + pixel.x, 20 + pixel.y) else panic("there's no trench")
+}
+
+const trench_pixels = Rect { left: 0, top: 0, right: 17, bottom: 17 }
+
+test "at 256 colors, whatever a trench finds is flat, in its own color on the plan" {
+  number = each(1..=3)
+  (site, start) = (Parish.generate(number), screen.with_256_colors(playing(number)))
+  colors = plan_colors(site, number)
+  expect Set.of(colors.values()).size == Remains.all.size
+  expect colors.get(:nothing) is some(soil) and screen.is_brown(soil)
+
+  // These trenches run right across the yard, through the mosaic.
+  var found = Set<Remains>()
+  for center in site.villa.yard().squares().filter(each => each.y == site.villa.mosaic().top) {
+    cells = screen.rounded_to_256(dig_at(start, center))
+    for pixel in trench_pixels.squares() {
+      remains = site.remains_at(center.plus(Point { x: pixel.x / 6 - 1, y: pixel.y / 6 - 1 }))
+      if remains is not :mosaic { expect trench_pixel(cells, pixel) == colors.get(remains) }
+      found.add(remains)
+    }
+  }
+
+  expect found == Set.of(Remains.all)
+}
+
+test "at 256 colors, the mosaic has its dolphin, with a color for each kind of tile" {
+  center = Parish.generate(1).villa.mosaic().center()
+  cells = screen.rounded_to_256(dig_at(screen.with_256_colors(playing()), center))
+  var colors = Map<u8, Color>()
+  for pixel in trench_pixels.squares() {
+    color = trench_pixel(cells, pixel)
+    expect colors.get_or_insert(mosaic[pixel.y][pixel.x], color) == color
+  }
+
+  expect Set.of(colors.values()).size == 6
 }
