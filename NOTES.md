@@ -28,7 +28,8 @@
 - Barley shows in week 1, peas in 2, wheat in 3, oats in 4 and beet in 5. Pasture and hedges never show, and nothing does in week 6.
 - Ground near a pond can be too damp to show. One week from 2 to 5 has a storm, which widens the damp patches in that week's crop. In true color, the ground's tint shows only how near a pond is.
 - Marks can be made out up to 50 paces from a viewpoint. Ring ditches show too, but aren't part of the villa.
-- At 256 colors, plain, dry crop is one flat color, from a viewpoint, on the ground and on the map. Haze makes it paler, and ground that the caption calls damp is one bluish patch. Walls are cream, ditches a deep blue-green, hedges olive green, and trees and woods dark green. Two crops can share a color.
+- At 256 colors, plain, dry crop is one flat color, from a viewpoint, on the ground and on the map. Haze makes it paler, and ground that the caption calls damp is one bluish patch. Walls are cream, ditches a deep blue-green, hedges olive green, and trees and woods dark green. Two crops can share a color. A hill is one bright green, which no field or mark has.
+- At 256 colors, the trench's soil, ditch, floor and wall are each one flat color, the same as on the plan, and all different. Soil is brown, and the mosaic keeps its dolphin.
 - From a viewpoint, a tree, a hill or a tower hides the ground behind it, marks included.
 - A line's two landmarks are on the same side of the mark, within 24 paces of it. It can be noted only if it runs away from the viewpoint at least as much as across.
 - A mark keeps two lines, and a third replaces the oldest. Notes stay good after their marks have faded.

@@ -105,7 +105,8 @@ fn draw_standing_things(edit canvas: Picture, lens: Camera, state: App, viewpoin
   land = state.game.land()
   for other in Viewpoint.all.filter(each => each != viewpoint) {
     (x, y) = lens.project(land.foot_of(other))
-    sprites.draw_viewpoint(edit canvas, other, x, y, lens.scale_at(land.foot_of(other)))
+    scale = lens.scale_at(land.foot_of(other))
+    sprites.draw_viewpoint(edit canvas, other, x, y, scale, state.scheme)
   }
 
   offered = state.offered_line()

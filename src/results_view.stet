@@ -3,7 +3,7 @@
 import extra/tui { Frame, Style }
 import ./game { Game }
 import ./grid { Point, Rect }
-import ./palette { Rgb }
+import ./palette { Rgb, Scheme }
 import ./parish { Parish }
 import ./picture { Ink, Picture, Pixel }
 import ./score { Score }
@@ -45,20 +45,29 @@ table tessera(letter: u8) -> (Int, Ink) {
   else => (0xf0e8d4, :blank)
 }
 
-table look(remains: Remains) -> (Int, Ink) {
-  :nothing => (0x7a5c3c, :blank)
-  :wall    => (0xe0d8c0, :pale_mark)
-  :floor   => (0xa8745c, :crop)
-  :mosaic  => (0x28588c, :building)
-  :ditch   => (0x46331f, :green_mark)
+// With 256 colors, the nearest to the true soil is a pink.
+table look(remains: Remains, scheme: Scheme) -> (Int, Ink) {
+  :nothing | :true_color => (0x7a5c3c, :blank)
+  :nothing | :flat       => (0x875f00, :blank)
+  :wall    | _           => (0xe0d8c0, :pale_mark)
+  :floor   | _           => (0xa8745c, :crop)
+  :mosaic  | _           => (0x28588c, :building)
+  :ditch   | _           => (0x46331f, :green_mark)
 }
 
 fn pixel_of(appearance: (Int, Ink)) -> Pixel {
   Pixel { color: palette.hex(appearance.0), ink: appearance.1 }
 }
 
-pub fn draw(edit frame: Frame, current: Game, site: Parish, earned: Score, has_color: Bool) {
-  draw_plan(edit frame, current, site, earned, has_color)
+pub fn draw(
+  edit frame: Frame,
+  current: Game,
+  site: Parish,
+  earned: Score,
+  has_color: Bool,
+  scheme: Scheme,
+) {
+  draw_plan(edit frame, current, site, earned, has_color, scheme)
   column = plan_columns + 3
   frame.put(column, 1, headline(earned), palette.heading)
   for i, line in tally(earned) { frame.put(column, 3 + i, line, palette.plain) }
@@ -71,7 +80,7 @@ pub fn draw(edit frame: Frame, current: Game, site: Parish, earned: Score, has_c
 
   :dug(center) = current.ending else return
   frame.put(column, 9, "Your trench", palette.faint)
-  trench_picture(site, center).paint(edit frame, column, 10, has_color)
+  trench_picture(site, center, scheme).paint(edit frame, column, 10, has_color)
 }
 
 fn headline(earned: Score) -> Str {
@@ -101,13 +110,20 @@ table rank(total: Int) -> Str {
   else     => "County archaeologist"
 }
 
-fn draw_plan(edit frame: Frame, current: Game, site: Parish, earned: Score, has_color: Bool) {
+fn draw_plan(
+  edit frame: Frame,
+  current: Game,
+  site: Parish,
+  earned: Score,
+  has_color: Bool,
+  scheme: Scheme,
+) {
   var canvas = Picture.new(plan_columns, frame.rows, palette.black)
   corner = site.villa.yard().center().minus(Point { x: canvas.width / 2, y: canvas.height / 2 })
   for y in 0..canvas.height {
     for x in 0..canvas.width {
       square = corner.plus(Point { x, y })
-      var pixel = pixel_of(look(site.remains_at(square)))
+      var pixel = pixel_of(look(site.remains_at(square), scheme))
       if current.ending is some(:dug(center)) and score.trench_at(center).has(square) {
         pixel = Pixel { color: pixel.color.toward(palette.sighted, 0.6), ink: :line }
       }
@@ -158,7 +174,7 @@ fn corner_sign(points: Int) -> (Str, Rgb) {
   if points > 0 { ("~", palette.hex(0xf0d040)) } else { ("?", palette.white) }
 }
 
-fn trench_picture(site: Parish, center: Point) -> Picture {
+fn trench_picture(site: Parish, center: Point, scheme: Scheme) -> Picture {
   (trench, panel) = (score.trench_at(center), site.villa.mosaic())
   var canvas = Picture.new(3 * detail, 3 * detail / 2, palette.black)
   for y in 0..canvas.height {
@@ -169,8 +185,9 @@ fn trench_picture(site: Parish, center: Point) -> Picture {
         row = mosaic[(square.y - panel.top) * detail + y % detail]
         pixel_of(tessera(row[(square.x - panel.left) * detail + x % detail]))
       } else {
-        bare = pixel_of(look(found))
-        Pixel { ..bare, color: bare.color.darker(0.25 * palette.speckle(Point { x, y })) }
+        bare = pixel_of(look(found, scheme))
+        shade = 0.25 * scheme.shading * palette.speckle(Point { x, y })
+        Pixel { ..bare, color: bare.color.darker(shade) }
       }
 
       canvas.set(x, y, pixel)

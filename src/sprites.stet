@@ -7,6 +7,9 @@ const stone = Pixel { color: palette.hex(0x9c968a), ink: :building }
 const slate = Pixel { color: palette.hex(0x4c5260), ink: :building }
 const sail = Pixel { color: palette.white, ink: :building }
 
+// The turf's own green is also a young crop's, so a flat hill in it would pass for a field.
+const flat_hill = palette.hex(0x5faf00)
+
 pub fn usual_color(kind: LandmarkKind, scheme: Scheme) -> Rgb {
   if kind is :gatepost { palette.hex(0x8a4a2c) } else { scheme.foliage }
 }
@@ -33,9 +36,16 @@ pub fn draw_landmark(
   }
 }
 
-pub fn draw_viewpoint(edit canvas: Picture, viewpoint: Viewpoint, x: F64, y: F64, scale: F64) {
+pub fn draw_viewpoint(
+  edit canvas: Picture,
+  viewpoint: Viewpoint,
+  x: F64,
+  y: F64,
+  scale: F64,
+  scheme: Scheme,
+) {
   match viewpoint {
-    :beacon | :knoll => draw_hill(edit canvas, x, y + scale, scale)
+    :beacon | :knoll => draw_hill(edit canvas, x, y + scale, scale, scheme)
     :church => {
       canvas.fill_box(x + 3.0 * scale, y, 6.0 * scale, 3.5 * scale, slate)
       canvas.fill_box(x + 3.0 * scale, y, 6.0 * scale, 2.0 * scale, stone)
@@ -54,12 +64,16 @@ pub fn draw_viewpoint(edit canvas: Picture, viewpoint: Viewpoint, x: F64, y: F64
   }
 }
 
-fn draw_hill(edit canvas: Picture, x: F64, y: F64, scale: F64) {
+fn draw_hill(edit canvas: Picture, x: F64, y: F64, scale: F64, scheme: Scheme) {
   reach = picture.pixel_at(8.0 * scale)
   for column in -reach..=reach {
     across = F64(column) / (8.0 * scale)
     height = 7.0 * scale * (1.0 - across * across).powi(2)
-    color = palette.turf.darker(0.2 + 0.25 * across.clamp(-0.8, 0.8))
+    color = match scheme {
+      :true_color => palette.turf.darker(0.2 + 0.25 * across.clamp(-0.8, 0.8))
+      :flat => flat_hill
+    }
+
     canvas.fill_box(x + F64(column), y, 1.0, height, Pixel { color, ink: :hill })
   }
 }

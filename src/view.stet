@@ -96,7 +96,7 @@ fn draw(edit frame: Frame, state: App) {
 
 fn draw_body(edit frame: Frame, state: App) {
   if state.game.revealed() is some(site) and state.game.score() is some(earned) {
-    return results_view.draw(edit frame, state.game, site, earned, state.has_color)
+    return results_view.draw(edit frame, state.game, site, earned, state.has_color, state.scheme)
   }
 
   match (state.page, state.game.lookout) {
