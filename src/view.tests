@@ -242,6 +242,15 @@ test "the sketch fills in as lines are noted, and doesn't show where the player 
   expect screen.contains("####") and screen.contains("A  two lines") and not screen.contains("@")
 }
 
+test "the sketch's line of keys says that 1 to 4 climb, and they do" {
+  var state = playing()
+  keys = copy type_keys(edit state, "3zHHHhJJjjj s").text().lines()[23]
+  expect keys.contains("Tab") and keys.contains("1-4 climb a viewpoint")
+
+  screen = type_keys(edit state, "4").text()
+  expect screen.contains("Up Hare Knoll") and screen.contains(" 10:38,")
+}
+
 test "the trench is dug only on the ground, and only after y" {
   expect screen_after("3t").contains("come down first")
   expect not screen_after("tn").contains("points")
