@@ -1,3 +1,4 @@
+import ./app
 import ./parish
 import ./screen { Cells, playing, type_keys }
 
@@ -102,6 +103,22 @@ test "every key closes a question or a page, except Ctrl-C, Ctrl-L and Ctrl-Z" {
   })
 
   expect ignored == ["\x03", "\x0c", "\x1a"]
+}
+
+test "a page names every key that spends daylight or changes the game there" {
+  var opened = screen.with_first_corner_noted()
+  _ = type_keys(edit opened, each("", "d"))
+  opened.handle(:open(each(app.Page.all)))
+
+  // This gives g somewhere to walk to from the board.
+  opened.board.move_pencil(:east)
+  page = type_keys(edit opened, "").text()
+  for key in every_key() {
+    var state = copy opened
+    _ = type_keys(edit state, key)
+    if state.game == opened.game { continue }
+    expect page.contains(if "1234".contains(key) { "1-4 climb" } else { " {key} " })
+  }
 }
 
 // Some terminals send Ctrl-H for Backspace.
