@@ -23,6 +23,7 @@
 16. `n` moves only the pencil. It never changes the chosen mark, my drawing or my daylight.
 17. A crop is called damp exactly where a wall under it wouldn't show in that crop's own week, whatever is really buried there. The storm counts from the week that it comes, and only for that week's crop. Pasture is never called damp.
 18. A number always gives the same parish, with the same marks, lines and points.
+19. A page names every key that spends daylight there.
 
 ## Other rules that a player would notice
 - Barley shows in week 1, peas in 2, wheat in 3, oats in 4 and beet in 5. Pasture and hedges never show, and nothing does in week 6.

@@ -156,7 +156,7 @@ fn draw_keys(edit frame: Frame, row: Int, keys: Str) {
 fn key_help(state: App) -> Str {
   if state.game.ending is not none { return "q quit" }
   match (state.page, state.game.lookout) {
-    (some(:sketch), _) => "Tab next mark  any other key closes this page"
+    (some(:sketch), _) => "Tab next mark  1-4 climb a viewpoint  any other key closes this page"
     (some(:board), _) => "1-4 climb a viewpoint  m map  s sketch  any other key closes the board"
     (some(_), _) => "1-4 climb a viewpoint  any other key closes this page"
     (none, some(_)) => "arrows aim  z zoom  Space note  Tab line  d down  1-4 climb  w week  ? help"
