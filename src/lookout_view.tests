@@ -424,3 +424,9 @@ test "in every week, a crop is called damp exactly where it would hide a wall" {
     current.wait_a_week()
   }
 }
+
+test "in parish 1, the caption names the ditch under the piper's poplar while it shows" {
+  var state = playing()
+  expect caption_after(edit state, "1LLlKKKk") == "The piper's poplar, on a green mark: a ditch"
+  expect caption_after(edit state, "wy") == "The piper's poplar"
+}
