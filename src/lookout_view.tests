@@ -287,18 +287,51 @@ test "the crosshair moves across the picture the way that its arrow points" {
   expect Cells.of(type_keys(edit state, "KKKKK")).find('+').1 < row
 }
 
-test "the caption names a mark only where there is one" {
+test "the caption names a mark exactly where one shows, whatever stands on it" {
   (viewpoint, week) = (each(Viewpoint.all), each(1..=6))
   site = Parish.generate(1)
   (marks, current) = (marks_in_sight(site, viewpoint, week), looking_from(viewpoint, week).game)
-  for square in grid.all_squares().filter(each => site.land.landmark_at(each) is none) {
+  for square in grid.all_squares() {
     caption = describe(current, viewpoint, square)
+    if site.land.is_in_sight(viewpoint, square)
+        and site.land.landmark_at(square) is some(landmark) {
+      expect caption
+        == "The {landmark.name}" + match marks.get(square) {
+          some(:pale) => ", on a pale mark: a wall"
+          some(:green) => ", on a green mark: a ditch"
+          none => ""
+        }
+
+      continue
+    }
+
     match marks.get(square) {
       some(:pale) => expect caption.starts_with("A pale mark") and caption.ends_with("a wall")
       some(:green) => expect caption.starts_with("A green mark") and caption.ends_with("a ditch")
       none => expect not caption.contains(" mark in ")
     }
   }
+}
+
+test "a landmark on a mark has its whole caption on the screen, at any zoom" {
+  var seen = 0
+  for number in 1..=20 {
+    (site, start) = (Parish.generate(number), playing(number))
+    for landmark in site.land.landmarks {
+      week = site.week_showing(landmark.at) else continue
+      viewpoint =
+        Viewpoint.all.first_where(each => site.land.is_in_sight(each, landmark.at)) else continue
+      var state = App { ..start, crosshair: landmark.at }
+      for keys in ["wy".repeat(week - 1) + key_for(viewpoint), "z", "z"] {
+        // Trees are never planted over walls.
+        expect caption_after(edit state, keys) == "The {landmark.name}, on a green mark: a ditch"
+      }
+
+      seen += 1
+    }
+  }
+
+  expect seen >= 10
 }
 
 fn landmark_named(state: App, name: Str) -> Landmark {
