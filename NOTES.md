@@ -32,6 +32,7 @@
 - At 256 colors, plain, dry crop is one flat color, from a viewpoint, on the ground and on the map. Haze makes it paler, and ground that the caption calls damp is one bluish patch. Walls are cream, ditches a deep blue-green, hedges olive green, and trees and woods dark green. Two crops can share a color. A hill is one bright green, which no field or mark has.
 - At 256 colors, the trench's soil, ditch, floor and wall are each one flat color, the same as on the plan, and all different. Soil is brown, and the mosaic keeps its dolphin.
 - From a viewpoint, a tree, a hill or a tower hides the ground behind it, marks included.
+- Where a mark shows on a landmark's square, the caption names both, as in "The piper's poplar, on a green mark: a ditch". Otherwise it names only the landmark, even on damp ground.
 - A line's two landmarks are on the same side of the mark, within 24 paces of it. It can be noted only if it runs away from the viewpoint at least as much as across.
 - A mark keeps two lines, and a third replaces the oldest. Notes stay good after their marks have faded.
 - Following a gauge's arrow always ends IN LINE, though it may cross a slanting line on the way. With two lines the arrows lead toward the mark. With one they lead away from the landmarks, and don't give the mark's place away.

@@ -3,6 +3,7 @@ import extra/tui { Frame, Style }
 import ./alignment { Alignment }
 import ./app { App }
 import ./camera { Camera }
+import ./crops { Mark }
 import ./game { Game }
 import ./grid { Point }
 import ./land { Viewpoint }
@@ -192,7 +193,10 @@ fn describe_lines(state: App) -> Text {
 pub fn describe(current: Game, viewpoint: Viewpoint, square: Point) -> Text {
   land = current.land()
   if not land.is_in_sight(viewpoint, square) { return "Too far off to make out from here" }
-  if land.landmark_at(square) is some(landmark) { return "The {landmark.name}" }
+  if land.landmark_at(square) is some(landmark) {
+    return "The {landmark.name}{under_landmark(current.visible_mark(square))}"
+  }
+
   match (land.cover_at(square), current.visible_mark(square)) {
     (:crop(crop), some(:pale)) => "A pale mark in the {crop.title}: a wall"
     (:crop(crop), some(:green)) => "A green mark in the {crop.title}: a ditch"
@@ -205,4 +209,10 @@ pub fn describe(current: Game, viewpoint: Viewpoint, square: Point) -> Text {
     (:pond, _) => "A pond"
     (:hill, _) => "Rough grass"
   }
+}
+
+table under_landmark(mark: Mark?) -> Str {
+  some(:pale)  => ", on a pale mark: a wall"
+  some(:green) => ", on a green mark: a ditch"
+  none         => ""
 }

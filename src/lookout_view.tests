@@ -1,7 +1,7 @@
 // These tests read the whole screen, at 80 by 24, as the player would see it.
 import extra/tui { Color }
 import ./camera { Zoom }
-import ./crops { Crop, Mark }
+import ./crops { Crop }
 import ./grid { Rect }
 import ./land { Landmark }
 import ./parish { Parish }
@@ -333,6 +333,8 @@ test "a landmark on a mark has its whole caption on the screen, at any zoom" {
 
   expect seen >= 10
 }
+
+expect under_landmark(:pale) == ", on a pale mark: a wall"
 
 fn landmark_named(state: App, name: Str) -> Landmark {
   state.game.land().landmarks.first_where(each => each.name == name) else panic("no {name}")
