@@ -465,3 +465,11 @@ test "in parish 1, the caption names the ditch under the piper's poplar while it
   expect caption_after(edit state, "1LLlKKKk") == "The piper's poplar, on a green mark: a ditch"
   expect caption_after(edit state, "wy") == "The piper's poplar"
 }
+
+test "with 40 marks, no name has lost its letter from Hare Knoll" {
+  var state = screen.with_forty_marks()
+  for _ in Zoom.all {
+    view = type_keys(edit state, "z").text().lines()[1..20].join("\n")
+    expect view.contains("2") and ["22", "+2", "▀2"].all(part => not view.contains(part))
+  }
+}

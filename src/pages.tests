@@ -89,6 +89,12 @@ test "the chosen letter isn't hidden by a mark that shares its cell" {
   expect page.count("A") == 2 and page.count("B") == 1
 }
 
+test "with 40 marks, the ditch's row of the sketch has U, V, W and N2, and only whole names" {
+  var state = screen.with_forty_marks()
+  row = copy type_keys(edit state, "s").text().lines()[15]
+  expect row.contains("▀F2H2UJ2V▀W▀N2▀")
+}
+
 test "whichever mark is chosen, all that was sketched around it is on the page" {
   number = each(1..=10)
   site = Parish.generate(number)

@@ -4,6 +4,7 @@ import extra/tui { Color, Frame, Style }
 import ./app { App }
 import ./crops { Crop, Weather }
 import ./grid { Point }
+import ./land { Viewpoint }
 import ./parish { Parish }
 import ./view
 
@@ -20,6 +21,29 @@ pub fn type_keys(edit state: App, keys: Str, size: (Int, Int) = (80, 24)) -> Fra
 pub fn with_first_corner_noted() -> App {
   var state = playing()
   expect type_keys(edit state, "3zHHHhJJjjj 4 ").text().contains("Two lines cross at mark A")
+  state
+}
+
+// Climbs each viewpoint, and notes one line through each new mark that has one, row by row.
+pub fn note_every_mark(edit state: App, viewpoints: [Viewpoint]) {
+  for viewpoint in viewpoints {
+    state.handle(:climb(viewpoint))
+    for square in grid.all_squares() {
+      if state.game.lines_through(square).is_empty() or state.game.find_note(square) is not none {
+        continue
+      }
+
+      state.crosshair = square
+      state.handle(:note)
+    }
+  }
+}
+
+// Parish 1 in its first week, from Hare Knoll, with marks A to N2.
+pub fn with_forty_marks() -> App {
+  var state = playing()
+  note_every_mark(edit state, [:church, :knoll])
+  expect state.game.notes.size == 40 and state.selected == 39
   state
 }
 
