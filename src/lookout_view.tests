@@ -1,11 +1,12 @@
 // These tests read the whole screen, at 80 by 24, as the player would see it.
+import random
 import extra/tui { Color }
 import ./camera { Zoom }
 import ./crops { Crop }
 import ./grid { Rect }
 import ./land { Landmark }
 import ./parish { Parish }
-import ./screen { Cells, ColorCheck, playing, type_keys }
+import ./screen { Cells, ColorCheck, Lettering, playing, type_keys }
 
 const picture_width = 80
 const picture_height = 38
@@ -471,5 +472,40 @@ test "with 40 marks, no name has lost its letter from Hare Knoll" {
   for _ in Zoom.all {
     view = type_keys(edit state, "z").text().lines()[1..20].join("\n")
     expect view.contains("2") and ["22", "+2", "▀2"].all(part => not view.contains(part))
+  }
+}
+
+// Checks the names and the crosshair at each zoom.
+fn check_names(edit state: App) {
+  for _ in Zoom.all {
+    (cells, lens) = (Cells.of(type_keys(edit state, "z")), lens_for(state))
+    var wanted = Map.of_pairs([(lettering_on(lens, state.crosshair, "+"), 0)])
+    for index, note in state.game.notes {
+      wanted[lettering_on(lens, note.mark(), app.label(index))] = 1
+    }
+
+    cells.check_names(Rect { left: 0, top: 1, right: 79, bottom: 19 }, wanted)
+  }
+}
+
+fn lettering_on(lens: Camera, square: Point, text: Str) -> Lettering {
+  (column, row) = cell_of(lens, square)
+  Lettering { text, at: Point { x: column, y: 1 + row } }
+}
+
+test "with 40 marks, every name is whole from Hare Knoll" {
+  var state = App { ..screen.with_forty_marks(), has_color: each(true, false) }
+  check_names(edit state)
+}
+
+// Aiming all over the parish also puts names across both edges of the screen.
+test "wherever the crosshair is, each name is whole and in its place, or left out" {
+  set_time_limit(120s)
+  var state = screen.with_a_full_notebook(1), rng = random.new(1)
+  state.handle(:climb(each(Viewpoint.all)))
+  marks = state.game.notes.map(note => note.mark())
+  for square in rng.sample(marks, 10) + rng.sample(grid.all_squares(), 30) {
+    state.crosshair = square
+    check_names(edit state)
   }
 }

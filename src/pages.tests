@@ -1,7 +1,7 @@
 import random
 import ./land { Field, Land }
 import ./parish { Parish }
-import ./screen { Cells, ColorCheck, playing, type_keys, with_first_corner_noted }
+import ./screen { Cells, ColorCheck, Lettering, playing, type_keys, with_first_corner_noted }
 
 test "the map is the same whether or not marks have been seen" {
   var seen = with_first_corner_noted(), unseen = playing()
@@ -93,6 +93,35 @@ test "with 40 marks, the ditch's row of the sketch has U, V, W and N2, and only 
   var state = screen.with_forty_marks()
   row = copy type_keys(edit state, "s").text().lines()[15]
   expect row.contains("▀F2H2UJ2V▀W▀N2▀")
+}
+
+test "whichever mark is chosen, each name on the sketch is whole and in its place, or left out" {
+  set_time_limit(120s)
+  var state = App {
+    ..screen.with_a_full_notebook(each(1..=3)),
+    has_color: each(true, false),
+    page: :sketch,
+  }
+
+  walls = state.game.sketch.keys().filter(square => state.game.sketch.get(square) == :pale)
+  for _ in 0..state.game.notes.size {
+    cells = Cells.of(type_keys(edit state, "\t"))
+    corner = corner_of_page(walls, state.game.notes[state.selected].mark(), 58, 42)
+    var wanted = Map<Lettering, Int>()
+    for index, note in state.game.notes {
+      pixel = note.mark().minus(corner)
+      if pixel.x >= 58 { continue }
+      name = Lettering {
+        text: app.label(index),
+        at: Point { x: pixel.x, y: 1 + pixel.y.floor_div(2) },
+      }
+
+      wanted[name] = if index == state.selected { 0 } else if index < 26 { 1 } else { 2 }
+    }
+
+    // A name at the paper's edge may run into the margin.
+    cells.check_names(Rect { left: 0, top: 1, right: 59, bottom: 21 }, wanted)
+  }
 }
 
 test "whichever mark is chosen, all that was sketched around it is on the page" {

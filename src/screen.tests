@@ -3,8 +3,9 @@ import extra/term_ui as ui
 import extra/tui { Color, Frame, Style }
 import ./app { App }
 import ./crops { Crop, Weather }
-import ./grid { Point }
+import ./grid { Point, Rect }
 import ./land { Viewpoint }
+import ./palette
 import ./parish { Parish }
 import ./view
 
@@ -47,6 +48,18 @@ pub fn with_forty_marks() -> App {
   state
 }
 
+// Every mark that one summer has the daylight to note.
+pub fn with_a_full_notebook(number: Int) -> App {
+  var state = playing(number)
+  for _ in 1..=5 {
+    note_every_mark(edit state, Viewpoint.all)
+    _ = type_keys(edit state, "wy")
+  }
+
+  expect state.game.notes.size > 3 * 26
+  state
+}
+
 pub data Cell { letter: Char, style: Style }
 
 pub type Cells { rows: List<List<Cell>> }
@@ -81,6 +94,48 @@ pub fn Cells.pixel(self, x: Int, y: Int) -> Color? {
   cell = @at(x, 1 + y / 2)
   if cell.letter != '▀' { return none }
   if y % 2 == 0 { cell.style.color } else { cell.style.background }
+}
+
+// Some lettering on a picture, and the cell where it starts.
+pub data Lettering { text: Text, at: Point }
+
+fn Lettering.cells(self) -> List<Point> {
+  List.filled_by(@text.size, i => Point { x: @at.x + i, y: @at.y })
+}
+
+// Reads the marks' names and the crosshair as a player would: a digit belongs to what's before it.
+fn Cells.read_lettering(self, area: Rect) -> List<Lettering> {
+  papers = [palette.white, palette.sighted, palette.peg].map(paper => paper.color())
+  var found = List<Lettering>()
+  for at in area.squares() {
+    cell = @at(at.x, at.y)
+    if cell.letter == '▀' or not papers.has(cell.style.background) { continue }
+    if cell.letter.is_digit()
+        and edit found.last() is some(last)
+        and last.cells().has(Point { ..at, x: at.x - 1 }) {
+      last.text.push_char(cell.letter)
+    } else {
+      found.push(Lettering { text: "{cell.letter}", at })
+    }
+  }
+
+  found
+}
+
+// `wanted` has each name in its usual place, with a rank that's lower for those that come first.
+// All that's on the picture has to be one of them, whole. One may be missing only if it runs out of
+// the area, or if its place is taken by another that comes at least as early.
+pub fn Cells.check_names(self, area: Rect, wanted: Map<Lettering, Int>) {
+  shown = @read_lettering(area)
+  for name in shown { expect wanted.has(name) }
+  for name, rank in wanted {
+    if shown.has(name) or not name.cells().all(cell => area.has(cell)) { continue }
+    expect shown.any(other => {
+      wanted.get(other) is some(its_rank)
+        and its_rank <= rank
+        and other.cells().any(cell => name.cells().has(cell))
+    })
+  }
 }
 
 // The red, green and blue that xterm shows for a color.
