@@ -24,6 +24,7 @@
 17. A crop is called damp exactly where a wall under it wouldn't show in that crop's own week, whatever is really buried there. The storm counts from the week that it comes, and only for that week's crop. Pasture is never called damp.
 18. A number always gives the same parish, with the same marks, lines and points.
 19. A page names every key that spends daylight there.
+20. On the sketch and from a viewpoint, no part of a mark's name passes for another mark's. A name is whole and in its usual place, or it's left out.
 
 ## Other rules that a player would notice
 - Barley shows in week 1, peas in 2, wheat in 3, oats in 4 and beet in 5. Pasture and hedges never show, and nothing does in week 6.
@@ -38,6 +39,7 @@
 - Following a gauge's arrow always ends IN LINE, though it may cross a slanting line on the way. With two lines the arrows lead toward the mark. With one they lead away from the landmarks, and don't give the mark's place away.
 - On the map, a name's middle letter (or both, if it has two) is in a cell that's mostly its own field's crop. Names in a row are at least a cell apart, and move out of the way of viewpoints' numbers, pegs and `@`. One is left out only if no arrangement has room for it.
 - Noting a line sketches the marks within 7 squares. The sketch shows no hedges, pegs or player. If it doesn't all fit, it slides to show the chosen mark.
+- Where marks' names would overlap on the sketch, the chosen mark comes first, then marks A to Z, then the rest. From a viewpoint, the crosshair comes first. Between equals, the one that was noted later is drawn. Names may touch, and one that would run off the screen is left out.
 - From a viewpoint, `g` goes to the noted mark on the crosshair's own square, even a faded one, and that becomes the chosen mark. Otherwise it goes to the chosen mark, which is the one last noted, gone to or picked with Tab. If there's too little daylight for the walk, the chosen mark stays as it was.
 - The board opens at the ground's scale each time, with the pencil where the player stands. `b` also opens it from the map, the sketch and the help. Nothing says whether a guess is right.
 - A noted mark is on the board when its square is plotted, whether it has one line or two. At either scale, the panel names the one under the pencil in the words of the sketch's list. Marks A to Z are lettered, at the ground's scale only, and in color they're black on gold.

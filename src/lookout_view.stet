@@ -5,8 +5,9 @@ import ./app { App }
 import ./camera { Camera }
 import ./crops { Mark }
 import ./game { Game }
-import ./grid { Point }
+import ./grid { Point, Rect }
 import ./land { Viewpoint }
+import ./mark_names { Name }
 import ./palette { Rgb, Scheme }
 import ./picture { Picture, Pixel }
 import ./sprites
@@ -29,7 +30,7 @@ pub fn draw(edit frame: Frame, state: App, viewpoint: Viewpoint) {
   if state.offered_line() is some(line) { draw_line(edit canvas, lens, line) }
   draw_standing_things(edit canvas, lens, state, viewpoint)
   canvas.paint(edit frame, 0, 0, state.has_color)
-  draw_labels(edit frame, lens, state.game)
+  draw_labels(edit frame, lens, state.game, state.crosshair)
   draw_crosshair(edit frame, lens, state.crosshair)
   draw_caption(edit frame, state, viewpoint)
 }
@@ -134,24 +135,27 @@ fn draw_standing_things(edit canvas: Picture, lens: Camera, state: App, viewpoin
 }
 
 // The column and row of the terminal in which a square is seen.
-fn cell_of(lens: Camera, square: Point) -> (Int, Int) {
+fn cell_of(lens: Camera, square: Point) -> Point {
   (x, y) = lens.project(square)
-  (picture.pixel_at(x), picture.pixel_at(y / 2.0))
+  Point { x: picture.pixel_at(x), y: picture.pixel_at(y / 2.0) }
 }
 
-// A mark's letter is white once it has two lines.
-fn draw_labels(edit frame: Frame, lens: Camera, current: Game) {
-  for index, note in current.notes {
-    (column, row) = cell_of(lens, note.mark())
-    paper = if note.second is none { palette.sighted } else { palette.white }
-    if row >= frame.rows - caption_rows { continue }
-    frame.put(column, row, app.label(index), palette.label(paper))
+// A mark's name is white once it has two lines. The crosshair comes first, and then the newest.
+fn draw_labels(edit frame: Frame, lens: Camera, current: Game, crosshair: Point) {
+  names = List.filled_by(
+    current.notes.size,
+    index => Name(index, cell_of(lens, current.notes[index].mark())),
+  )
+  area = Rect { left: 0, top: 0, right: frame.columns - 1, bottom: frame.rows - caption_rows - 1 }
+  for name in mark_names.lay_out(names.reversed(), area, [cell_of(lens, crosshair)]) {
+    paper = if current.notes[name.index].second is none { palette.sighted } else { palette.white }
+    frame.put(name.start.x, name.start.y, name.text, palette.label(paper))
   }
 }
 
 fn draw_crosshair(edit frame: Frame, lens: Camera, target: Point) {
-  (column, row) = cell_of(lens, target)
-  frame.put(column, row, "+", Style {
+  cell = cell_of(lens, target)
+  frame.put(cell.x, cell.y, "+", Style {
     color: palette.white.color(),
     background: palette.peg.color(),
     bold: true,

@@ -3,7 +3,6 @@ import random
 import extra/tui { Color }
 import ./camera { Zoom }
 import ./crops { Crop }
-import ./grid { Rect }
 import ./land { Landmark }
 import ./parish { Parish }
 import ./screen { Cells, ColorCheck, Lettering, playing, type_keys }
@@ -489,8 +488,7 @@ fn check_names(edit state: App) {
 }
 
 fn lettering_on(lens: Camera, square: Point, text: Str) -> Lettering {
-  (column, row) = cell_of(lens, square)
-  Lettering { text, at: Point { x: column, y: 1 + row } }
+  Lettering { text, at: cell_of(lens, square).plus(Point { x: 0, y: 1 }) }
 }
 
 test "with 40 marks, every name is whole from Hare Knoll" {

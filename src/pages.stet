@@ -6,6 +6,7 @@ import ./game { Game }
 import ./grid { Point, Rect }
 import ./land { Viewpoint }
 import ./map_names
+import ./mark_names { Name }
 import ./palette { Rgb, Scheme }
 import ./picture { Picture, Pixel }
 import ./gauge_view
@@ -106,6 +107,7 @@ fn draw_legend(edit frame: Frame, column: Int, current: Game, scheme: Scheme) {
 }
 
 const list_columns = 22
+const list_margin = 2
 const paper_color = palette.hex(0xe9dfc4)
 const wall_color = palette.hex(0x4a3420)
 const ditch_color = palette.hex(0x7fb088)
@@ -135,17 +137,27 @@ pub fn draw_sketch(edit frame: Frame, state: App) {
   }
 
   canvas.paint(edit frame, 0, 0, state.has_color)
+  name_marks(edit frame, state, corner, canvas.width)
+  list_marks(edit frame, canvas.width + list_margin, state)
+}
 
-  // The chosen letter goes last, since two marks can share a cell.
-  indexes = List.filled_by(state.game.notes.size, index => index)
-  for index in indexes.sorted_by(each => each == state.selected) {
-    at = state.game.notes[index].mark().minus(corner)
-    if at.x >= canvas.width { continue }
-    paper = if index == state.selected { palette.sighted } else { palette.white }
-    frame.put(at.x, at.y.floor_div(2), app.label(index), palette.label(paper))
+// The chosen mark comes first, then marks A to Z, and otherwise the newest. A name that starts on
+// the paper may run into the margin.
+fn name_marks(edit frame: Frame, state: App, corner: Point, paper_width: Int) {
+  var names = List<Name>()
+  for index, note in state.game.notes {
+    at = note.mark().minus(corner)
+    if at.x < paper_width {
+      names.push(Name(index, Point { x: at.x, y: at.y.floor_div(2) }))
+    }
   }
 
-  list_marks(edit frame, canvas.width + 2, state)
+  names.sort_by(name => (name.index != state.selected, name.text.size > 1, -name.index))
+  area = Rect { left: 0, top: 0, right: paper_width + list_margin - 1, bottom: frame.rows - 1 }
+  for name in mark_names.lay_out(names, area, []) {
+    paper = if name.index == state.selected { palette.sighted } else { palette.white }
+    frame.put(name.start.x, name.start.y, name.text, palette.label(paper))
+  }
 }
 
 // The square at the top left of a page at the sketch's scale. The walls are in the middle, unless
