@@ -480,7 +480,7 @@ fn check_names(edit state: App) {
     (cells, lens) = (Cells.of(type_keys(edit state, "z")), lens_for(state))
     var wanted = Map.of_pairs([(lettering_on(lens, state.crosshair, "+"), 0)])
     for index, note in state.game.notes {
-      wanted[lettering_on(lens, note.mark(), app.label(index))] = 1
+      wanted[lettering_on(lens, note.mark(), app.label(index))] = state.game.notes.size - index
     }
 
     cells.check_names(Rect { left: 0, top: 1, right: 79, bottom: 19 }, wanted)

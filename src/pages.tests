@@ -116,7 +116,8 @@ test "whichever mark is chosen, each name on the sketch is whole and in its plac
         at: Point { x: pixel.x, y: 1 + pixel.y.floor_div(2) },
       }
 
-      wanted[name] = if index == state.selected { 0 } else if index < 26 { 1 } else { 2 }
+      group = if index == state.selected { 0 } else if index < 26 { 1 } else { 2 }
+      wanted[name] = group * state.game.notes.size - index
     }
 
     // A name at the paper's edge may run into the margin.

@@ -124,7 +124,7 @@ fn Cells.read_lettering(self, area: Rect) -> List<Lettering> {
 
 // `wanted` has each name in its usual place, with a rank that's lower for those that come first.
 // All that's on the picture has to be one of them, whole. One may be missing only if it runs out of
-// the area, or if its place is taken by another that comes at least as early.
+// the area, or if its place is taken by another that comes before it.
 pub fn Cells.check_names(self, area: Rect, wanted: Map<Lettering, Int>) {
   shown = @read_lettering(area)
   for name in shown { expect wanted.has(name) }
@@ -132,7 +132,7 @@ pub fn Cells.check_names(self, area: Rect, wanted: Map<Lettering, Int>) {
     if shown.has(name) or not name.cells().all(cell => area.has(cell)) { continue }
     expect shown.any(other => {
       wanted.get(other) is some(its_rank)
-        and its_rank <= rank
+        and its_rank < rank
         and other.cells().any(cell => name.cells().has(cell))
     })
   }
