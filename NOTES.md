@@ -1,8 +1,10 @@
 # Notes
 
-## Open questions about the spec
-- Should the board letter a mark that's more than 7 squares from every pegged mark? That would give away where it's buried, against rule 11, so for now it doesn't. The panel doesn't name such a mark, and `n` passes it by.
-- Without color, a capital P can't be told from a peg, so there the board writes mark P as `p`. Is that near enough to the sketch's letter for rule 14? If not, it could be named only in the panel.
+## Questions that the owner has settled
+None is open.
+- The board letters, names and visits only a mark on a plotted square.
+- Without color, the board's `p` for mark P is right.
+- It's fair for trees to hide a corner from every viewpoint, since the caption still finds it. It's also fair for a corner to show as one pale square. Such parishes stay.
 
 ## Rules that must always hold
 1. A mark never lies. I see one exactly where there's a wall or a ditch, under a crop whose week it is, in soil that's dry enough. Walls are pale and ditches are green.
@@ -18,7 +20,7 @@
 11. The board plots a wall or a ditch exactly where I sketched one within 7 squares of a pegged mark, which is one with two lines and a peg exactly on it. It gives away nothing else that's buried.
 12. Drawing and rubbing out change only the drawing, and never my notes, pegs, daylight or score.
 13. In any colors, pencil work never looks like a wall, a ditch or a peg. At the ground's scale it never hides one.
-14. A letter on the board is on its own mark's square, and is the one that the sketch gives that mark.
+14. A letter on the board is on its own mark's square, and is the one that the sketch gives that mark, except that without color mark P is `p`.
 15. In any colors, mark P never passes for a peg on the board.
 16. `n` moves only the pencil. It never changes the chosen mark, my drawing or my daylight.
 17. A crop is called damp exactly where a wall under it wouldn't show in that crop's own week, whatever is really buried there. The storm counts from the week that it comes, and only for that week's crop. Pasture is never called damp.
