@@ -9,9 +9,9 @@ the middle of the largest room.
     tmp/main        # a parish chosen at random
     tmp/main 1      # parish 1, which is the same every time
 
-It needs a terminal of at least 80 by 24, and looks better on a larger one with true color. With
-256 colors its pictures are flat, with no shading in the fields. With fewer, or with `NO_COLOR` set,
-it draws in letters: `#` is a wall and `o` a ditch.
+It needs a terminal of at least 80 by 24, and looks better on a larger one with true color. With 256
+colors its pictures are flat, with no shading in the fields, the hills or the trench. With fewer, or
+with `NO_COLOR` set, it draws in letters: `#` is a wall and `o` a ditch.
 
 ## Playing
 
@@ -34,6 +34,13 @@ It takes two lines to fix a mark, usually from two sides of the parish. On the g
 a picture of its landmarks, which slide together as you near it. Some corners never show, so work
 those out from their neighbors. The help page gives the villa's sizes and the distance to the
 yard's ditch, which some parishes can't be solved without.
+
+The caption calls a crop damp exactly where a wall under it wouldn't show in that crop's week, so a
+crop that's plain and dry in its own week has no wall under it. A storm makes more of that week's
+crop damp. At 256 colors, damp ground is a bluish patch.
+
+Marks are named A to Z, then A2 and so on. On the sketch and from a viewpoint, a name that has no
+room is left out. Choosing a mark with Tab always brings its name up on the sketch.
 
 For a first corner in parish 1:
 
@@ -81,6 +88,11 @@ and places. It isn't proved that the program never crashes. Any other gap is giv
   and the soil is dry enough for the crop. A ditch makes a green mark in the same way. No two crops
   share a week. What's under each square, how moist it is, and each crop's week and need for water
   are only tested.
+- **Damp ground.** A crop is damp exactly where a wall under it wouldn't show in its own week,
+  counting a storm only once it has come. Pasture never is. Damp ground never shows a mark, and
+  other crop that's plain in its own week has no wall or ditch under it. Whether a square is damp
+  gives away nothing that's buried, and no storm that's still to come. How wet the weather and the
+  ponds make the soil is only tested, and so is that the game asks about the week that you're in.
 - **Seeing them.** On the ground, no mark shows, and a square looks the same whatever is under it.
   From a viewpoint, exactly the marks within 50 paces show, though a tree, a hill or a tower may
   stand in front of one.
@@ -94,6 +106,10 @@ and places. It isn't proved that the program never crashes. Any other gap is giv
 - **The notebook.** Noting a line leaves other marks' notes alone, and sketches exactly the marks
   that show within 7 squares. The sketch has pale marks only over walls, and green ones only over
   ditches. Walking, climbing, waiting and digging leave your notes, sketch and pegs alone.
+- **Marks' names.** Of the names that are picked for the sketch or a view, no two share a cell, and
+  none runs off the picture or under the crosshair. One that has room is left out only for another
+  that comes before it and is in its way. Each name's place, which comes first, and where the edges
+  and the crosshair are, are only tested.
 - **Going to a line.** The walk ends at the near landmark of the chosen mark's first line. From a
   viewpoint, a noted mark under the crosshair becomes the chosen one. Otherwise, or if the walk is
   refused, the choice stays. That you do walk whenever there's time is only tested.
@@ -136,8 +152,8 @@ and places. It isn't proved that the program never crashes. Any other gap is giv
 
 Each parish is checked as it's made, and drawn again unless every corner either can be fixed by two
 lines or lies between two corners that can, and the marks show the size and place of each room that
-juts out. It's only tested that no other villa with the help page's sizes fits the same marks, in 60
-parishes, and that a good parish turns up quickly.
+juts out. It's only tested that no other villa with the help page's sizes fits what the captions say,
+in 66 parishes, that a good parish turns up quickly, and that four parishes haven't changed.
 
 Having enough daylight is only tested too. Two scripted players get every point:
 
@@ -145,17 +161,20 @@ Having enough daylight is only tested too. Two scripted players get every point:
   hedges, and works out the hidden corners and the mosaic from its own pegs.
 - A faster one makes the same kinds of move without a screen, in 60 parishes.
 
-Both are told which marks are corners, so nothing tests how hard a person finds it to pick those out.
-In one longer run, outside the usual tests, the first won parishes 1 to 2,000, and the second 1 to
-100,000, which includes all that are chosen at random. In each of those, only one villa fit the marks.
+Both are told which marks are corners, so nothing tests how hard a person finds it to pick those
+out. In one longer run, outside the usual tests, the first won parishes 1 to 2,000, and the second 1
+to 100,000, which includes all that are chosen at random. In each of those, only one villa fit what
+the captions say, for a player who can tell a ring ditch from the yard's.
 
 The view from high ground is compared pixel by pixel with the squares under it, in color and in
 letters, from each viewpoint, in each week and at each zoom. That's in parish 1, at 80 by 24, as are
 most of the other tests of screens and keys. At 256 colors, the tests read the colors that the
-terminal is sent. They check that crops are flat, that hedges, trees and woods are green, and that
-both kinds of mark stand out from each crop in its week.
+terminal is sent. They check that crops are flat, and bluer exactly where they're damp, that hedges,
+trees, woods and hills are green, and that both kinds of mark stand out from each crop in its week.
+Trenches across three yards are compared with the plan, pixel by pixel.
 
-The map's names are only tested: at both sizes in 100 parishes, and among pegs in 40.
+The map's names are only tested: at both sizes in 100 parishes, and among pegs in 40. The marks'
+names are read back from the sketch and from each viewpoint, with more than 78 marks noted.
 
 The board is read back from the screen in true color, 256 colors and letters, and the built program
 draws 2,000 rooms on it. Its letters and `n` are tested with 28 marks, which takes in P and two past
@@ -170,4 +189,4 @@ and with all twelve pegs round one corner.
 | alignment, score, game | The rules of play |
 | app, board, view, main | The interface's state, the drawing, the keys and layout, and the terminal |
 | ground_view, gauge_view, lookout_view, board_view, pages, results_view | The screens |
-| camera, picture, sprites, palette, map_names | Drawing |
+| camera, picture, sprites, palette, map_names, mark_names | Drawing |
