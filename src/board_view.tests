@@ -1,9 +1,11 @@
-import extra/tui { Color }
 import ./app { App }
 import ./grid { Rect }
 import ./land { Viewpoint }
 import ./parish { Parish }
-import ./screen { Cell, Cells, playing, type_keys }
+import ./testing/cells { Cell, Cells, rounded_to_256 }
+import ./testing/colors { brightness, is_blue, is_green, parts_of }
+import ./testing/games { playing, with_256_colors }
+import ./testing/screen { type_keys }
 
 // This leaves the player on mark A, pegged, at 11:31.
 const first_peg = "3zHHHhJJjjj 4 gkkhkp"
@@ -26,9 +28,9 @@ fn after(keys: Str, look: Look = :letters) -> Seen { going_on(playing(), keys, l
 
 fn going_on(start: App, keys: Str, look: Look = :letters) -> Seen {
   var state = App { ..start, has_color: look is not :letters }
-  if look is :with_256_colors { state = screen.with_256_colors(state) }
+  if look is :with_256_colors { state = with_256_colors(state) }
   frame = type_keys(edit state, keys)
-  cells = if look is :with_256_colors { screen.rounded_to_256(frame) } else { Cells.of(frame) }
+  cells = if look is :with_256_colors { rounded_to_256(frame) } else { Cells.of(frame) }
   Seen { state, cells, text: frame.text() }
 }
 
@@ -111,13 +113,13 @@ test "the board shows the hedges where they are, and they're green" {
   expect seen.places_of(':') == Set.of(hedges.map(square => square.minus(seen.state.game.at)))
   expect hedges.size > 20
   if look is not :letters {
-    expect hedges.all(square => screen.is_green(seen.cells_of(square)[1].style.background))
+    expect hedges.all(square => is_green(seen.cells_of(square)[1].style.background))
   }
 }
 
 fn is_lit(cell: Cell) -> Bool {
   if cell.style.background is :usual { return cell.style.reverse }
-  screen.parts_of(cell.style.background) is (0..100, 200..=255, 200..=255)
+  parts_of(cell.style.background) is (0..100, 200..=255, 200..=255)
 }
 
 test "the pencil's square is the only one that's lit, whatever else is on it" {
@@ -185,7 +187,7 @@ fn Seen.pixels_of(self, sign: Sign) -> Set<Point> {
   var places = Set<Point>()
   for i, square in @small_squares() {
     color = @cells.pixel(i % 52, i / 52) else continue
-    if screen.parts_of(color) == screen.parts_of(sign.pixel().color()) {
+    if parts_of(color) == parts_of(sign.pixel().color()) {
       _ = places.add(square.minus(@state.game.pegs[0]))
     }
   }
@@ -339,11 +341,6 @@ test "at the ground's scale, pencil work hides no wall, ditch or peg, and doesn'
       expect is_blue(cell.style.color)
     }
   }
-}
-
-fn is_blue(color: Color) -> Bool {
-  (red, green, blue) = screen.parts_of(color)
-  blue >= max(red, green) + 60
 }
 
 test "at the sketch's scale, pencil work has its own color or letter, and leaves pegs in sight" {
@@ -563,7 +560,7 @@ test "mark P doesn't pass for a peg in any colors, under the pencil, the player 
   // A peg is red, and the letter is on a much lighter color, even with the pencil lighting it.
   if look is not :letters {
     paper = seen.cells_of(mark)[expected.find('?') else panic("no letter")].style.background
-    expect screen.brightness(paper) > screen.brightness(seen.cells_of(peg)[0].style.background) + 80
+    expect brightness(paper) > brightness(seen.cells_of(peg)[0].style.background) + 80
   }
 }
 

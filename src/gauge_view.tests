@@ -1,7 +1,8 @@
 import random { Rng }
 import ./grid { Rect }
 import ./land { Landmark, LandmarkKind }
-import ./screen { playing, type_keys, with_first_corner_noted }
+import ./testing/games { playing, with_first_corner_noted }
+import ./testing/screen { type_keys }
 
 const mark = Point { x: 40, y: 30 }
 

@@ -1,7 +1,10 @@
 import ./app { App }
 import ./grid { Rect }
 import ./parish { Parish }
-import ./screen { Cell, Cells, ColorCheck, playing, type_keys, with_first_corner_noted }
+import ./testing/cells { Cell, Cells, rounded_to_256 }
+import ./testing/colors { ColorCheck, is_green }
+import ./testing/games { playing, with_256_colors, with_first_corner_noted }
+import ./testing/screen { type_keys }
 
 // The squares around the player that fit on a screen of 80 by 24.
 fn squares_shown(state: App) -> List<Point> {
@@ -39,18 +42,18 @@ test "on foot, marks that have been noted and sketched look like any other crop"
 }
 
 test "at 256 colors on foot, crops are flat, and hedges, trees and woods are green" {
-  var state = screen.with_256_colors(playing())
+  var state = with_256_colors(playing())
   _ = type_keys(edit state, "wy".repeat(each(0..6)))
   var check = ColorCheck.new(state)
   land = copy state.game.land()
   for (x, y) in [(8, 8), (40, 10), (75, 30), (45, 40), (10, 56)] {
     state.game.walk_to(Point { x, y })
-    cells = screen.rounded_to_256(type_keys(edit state, ""))
+    cells = rounded_to_256(type_keys(edit state, ""))
     for square in squares_shown(state) {
       if square == state.game.at { continue }
       [cell, _] = cells_of(cells, state, square)
-      if cell.letter is '♣' | '♠' | '▒' { expect screen.is_green(cell.style.background) }
-      if cell.letter == '▒' { expect screen.is_green(cell.style.color) }
+      if cell.letter is '♣' | '♠' | '▒' { expect is_green(cell.style.background) }
+      if cell.letter == '▒' { expect is_green(cell.style.color) }
       if land.landmark_at(square) is none { check.see([square], cell.style.background) }
     }
   }
@@ -59,9 +62,9 @@ test "at 256 colors on foot, crops are flat, and hedges, trees and woods are gre
 }
 
 test "at 256 colors, a tree in a gauge is green" {
-  var state = screen.with_256_colors(with_first_corner_noted())
-  cells = screen.rounded_to_256(type_keys(edit state, "g"))
-  expect cells.pixel(66, 11) is some(color) and screen.is_green(color)
+  var state = with_256_colors(with_first_corner_noted())
+  cells = rounded_to_256(type_keys(edit state, "g"))
+  expect cells.pixel(66, 11) is some(color) and is_green(color)
 }
 
 test "a peg and the noted landmarks are drawn on their own squares" {

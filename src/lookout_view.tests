@@ -5,7 +5,12 @@ import ./camera { Zoom }
 import ./crops { Crop }
 import ./land { Landmark }
 import ./parish { Parish }
-import ./screen { Cells, ColorCheck, Lettering, playing, type_keys }
+import ./testing/cells { Cells, rounded_to_256 }
+import ./testing/colors { ColorCheck, brightness, is_green, parts_of }
+import ./testing/damp { would_hide_wall }
+import ./testing/games { playing, with_256_colors, with_a_full_notebook, with_forty_marks }
+import ./testing/lettering { Lettering }
+import ./testing/screen { type_keys }
 
 const picture_width = 80
 const picture_height = 38
@@ -35,7 +40,7 @@ fn squares_under(lens: Camera, x: Int, y: Int, height: Int) -> List<Point> {
 
 // What a player would call a color. This doesn't ask the palette, which might be wrong.
 fn mark_of_color(color: Color?) -> Mark? {
-  (red, green, blue) = screen.parts_of(try color)
+  (red, green, blue) = parts_of(try color)
   if red >= 230 and green >= 220 and blue <= 200 { return :pale }
 
   // With 256 colors, there's no level between 0 and 95.
@@ -148,12 +153,12 @@ test "at 256 colors, crops are flat, hedges and woods are green, and only marks 
   (viewpoint, week) = (each(Viewpoint.all), each(1..=6))
   site = Parish.generate(1)
   marks = marks_in_sight(site, viewpoint, week)
-  var state = screen.with_256_colors(looking_from(viewpoint, week))
+  var state = with_256_colors(looking_from(viewpoint, week))
   var clear = ColorCheck.new(state), hazy = ColorCheck.new(state)
   state.crosshair = site.villa.yard().center()
   for zoom in Zoom.all {
     state.zoom = zoom
-    cells = screen.rounded_to_256(type_keys(edit state, ""))
+    cells = rounded_to_256(type_keys(edit state, ""))
     _ = check_picture(cells, state, viewpoint, marks)
     for patch in patches_in(cells, state, viewpoint) {
       if patch.squares.any(square => marks.has(square)) { continue }
@@ -176,10 +181,10 @@ test "at 256 colors, walls and ditches stand out from each crop in its week" {
   var plain = Set<Int>(), walls = Set<Int>(), ditches = Set<Int>()
   for number in 1..=4 {
     site = Parish.generate(number)
-    var state = screen.with_256_colors(playing(number))
+    var state = with_256_colors(playing(number))
     _ = type_keys(edit state, "wy".repeat(week - 1))
     for viewpoint in Viewpoint.all {
-      cells = screen.rounded_to_256(type_keys(edit state, key_for(viewpoint)))
+      cells = rounded_to_256(type_keys(edit state, key_for(viewpoint)))
       for patch in patches_in(cells, state, viewpoint) {
         if not patch.squares.all(square => {
           site.land.is_in_sight(viewpoint, square) and site.land.cover_at(square) == :crop(crop)
@@ -187,11 +192,11 @@ test "at 256 colors, walls and ditches stand out from each crop in its week" {
           continue
         }
 
-        brightness = screen.brightness(patch.color)
+        level = brightness(patch.color)
         _ = match mark_of_color(patch.color) {
-          some(:pale) => walls.add(brightness)
-          some(:green) => ditches.add(brightness)
-          none => plain.add(brightness)
+          some(:pale) => walls.add(level)
+          some(:green) => ditches.add(level)
+          none => plain.add(level)
         }
       }
     }
@@ -210,19 +215,19 @@ fn standing_things_at_256(state: App, viewpoint: Viewpoint) -> Cells {
   var frame = Frame.new((80, 24))
   draw_standing_things(edit canvas, lens_for(state), state, viewpoint)
   canvas.paint(edit frame, 0, 1, has_color: true)
-  screen.rounded_to_256(frame)
+  rounded_to_256(frame)
 }
 
 test "at 256 colors, trees are green, near and far" {
   viewpoint = each(Viewpoint.all)
-  var state = screen.with_256_colors(looking_from(viewpoint, 6)), trees = 0
+  var state = with_256_colors(looking_from(viewpoint, 6)), trees = 0
   for zoom in Zoom.all {
     state.zoom = zoom
     (cells, letters) = (standing_things_at_256(state, viewpoint), obstructions(state, viewpoint))
     for y in 0..picture_height by 2 {
       for x in 0..picture_width {
         if letters.at(x, y / 2).letter != '&' { continue }
-        expect [y, y + 1].any(row => cells.pixel(x, row) is some(color) and screen.is_green(color))
+        expect [y, y + 1].any(row => cells.pixel(x, row) is some(color) and is_green(color))
         trees += 1
       }
     }
@@ -233,7 +238,7 @@ test "at 256 colors, trees are green, near and far" {
 
 test "at 256 colors, every hill is one green, which no mark or other ground has" {
   (viewpoint, week) = (each(Viewpoint.all), each(1..=6))
-  var state = screen.with_256_colors(looking_from(viewpoint, week)), colors = Set<Color>()
+  var state = with_256_colors(looking_from(viewpoint, week)), colors = Set<Color>()
   for hill in Viewpoint.all.filter(other => not other.is_tower and other != viewpoint) {
     state.crosshair = state.game.land().foot_of(hill)
     for zoom in Zoom.all {
@@ -243,17 +248,17 @@ test "at 256 colors, every hill is one green, which no mark or other ground has"
         for x in 0..picture_width {
           if letters.at(x, y / 2).letter != '^' { continue }
           color = cells.pixel(x, y) else panic("there's no picture")
-          if screen.brightness(color) > 0 { colors.add(color) }
+          if brightness(color) > 0 { colors.add(color) }
         }
       }
     }
   }
 
   [grass] = colors.keys() else panic("the hills have {colors.size} colors")
-  expect screen.is_green(grass) and mark_of_color(grass) is none
+  expect is_green(grass) and mark_of_color(grass) is none
   for square in grid.all_squares() {
     ground = square_pixel(state.game, viewpoint, square, :flat).color.color()
-    expect screen.parts_of(ground) != screen.parts_of(grass)
+    expect parts_of(ground) != parts_of(grass)
   }
 }
 
@@ -408,13 +413,13 @@ test "in parish 3684, the barley where the wing's wall stops isn't called damp" 
 }
 
 test "in parish 3684 at 256 colors, that square is the color of dry barley" {
-  var state = screen.with_256_colors(playing(3684))
+  var state = with_256_colors(playing(3684))
   _ = type_keys(edit state, "3Khhhhh")
   square = copy state.crosshair
-  cells = screen.rounded_to_256(type_keys(edit state, "Lzz"))
+  cells = rounded_to_256(type_keys(edit state, "Lzz"))
   (x, y) = lens_for(state).project(square)
   color = cells.pixel(picture.pixel_at(x), picture.pixel_at(y)) else panic("it's covered")
-  expect screen.parts_of(color) == (0xaf, 0xaf, 0x5f)
+  expect parts_of(color) == (0xaf, 0xaf, 0x5f)
 }
 
 test "in parish 145, only the squares that could hide a wall are called damp" {
@@ -450,7 +455,7 @@ test "in every week, a crop is called damp exactly where it would hide a wall" {
     for viewpoint in Viewpoint.all {
       current.climb(viewpoint)
       for square in grid.all_squares().filter(each => site.land.is_in_sight(viewpoint, each)) {
-        is_damp = screen.would_hide_wall(site, square, week)
+        is_damp = would_hide_wall(site, square, week)
         expect describe(current, viewpoint, square).contains("damp")
           == (is_damp and site.land.landmark_at(square) is none)
       }
@@ -467,7 +472,7 @@ test "in parish 1, the caption names the ditch under the piper's poplar while it
 }
 
 test "with 40 marks, no name has lost its letter from Hare Knoll" {
-  var state = screen.with_forty_marks()
+  var state = with_forty_marks()
   for _ in Zoom.all {
     view = type_keys(edit state, "z").text().lines()[1..20].join("\n")
     expect view.contains("2") and ["22", "+2", "▀2"].all(part => not view.contains(part))
@@ -483,7 +488,7 @@ fn check_names(edit state: App) {
       wanted[lettering_on(lens, note.mark(), app.label(index))] = state.game.notes.size - index
     }
 
-    cells.check_names(Rect { left: 0, top: 1, right: 79, bottom: 19 }, wanted)
+    lettering.check_names(cells, Rect { left: 0, top: 1, right: 79, bottom: 19 }, wanted)
   }
 }
 
@@ -492,14 +497,14 @@ fn lettering_on(lens: Camera, square: Point, text: Str) -> Lettering {
 }
 
 test "with 40 marks, every name is whole from Hare Knoll" {
-  var state = App { ..screen.with_forty_marks(), has_color: each(true, false) }
+  var state = App { ..with_forty_marks(), has_color: each(true, false) }
   check_names(edit state)
 }
 
 // Aiming all over the parish also puts names across both edges of the screen.
 test "wherever the crosshair is, each name is whole and in its place, or left out" {
   set_time_limit(120s)
-  var state = screen.with_a_full_notebook(1), rng = random.new(1)
+  var state = with_a_full_notebook(1), rng = random.new(1)
   state.handle(:climb(each(Viewpoint.all)))
   marks = state.game.notes.map(note => note.mark())
   for square in rng.sample(marks, 10) + rng.sample(grid.all_squares(), 30) {

@@ -4,7 +4,10 @@ import system { FakeEnv, FakeLog, FakeStdin, FakeStdout }
 import unix { FakeTerminal }
 import extra/tui { Color, Frame }
 import ./grid
-import ./screen { Cells }
+import ./testing/cells { Cells }
+import ./testing/colors { brightness, is_brown, is_green, parts_of }
+import ./testing/games { playing }
+import ./testing/screen { type_keys }
 
 with Env = FakeEnv { vars: Map(), arguments: ["12"] },
   Log = FakeLog.new(),
@@ -73,8 +76,8 @@ test "with 256 colors, the view is a colored picture" {
 
 test "with true color, the view is a picture in true color" {
   frame = screen_of(["1"], at_256_colors + [("COLORTERM", "truecolor")], "3")
-  var state = screen.playing()
-  (shown, drawn) = (Cells.of(frame), Cells.of(screen.type_keys(edit state, "3")))
+  var state = playing()
+  (shown, drawn) = (Cells.of(frame), Cells.of(type_keys(edit state, "3")))
   for y in 0..38 {
     for x in 0..80 { expect shown.pixel(x, y) == drawn.pixel(x, y) }
   }
@@ -110,12 +113,12 @@ test "with 256 colors, parish 1's beet and wheat are plain in week 5, apart from
   cells = Cells.of(screen_of(["1"], at_256_colors, "wywywywy3"))
   [beet] = colors_in(cells, 36, 30, 42, 36).keys() else panic("the beet is blotched")
   [wheat] = colors_in(cells, 60, 24, 68, 34).keys() else panic("the wheat is blotched")
-  (_, green, blue) = screen.parts_of(wheat)
+  (_, green, blue) = parts_of(wheat)
   expect green >= blue + 60  // Pink has about as much blue as green.
 
   (walls, ditch) = (colors_in(cells, 36, 26, 41, 28), colors_in(cells, 44, 30, 47, 34))
-  expect walls.any(color => screen.brightness(color) >= screen.brightness(beet) + 50)
-  expect ditch.any(color => screen.brightness(color) <= screen.brightness(beet) - 40)
+  expect walls.any(color => brightness(color) >= brightness(beet) + 50)
+  expect ditch.any(color => brightness(color) <= brightness(beet) - 40)
 }
 
 fn trench_colors(cells: Cells) -> Set<Color> { colors_in(cells, 41, 20, 58, 37) }
@@ -123,7 +126,7 @@ fn trench_colors(cells: Cells) -> Set<Color> { colors_in(cells, 41, 20, 58, 37) 
 test "with 256 colors, a trench of soil is all one brown, which is the plan's soil" {
   cells = Cells.of(screen_of(["1"], at_256_colors, "ty"))
   soil = cells.pixel(1, 41) else panic("there's no plan")
-  expect trench_colors(cells) == Set.of([soil]) and screen.is_brown(soil)
+  expect trench_colors(cells) == Set.of([soil]) and is_brown(soil)
 }
 
 test "with 256 colors, a trench on a corner has just the plan's soil, wall and floor" {
@@ -138,5 +141,5 @@ test "with 256 colors, a trench on a corner has just the plan's soil, wall and f
 test "with 256 colors, Beacon Hill is one green from side to side" {
   cells = Cells.of(screen_of(["1"], at_256_colors, "3KKKKKKKzz"))
   [hill] = colors_in(cells, 14, 23, 49, 25).keys() else panic("the hill is striped")
-  expect screen.is_green(hill)
+  expect is_green(hill)
 }

@@ -1,7 +1,13 @@
 import random
 import ./land { Field, Land }
 import ./parish { Parish }
-import ./screen { Cells, ColorCheck, Lettering, playing, type_keys, with_first_corner_noted }
+import ./testing/cells { Cells, rounded_to_256 }
+import ./testing/colors { ColorCheck }
+import ./testing/games {
+  playing, with_256_colors, with_a_full_notebook, with_first_corner_noted, with_forty_marks,
+}
+import ./testing/lettering { Lettering }
+import ./testing/screen { type_keys }
 
 test "the map is the same whether or not marks have been seen" {
   var seen = with_first_corner_noted(), unseen = playing()
@@ -14,8 +20,8 @@ test "the map is the same whether or not marks have been seen" {
 
 test "at 256 colors, the map's crops are flat and its hedges are green" {
   (size, shrink) = each(((80, 24), 2), ((130, 40), 1))
-  var state = screen.with_256_colors(playing())
-  cells = screen.rounded_to_256(type_keys(edit state, "wy".repeat(each(0..6)) + "m", size))
+  var state = with_256_colors(playing())
+  cells = rounded_to_256(type_keys(edit state, "wy".repeat(each(0..6)) + "m", size))
   var check = ColorCheck.new(state)
   for y in 0..grid.height by shrink {
     for x in 0..grid.width by shrink {
@@ -90,7 +96,7 @@ test "the chosen letter isn't hidden by a mark that shares its cell" {
 }
 
 test "with 40 marks, the ditch's row of the sketch has U, V, W and N2, and only whole names" {
-  var state = screen.with_forty_marks()
+  var state = with_forty_marks()
   row = copy type_keys(edit state, "s").text().lines()[15]
   expect row.contains("▀F2H2UJ2V▀W▀N2▀")
 }
@@ -98,7 +104,7 @@ test "with 40 marks, the ditch's row of the sketch has U, V, W and N2, and only 
 test "whichever mark is chosen, each name on the sketch is whole and in its place, or left out" {
   set_time_limit(120s)
   var state = App {
-    ..screen.with_a_full_notebook(each(1..=3)),
+    ..with_a_full_notebook(each(1..=3)),
     has_color: each(true, false),
     page: :sketch,
   }
@@ -121,7 +127,7 @@ test "whichever mark is chosen, each name on the sketch is whole and in its plac
     }
 
     // A name at the paper's edge may run into the margin.
-    cells.check_names(Rect { left: 0, top: 1, right: 59, bottom: 21 }, wanted)
+    lettering.check_names(cells, Rect { left: 0, top: 1, right: 59, bottom: 21 }, wanted)
   }
 }
 

@@ -2,7 +2,10 @@ import random
 import extra/tui { Color }
 import ./app { App }
 import ./grid { Rect }
-import ./screen { Cells, playing, type_keys }
+import ./testing/cells { Cells, rounded_to_256 }
+import ./testing/colors { is_brown }
+import ./testing/games { playing, with_256_colors }
+import ./testing/screen { type_keys }
 
 test "the results show a corner's ~ and the peg one pace north of it" {
   var state = App { ..playing(), has_color: each(true, false) }
@@ -68,8 +71,8 @@ test "with all twelve pegs crowded round one corner, every peg and every sign st
 
 // The one color that the plan has for each kind of remains, at 256 colors.
 fn plan_colors(site: Parish, number: Int) -> Map<Remains, Color> {
-  var state = screen.with_256_colors(playing(number)), colors = Map<Remains, Color>()
-  cells = screen.rounded_to_256(type_keys(edit state, "wy".repeat(6)))
+  var state = with_256_colors(playing(number)), colors = Map<Remains, Color>()
+  cells = rounded_to_256(type_keys(edit state, "wy".repeat(6)))
   origin = site.villa.yard().center().minus(Point { x: 20, y: 21 })
   for pixel in Rect { left: 1, top: 0, right: plan_columns, bottom: 41 }.squares() {
     color = cells.pixel(pixel.x, pixel.y) else continue
@@ -93,15 +96,15 @@ const trench_pixels = Rect { left: 0, top: 0, right: 17, bottom: 17 }
 
 test "at 256 colors, whatever a trench finds is flat, in its own color on the plan" {
   number = each(1..=3)
-  (site, start) = (Parish.generate(number), screen.with_256_colors(playing(number)))
+  (site, start) = (Parish.generate(number), with_256_colors(playing(number)))
   colors = plan_colors(site, number)
   expect Set.of(colors.values()).size == Remains.all.size
-  expect colors.get(:nothing) is some(soil) and screen.is_brown(soil)
+  expect colors.get(:nothing) is some(soil) and is_brown(soil)
 
   // These trenches run right across the yard, through the mosaic.
   var found = Set<Remains>()
   for center in site.villa.yard().squares().filter(each => each.y == site.villa.mosaic().top) {
-    cells = screen.rounded_to_256(dig_at(start, center))
+    cells = rounded_to_256(dig_at(start, center))
     for pixel in trench_pixels.squares() {
       remains = site.remains_at(center.plus(Point { x: pixel.x / 6 - 1, y: pixel.y / 6 - 1 }))
       if remains is not :mosaic { expect trench_pixel(cells, pixel) == colors.get(remains) }
@@ -114,7 +117,7 @@ test "at 256 colors, whatever a trench finds is flat, in its own color on the pl
 
 test "at 256 colors, the mosaic has its dolphin, with a color for each kind of tile" {
   center = Parish.generate(1).villa.mosaic().center()
-  cells = screen.rounded_to_256(dig_at(screen.with_256_colors(playing()), center))
+  cells = rounded_to_256(dig_at(with_256_colors(playing()), center))
   var colors = Map<u8, Color>()
   for pixel in trench_pixels.squares() {
     color = trench_pixel(cells, pixel)

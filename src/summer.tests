@@ -1,6 +1,6 @@
 // Rule 7: a whole summer, played by keys alone.
 import ./grid { Heading, Point, Rect }
-import ./player { Dusk, Player, key_for }
+import ./testing/player { Dusk, Player, key_for }
 
 // What the player knows of the corners, which are numbered round the plan on the help page.
 type Findings {

@@ -1,6 +1,8 @@
 import ./app
 import ./parish
-import ./screen { Cells, playing, type_keys }
+import ./testing/cells { Cells }
+import ./testing/games { playing, with_first_corner_noted }
+import ./testing/screen { type_keys }
 
 fn screen_after(keys: Str) -> Text {
   var state = playing()
@@ -106,7 +108,7 @@ test "every key closes a question or a page, except Ctrl-C, Ctrl-L and Ctrl-Z" {
 }
 
 test "a page names every key that spends daylight or changes the game there" {
-  var opened = screen.with_first_corner_noted()
+  var opened = with_first_corner_noted()
   _ = type_keys(edit opened, each("", "d"))
   opened.handle(:open(each(app.Page.all)))
 

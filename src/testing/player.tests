@@ -1,8 +1,9 @@
 // A seat at the game for a scripted player. The game's state is private to this file, so a script
 // can only press keys and read the screen.
-import ./app { App }
-import ./grid { Heading, Point }
-import ./parish { Parish }
+import ../app { App }
+import ../grid { Heading, Point }
+import ../parish { Parish }
+import ./games
 import ./screen
 
 pub type Player { state: App, corners: [Point; 12], pub readonly screen: Text = "" }
@@ -11,7 +12,7 @@ pub type Player { state: App, corners: [Point; 12], pub readonly screen: Text = 
 pub data Dusk {}
 
 pub fn Player.new(number: Int) -> Player {
-  state = App { ..screen.playing(number), has_color: false }
+  state = App { ..games.playing(number), has_color: false }
   Player { state, corners: Parish.generate(number).villa.corners() }
 }
 

@@ -1,0 +1,53 @@
+// Games for tests to start from.
+import ../app { App }
+import ../grid
+import ../land { Viewpoint }
+import ./screen { type_keys }
+
+// A new game, with the help page closed.
+pub fn playing(number: Int = 1) -> App { App { ..App.new(number), page: none } }
+
+// The game as main sets it up for a terminal with 256 colors.
+pub fn with_256_colors(take state: App) -> App { App { ..state, scheme: :flat } }
+
+// README.md's first corner, noted from the church tower and from Hare Knoll.
+pub fn with_first_corner_noted() -> App {
+  var state = playing()
+  expect type_keys(edit state, "3zHHHhJJjjj 4 ").text().contains("Two lines cross at mark A")
+  state
+}
+
+// Climbs each viewpoint, and notes one line through each new mark that has one, row by row.
+pub fn note_every_mark(edit state: App, viewpoints: [Viewpoint]) {
+  for viewpoint in viewpoints {
+    state.handle(:climb(viewpoint))
+    for square in grid.all_squares() {
+      if state.game.lines_through(square).is_empty() or state.game.find_note(square) is not none {
+        continue
+      }
+
+      state.crosshair = square
+      state.handle(:note)
+    }
+  }
+}
+
+// Parish 1 in its first week, from Hare Knoll, with marks A to N2.
+pub fn with_forty_marks() -> App {
+  var state = playing()
+  note_every_mark(edit state, [:church, :knoll])
+  expect state.game.notes.size == 40 and state.selected == 39
+  state
+}
+
+// Every mark that one summer has the daylight to note.
+pub fn with_a_full_notebook(number: Int) -> App {
+  var state = playing(number)
+  for _ in 1..=5 {
+    note_every_mark(edit state, Viewpoint.all)
+    _ = type_keys(edit state, "wy")
+  }
+
+  expect state.game.notes.size > 3 * 26
+  state
+}
