@@ -4,20 +4,22 @@ import ./land { Viewpoint }
 import ./parish { Parish }
 import ./testing/cells { Cell, Cells, rounded_to_256 }
 import ./testing/colors { brightness, is_blue, is_green, parts_of }
-import ./testing/games { playing, with_256_colors }
+import ./testing/games {
+  aim_at_corner, first_peg, note_corner, playing, two_marks, walk_to_corner, with_256_colors,
+}
 import ./testing/screen { type_keys }
 
-// This leaves the player on mark A, pegged, at 11:31.
-const first_peg = "3zHHHhJJjjj 4 gkkhkp"
-
-// The same at 11:51, with A chosen, and with two lines through mark B, 6 paces east.
-const two_close_marks = "3zHHHhJJjjj Ll 4 Jj gkkhkp"
+// The player is on mark A, pegged and chosen, at 11:51. Mark B has two lines, 6 paces east.
+const two_close_marks: Text = "{two_marks}4 Jj {walk_to_corner}p"
 
 // Mark A is pegged, and B has one line, 6 paces east.
-const second_mark_unfixed = "3zHHHhJJjjj Ll Hh4 gkkhkp"
+const second_mark_unfixed: Text = "{two_marks}Hh4 {walk_to_corner}p"
 
 // Mark A is pegged, and B has one line, 11 paces west and 6 north.
-const second_mark_far = "3zHHHhJJjjj HHhKk LLlJj4 gkkhkp"
+const second_mark_far: Text = "{aim_at_corner} HHhKk LLlJj4 {walk_to_corner}p"
+
+// Mark A has a peg on it, but only one line.
+const one_line_and_peg: Text = "{aim_at_corner} {walk_to_corner}p"
 
 type Look = true_color | with_256_colors | letters
 
@@ -88,7 +90,7 @@ test "pulling up the peg takes its walls off the board" {
 }
 
 test "a peg on a real corner plots nothing while its mark has one line" {
-  seen = after("3zHHHhJJjjj gkkhkpb")
+  seen = after(one_line_and_peg + "b")
   expect Parish.generate(1).villa.corners().has(seen.state.game.at)
   expect seen.places_of('P') == Set.of([paces(0, 0)])
   expect seen.places_of('#').is_empty() and seen.places_of('o').is_empty()
@@ -266,7 +268,7 @@ test "with no pegs, Tab says so, and the board stays as it is" {
 }
 
 test "Tab on the board doesn't choose another mark" {
-  expect after("3zHHHhJJjjj Ll dpb\t").state.selected == 1
+  expect after(two_marks + "dpb\t").state.selected == 1
 }
 
 const dining_room = "bLKKKK LlllJjjj"
@@ -405,7 +407,7 @@ test "with too little daylight, g leaves the board open, and a shorter walk come
 
 test "g from the board keeps the chosen mark, even with the crosshair or the pencil on another" {
   // Mark B is chosen, and the crosshair is on A.
-  var state = after("3zHHHhJJjjj Ll Hhb").state
+  var state = after(two_marks + "Hhb").state
   state.board.open_at(state.game.notes[0].mark())
   expect type_keys(edit state, " g").text().contains("Mark B: one line")
   expect state.game.at == state.game.notes[0].mark() and state.board.start is none
@@ -457,7 +459,7 @@ test "the panel doesn't name a mark that isn't plotted, even under a peg" {
     each(
       second_mark_far + "bHHhKk",
       second_mark_far + "bHHhKkgpb",
-      "3zHHHhJJjjj gkkhkpb",
+      one_line_and_peg + "b",
       first_peg + "pb",
     )
   )
@@ -494,7 +496,7 @@ test "a lettered square is still lit by the pencil, and underlined by pencil wor
 
 test "a mark that isn't plotted has no letter" {
   expect after(second_mark_far + each("b", "bHHhKk")).places_of('B').is_empty()
-  expect after(each(first_peg + "plb", "3zHHHhJJjjj gkkhkplb")).places_of('A').is_empty()
+  expect after(each(first_peg + "plb", one_line_and_peg + "lb")).places_of('A').is_empty()
 }
 
 // The first peg, and 27 more marks on the walls and the ditch that it plots, as far as B2. The
@@ -625,7 +627,7 @@ test "a peg isn't a mark, and n stays on the only mark" {
 }
 
 test "with no mark on the board, n says so, and the board stays as it is" {
-  keys = each("b", "bz K", "3zHHHhJJjjj 4 b", "3zHHHhJJjjj gkkhkpbK", first_peg + "pbK")
+  keys = each("b", "bz K", note_corner + "b", one_line_and_peg + "bK", first_peg + "pbK")
   (before, seen) = (after(keys), after(keys + "n"))
   expect seen.text.contains("There's no mark to go to.") and seen.state.message.size < 80
   expect seen.state == App { ..before.state, message: seen.state.message }
@@ -634,7 +636,7 @@ test "with no mark on the board, n says so, and the board stays as it is" {
 
 test "n passes by a mark that isn't plotted, even from its own square" {
   // A is noted 11 paces west and 6 north of B, which is pegged. C is 6 paces east of B.
-  keys = "3zHHHhJJjjjHHhKk LLlJj 4 3Ll Hhgkkhkpb"
+  keys = "{aim_at_corner}HHhKk LLlJj 4 3Ll Hh{walk_to_corner}pb"
   seen = after(keys + each("nn", "HHhKkn"))
   expect seen.state.game.notes.size == 3 and seen.panel().contains("mark B: pegged")
   expect seen.reading(2) == "C#" and seen.places_of('A').is_empty()

@@ -3,7 +3,7 @@ import ./grid { Rect }
 import ./parish { Parish }
 import ./testing/cells { Cell, Cells, rounded_to_256 }
 import ./testing/colors { ColorCheck, is_green }
-import ./testing/games { playing, with_256_colors, with_first_corner_noted }
+import ./testing/games { playing, walk_to_corner, with_256_colors, with_first_corner_noted }
 import ./testing/screen { type_keys }
 
 // The squares around the player that fit on a screen of 80 by 24.
@@ -69,7 +69,7 @@ test "at 256 colors, a tree in a gauge is green" {
 
 test "a peg and the noted landmarks are drawn on their own squares" {
   var state = with_first_corner_noted()
-  _ = type_keys(edit state, "gkkhkp")
+  _ = type_keys(edit state, walk_to_corner + "p")
   cells = Cells.of(type_keys(edit state, "jjl"))
   shown = squares_shown(state)
   expect shown.filter(square => cells_of(cells, state, square)[0].letter == 'P')

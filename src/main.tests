@@ -3,10 +3,10 @@ import sockets { FakeSignals }
 import system { FakeEnv, FakeLog, FakeStdin, FakeStdout }
 import unix { FakeTerminal }
 import extra/tui { Color, Frame }
-import ./grid
-import ./testing/cells { Cells }
+import ./grid { Rect }
+import ./testing/cells { Cells, trench_pixels }
 import ./testing/colors { brightness, is_brown, is_green, parts_of }
-import ./testing/games { playing }
+import ./testing/games { note_corner, playing, walk_to_corner }
 import ./testing/screen { type_keys }
 
 with Env = FakeEnv { vars: Map(), arguments: ["12"] },
@@ -103,43 +103,43 @@ test "with no number, the parish isn't the same five times running" {
   expect Set.of(numbers).size > 1 and numbers.all(number => 1 <= number <= 99_999)
 }
 
-// The colors in a box of the picture, which includes its edges.
-fn colors_in(cells: Cells, left: Int, top: Int, right: Int, bottom: Int) -> Set<Color> {
-  pixels = grid.Rect { left, top, right, bottom }.squares()
-  Set.of(pixels.filter_map(pixel => cells.pixel(pixel.x, pixel.y)))
+fn colors_in(cells: Cells, pixels: Rect) -> Set<Color> {
+  Set.of(pixels.squares().filter_map(pixel => cells.pixel(pixel.x, pixel.y)))
 }
 
 test "with 256 colors, parish 1's beet and wheat are plain in week 5, apart from the marks" {
   cells = Cells.of(screen_of(["1"], at_256_colors, "wywywywy3"))
-  [beet] = colors_in(cells, 36, 30, 42, 36).keys() else panic("the beet is blotched")
-  [wheat] = colors_in(cells, 60, 24, 68, 34).keys() else panic("the wheat is blotched")
+  [beet] = colors_in(cells, Rect { left: 36, top: 30, right: 42, bottom: 36 }).keys()
+    else panic("the beet is blotched")
+  [wheat] = colors_in(cells, Rect { left: 60, top: 24, right: 68, bottom: 34 }).keys()
+    else panic("the wheat is blotched")
   (_, green, blue) = parts_of(wheat)
   expect green >= blue + 60  // Pink has about as much blue as green.
 
-  (walls, ditch) = (colors_in(cells, 36, 26, 41, 28), colors_in(cells, 44, 30, 47, 34))
+  walls = colors_in(cells, Rect { left: 36, top: 26, right: 41, bottom: 28 })
+  ditch = colors_in(cells, Rect { left: 44, top: 30, right: 47, bottom: 34 })
   expect walls.any(color => brightness(color) >= brightness(beet) + 50)
   expect ditch.any(color => brightness(color) <= brightness(beet) - 40)
 }
 
-fn trench_colors(cells: Cells) -> Set<Color> { colors_in(cells, 41, 20, 58, 37) }
-
 test "with 256 colors, a trench of soil is all one brown, which is the plan's soil" {
   cells = Cells.of(screen_of(["1"], at_256_colors, "ty"))
   soil = cells.pixel(1, 41) else panic("there's no plan")
-  expect trench_colors(cells) == Set.of([soil]) and is_brown(soil)
+  expect colors_in(cells, trench_pixels) == Set.of([soil]) and is_brown(soil)
 }
 
 test "with 256 colors, a trench on a corner has just the plan's soil, wall and floor" {
-  frame = screen_of(["1"], at_256_colors, "3zHHHhJJjjj 4 gkkhkty")
+  frame = screen_of(["1"], at_256_colors, note_corner + walk_to_corner + "ty")
   expect frame.text().contains("35 of 960 points")
 
   // This strip of the plan runs from outside the house, through its wall and into a room.
-  on_plan = colors_in(Cells.of(frame), 7, 22, 9, 22)
-  expect trench_colors(Cells.of(frame)) == on_plan and on_plan.size == 3
+  on_plan = colors_in(Cells.of(frame), Rect { left: 7, top: 22, right: 9, bottom: 22 })
+  expect colors_in(Cells.of(frame), trench_pixels) == on_plan and on_plan.size == 3
 }
 
 test "with 256 colors, Beacon Hill is one green from side to side" {
   cells = Cells.of(screen_of(["1"], at_256_colors, "3KKKKKKKzz"))
-  [hill] = colors_in(cells, 14, 23, 49, 25).keys() else panic("the hill is striped")
+  [hill] = colors_in(cells, Rect { left: 14, top: 23, right: 49, bottom: 25 }).keys()
+    else panic("the hill is striped")
   expect is_green(hill)
 }

@@ -2,14 +2,14 @@ import random
 import extra/tui { Color }
 import ./app { App }
 import ./grid { Rect }
-import ./testing/cells { Cells, rounded_to_256 }
+import ./testing/cells { Cells, rounded_to_256, trench_pixels }
 import ./testing/colors { is_brown }
-import ./testing/games { playing, with_256_colors }
+import ./testing/games { first_peg, playing, with_256_colors }
 import ./testing/screen { type_keys }
 
 test "the results show a corner's ~ and the peg one pace north of it" {
   var state = App { ..playing(), has_color: each(true, false) }
-  frame = type_keys(edit state, "3zHHHhJJjjj 4 gkkhkp" + "pkpKKKty")
+  frame = type_keys(edit state, first_peg + "pkpKKKty")
   expect frame.text().contains("30 of 960 points")
 
   cells = Cells.of(frame)
@@ -88,11 +88,13 @@ fn dig_at(take state: App, square: Point) -> Frame {
   type_keys(edit state, "ty")
 }
 
-fn trench_pixel(cells: Cells, pixel: Point) -> Color {
-  cells.pixel(41 + pixel.x, 20 + pixel.y) else panic("there's no trench")
+// The color of each pixel of the trench, counting from its own top left.
+fn trench_colors(cells: Cells) -> Map<Point, Color> {
+  corner = Point { x: trench_pixels.left, y: trench_pixels.top }
+  Map.of(trench_pixels.squares(), pixel => {
+    (pixel.minus(corner), cells.pixel(pixel.x, pixel.y) else panic("there's no trench"))
+  })
 }
-
-const trench_pixels = Rect { left: 0, top: 0, right: 17, bottom: 17 }
 
 test "at 256 colors, whatever a trench finds is flat, in its own color on the plan" {
   number = each(1..=3)
@@ -105,9 +107,9 @@ test "at 256 colors, whatever a trench finds is flat, in its own color on the pl
   var found = Set<Remains>()
   for center in site.villa.yard().squares().filter(each => each.y == site.villa.mosaic().top) {
     cells = rounded_to_256(dig_at(start, center))
-    for pixel in trench_pixels.squares() {
+    for pixel, color in trench_colors(cells) {
       remains = site.remains_at(center.plus(Point { x: pixel.x / 6 - 1, y: pixel.y / 6 - 1 }))
-      if remains is not :mosaic { expect trench_pixel(cells, pixel) == colors.get(remains) }
+      if remains is not :mosaic { expect color == colors.get(remains) }
       found.add(remains)
     }
   }
@@ -119,8 +121,7 @@ test "at 256 colors, the mosaic has its dolphin, with a color for each kind of t
   center = Parish.generate(1).villa.mosaic().center()
   cells = rounded_to_256(dig_at(with_256_colors(playing()), center))
   var colors = Map<u8, Color>()
-  for pixel in trench_pixels.squares() {
-    color = trench_pixel(cells, pixel)
+  for pixel, color in trench_colors(cells) {
     expect colors.get_or_insert(mosaic[pixel.y][pixel.x], color) == color
   }
 

@@ -1,7 +1,7 @@
 import ./app
 import ./parish
 import ./testing/cells { Cells }
-import ./testing/games { playing, with_first_corner_noted }
+import ./testing/games { aim_at_corner, playing, two_marks, with_first_corner_noted }
 import ./testing/screen { type_keys }
 
 fn screen_after(keys: Str) -> Text {
@@ -26,7 +26,7 @@ test "each key takes the time that NOTES.md gives it" {
     ("p", "9:05"),
     ("pm?s\t tnwn", "9:05"),
     ("3", "9:21"),
-    ("3zHHHhJJjjj\t\t", "9:21"),
+    ("{aim_at_corner}\t\t", "9:21"),
     (" ", "9:31"),
     ("d", "9:31"),
     ("3", "9:46"),
@@ -205,9 +205,6 @@ test "g goes down to the first line's near landmark, and p pegs the square" {
   expect state.game.pegs == [near.at] and screen.contains("Pegs placed: 1 of 12")
 }
 
-// Notes marks A and B from the church tower. B is chosen, and the crosshair is on it.
-const two_marks = "3zHHHhJJjjj Ll "
-
 test "from a viewpoint, g goes to the noted mark under the crosshair, and chooses it" {
   screen = screen_after(two_marks + "Hhg")
   expect screen.contains("At the mossy elm") and screen.contains(" 9:59,")
@@ -263,7 +260,7 @@ test "the sketch fills in as lines are noted, and doesn't show where the player 
 
 test "the sketch's line of keys says that 1 to 4 climb, and they do" {
   var state = playing()
-  keys = copy type_keys(edit state, "3zHHHhJJjjj s").text().lines()[23]
+  keys = copy type_keys(edit state, aim_at_corner + " s").text().lines()[23]
   expect keys.contains("Tab") and keys.contains("1-4 climb a viewpoint")
 
   screen = type_keys(edit state, "4").text()

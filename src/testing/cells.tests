@@ -1,5 +1,6 @@
 // Reading a screen back, cell by cell.
 import extra/tui { Color, Frame, Style }
+import ../grid { Rect }
 
 pub data Cell { letter: Char, style: Style }
 
@@ -36,6 +37,9 @@ pub fn Cells.pixel(self, x: Int, y: Int) -> Color? {
   if cell.letter != '▀' { return none }
   if y % 2 == 0 { cell.style.color } else { cell.style.background }
 }
+
+// Where the results have their picture of the trench, in the pixels of `Cells.pixel`.
+pub const trench_pixels = Rect { left: 41, top: 20, right: 58, bottom: 37 }
 
 // What a terminal with 256 colors shows when it's sent this frame.
 pub fn rounded_to_256(frame: Frame) -> Cells {

@@ -4,6 +4,21 @@ import ../grid
 import ../land { Viewpoint }
 import ./screen { type_keys }
 
+// The keys of README.md's first corner, in parish 1. These climb the church tower and aim at it.
+pub const aim_at_corner = "3zHHHhJJjjj"
+
+// It becomes mark A, with one line from there and a second from Hare Knoll.
+pub const note_corner: Text = "{aim_at_corner} 4 "
+
+// These go to its first line, and walk that as far as the corner.
+pub const walk_to_corner = "gkkhk"
+
+// This leaves the player on mark A, pegged, at 11:31.
+pub const first_peg: Text = "{note_corner}{walk_to_corner}p"
+
+// Notes marks A and B from the church tower. B is chosen, and the crosshair is on it, 6 paces east.
+pub const two_marks: Text = "{aim_at_corner} Ll "
+
 // A new game, with the help page closed.
 pub fn playing(number: Int = 1) -> App { App { ..App.new(number), page: none } }
 
@@ -13,7 +28,7 @@ pub fn with_256_colors(take state: App) -> App { App { ..state, scheme: :flat } 
 // README.md's first corner, noted from the church tower and from Hare Knoll.
 pub fn with_first_corner_noted() -> App {
   var state = playing()
-  expect type_keys(edit state, "3zHHHhJJjjj 4 ").text().contains("Two lines cross at mark A")
+  expect type_keys(edit state, note_corner).text().contains("Two lines cross at mark A")
   state
 }
 
