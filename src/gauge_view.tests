@@ -1,7 +1,7 @@
 import random { Rng }
 import ./grid { Rect }
 import ./land { Landmark, LandmarkKind }
-import ./testing/games { playing, with_first_corner_noted }
+import ./testing/games { playing, walk_to_corner, with_first_corner_noted }
 import ./testing/screen { type_keys }
 
 const mark = Point { x: 40, y: 30 }
@@ -138,5 +138,29 @@ test "from any square, following a gauge's arrow ends in line, without going ove
       expect not trodden.has(state.game.at)
       trodden.add(state.game.at)
     }
+  }
+}
+
+test "a gauge says how far out the player is, and which way to go" {
+  (paces, first, second) = each(
+    (1, "Close: ← west", "A hair out: ← west"),
+    (3, "Open: ← west", "Close: ← west"),
+    (8, "Wide open: ← west", "Open: ← west"),
+  )
+  var state = with_first_corner_noted()
+  _ = type_keys(edit state, walk_to_corner + "l".repeat(paces))
+  expect verdict_shown(edit state, 0) == first and verdict_shown(edit state, 1) == second
+}
+
+test "the panel and the map both give the minutes to each viewpoint" {
+  var state = playing()
+  page = type_keys(edit state, each("", "m")).text()
+  for line in [
+    "1 Beacon Hill     75 min",
+    "2 Windmill        81 min",
+    "3 Church Tower    16 min",
+    "4 Hare Knoll      71 min",
+  ] {
+    expect page.contains(line)
   }
 }

@@ -81,3 +81,15 @@ test "a peg and the noted landmarks are drawn on their own squares" {
   )
   expect Set.of(lit) == Set.of(noted.filter(square => shown.has(square))) and lit.size >= 2
 }
+
+test "the header says where the player is" {
+  (keys, place, time) = each(
+    ("", "On rough grass", "9:00"),
+    ("j", "Below Church Tower", "9:01"),
+    ("hhh", "In a hedge", "9:07"),
+    ("bHHHHhhhKKg", "Wading in a pond", "9:33"),
+  )
+  var state = playing()
+  header = copy type_keys(edit state, keys).text().lines()[0]
+  expect header.starts_with(" Parish 1   {place}  ") and header.contains("   {time}, dusk in")
+}

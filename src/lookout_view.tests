@@ -8,7 +8,9 @@ import ./parish { Parish }
 import ./testing/cells { Cells, rounded_to_256 }
 import ./testing/colors { ColorCheck, brightness, is_green, parts_of }
 import ./testing/damp { would_hide_wall }
-import ./testing/games { playing, with_256_colors, with_a_full_notebook, with_forty_marks }
+import ./testing/games {
+  aim_at_corner, note_corner, playing, with_256_colors, with_a_full_notebook, with_forty_marks,
+}
 import ./testing/lettering { Lettering }
 import ./testing/screen { type_keys }
 
@@ -406,6 +408,17 @@ fn caption_after(edit state: App, keys: Str) -> Text {
   type_keys(edit state, keys).text().lines()[20].cut_text("Facing ").0.trim()
 }
 
+test "the caption makes out a crop as far as 50 paces, and no farther" {
+  var state = playing()
+  expect caption_after(edit state, "3KKKK") == "Plain peas (week 2)"
+  expect caption_after(edit state, "k") == "Too far off to make out from here"
+}
+
+test "the line under the caption says when a mark is fixed" {
+  var state = playing()
+  expect type_keys(edit state, note_corner).text().lines()[21] == " Mark A is fixed by two lines."
+}
+
 test "in parish 3684, the barley where the wing's wall stops isn't called damp" {
   var state = playing(3684)
   expect caption_after(edit state, "3Khhhh") == "A pale mark in the barley: a wall"
@@ -469,6 +482,15 @@ test "in parish 1, the caption names the ditch under the piper's poplar while it
   var state = playing()
   expect caption_after(edit state, "1LLlKKKk") == "The piper's poplar, on a green mark: a ditch"
   expect caption_after(edit state, "wy") == "The piper's poplar"
+}
+
+test "a mark's name is black on light blue with one line, and black on white with two" {
+  (keys, paper) = each((aim_at_corner + " ", (0x30, 0xe0, 0xff)), (note_corner, (255, 255, 255)))
+  var state = playing()
+  cells = Cells.of(type_keys(edit state, keys + "L"))
+  [name] = cells.rows[1..20].flat_map(row => row.filter(cell => cell.letter == 'A'))
+    else panic("there isn't just one A")
+  expect parts_of(name.style.color) == (0, 0, 0) and parts_of(name.style.background) == paper
 }
 
 test "with 40 marks, no name has lost its letter from Hare Knoll" {

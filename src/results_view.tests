@@ -7,6 +7,34 @@ import ./testing/colors { is_brown }
 import ./testing/games { first_peg, playing, with_256_colors }
 import ./testing/screen { type_keys }
 
+test "the headline says what the trench found" {
+  (walk, found, points) = each(
+    ("jjj", "Only the silt of an old ditch.", "56 of 960 points: Rambler"),
+    ("kkklll", "A plain Roman floor, but no mosaic.", "95 of 960 points: Rambler"),
+    ("LllllKKKkk", "Part of a mosaic runs under the edge!", "305 of 960 points: Field walker"),
+  )
+  var state = playing()
+  results = type_keys(edit state, first_peg + walk + "ty").text()
+  expect results.contains(found) and results.contains(" {points}")
+}
+
+test "with the whole mosaic, the rank goes by how many corners are pegged" {
+  (pegs, points) = each(
+    (5, "610 of 960 points: Antiquary"),
+    (6, "660 of 960 points: Surveyor"),
+    (10, "860 of 960 points: Surveyor"),
+    (11, "910 of 960 points: County archaeologist"),
+  )
+  var state = playing()
+  house = Parish.generate(1).villa
+  for corner in house.corners()[..pegs] {
+    state.game.walk_to(corner)
+    state.game.toggle_peg()
+  }
+
+  expect dig_at(state, house.mosaic().center()).text().contains(points)
+}
+
 test "the results show a corner's ~ and the peg one pace north of it" {
   var state = App { ..playing(), has_color: each(true, false) }
   frame = type_keys(edit state, first_peg + "pkpKKKty")

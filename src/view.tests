@@ -78,6 +78,15 @@ test "a week passes only after y" {
   expect screen_after("wy").contains("Week 2")
 }
 
+test "each week starts with its news, and only the storm's own week tells of the storm" {
+  (week, news) = each(
+    (3, "A storm has wet the soil. The wheat will show marks only on dry ground."),
+    (4, "Hot and dry. Look for marks in the oats this week."),
+    (6, "The combines come on Monday. Finish your pegs, and press t to dig."),
+  )
+  expect screen_after("wy".repeat(week - 1)).lines()[22] == " {news}"
+}
+
 test "any key but y means no" {
   question = each("w", "t", "q")
   for key in ["Y", "n", "k", "1", "d", "g", "p", "t", "w", "q", "m", " ", "\r", "\t"] {
