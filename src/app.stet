@@ -33,8 +33,6 @@ pub type Question = wait | dig | quit
 
 pub data App {
   game: Game,
-  // False on a terminal with too few colors for pictures, which are then drawn in letters.
-  has_color: Bool = true,
   scheme: Scheme = :true_color,
   // The page of the notebook that covers the parish, if one is open.
   page: Page? = none,

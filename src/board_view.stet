@@ -7,11 +7,11 @@ import ./gauge_view
 import ./grid { Point }
 import ./land { Cover }
 import ./pages
-import ./palette { Rgb, hex }
+import ./palette { Rgb, Scheme, hex }
 
 const panel_columns = 28
 
-// The board's colors are ones that a terminal with 256 has, so it needs only one scheme.
+// The board's colors are ones that a terminal with 256 has, so the flat scheme needs no others.
 const blank_paper = hex(0xffffd7)
 const blue_pencil = hex(0x005fff)
 
@@ -49,20 +49,24 @@ fn Sign.pixel(self) -> Rgb {
   if @is_pencil_work() { @ink } else { @paper }
 }
 
-fn Sign.style(self, has_color: Bool) -> Style {
-  if has_color { Style { color: @ink.color(), background: @paper.color() } } else { palette.plain }
+fn Sign.style(self, scheme: Scheme) -> Style {
+  if scheme.has_color {
+    Style { color: @ink.color(), background: @paper.color() }
+  } else {
+    palette.plain
+  }
 }
 
-fn pencil_style(has_color: Bool) -> Style {
-  if has_color { Sign.pencil.style(has_color) } else { Style { reverse: true } }
+fn pencil_style(scheme: Scheme) -> Style {
+  if scheme.has_color { Sign.pencil.style(scheme) } else { Style { reverse: true } }
 }
 
-pub fn draw(edit frame: Frame, current: Game, sheet: Board, has_color: Bool) {
+pub fn draw(edit frame: Frame, current: Game, sheet: Board, scheme: Scheme) {
   split = Size(frame.columns - panel_columns)
   var page = Frame.new((split, frame.rows))
   match sheet.scale {
-    :ground => draw_at_ground_scale(edit page, current, sheet, has_color)
-    :sketch => draw_at_sketch_scale(edit page, current, sheet, has_color)
+    :ground => draw_at_ground_scale(edit page, current, sheet, scheme)
+    :sketch => draw_at_sketch_scale(edit page, current, sheet, scheme)
   }
 
   frame.put_frame(0, 0, page)
@@ -91,20 +95,20 @@ fn signs_at(current: Game, sheet: Board, square: Point) -> List<Sign> {
   if signs.is_empty() { [:blank] } else { signs }
 }
 
-fn draw_at_ground_scale(edit frame: Frame, current: Game, sheet: Board, has_color: Bool) {
+fn draw_at_ground_scale(edit frame: Frame, current: Game, sheet: Board, scheme: Scheme) {
   (across, down) = (frame.columns / 2, frame.rows)
   corner = sheet.pencil.minus(Point { x: across / 2, y: down / 2 })
   for y in 0..down {
     for x in 0..across {
       square = corner.plus(Point { x, y })
-      letter = letter_at(current, square, has_color)
-      draw_square(edit frame, 2 * x, y, signs_at(current, sheet, square), letter, has_color)
+      letter = letter_at(current, square, scheme)
+      draw_square(edit frame, 2 * x, y, signs_at(current, sheet, square), letter, scheme)
     }
   }
 }
 
 // A name such as A2 doesn't fit in a cell. Without color, only its case tells mark P from a peg.
-fn letter_at(current: Game, square: Point, has_color: Bool) -> Text? {
+fn letter_at(current: Game, square: Point, scheme: Scheme) -> Text? {
   // Each plotted mark from A to Z has the sketch's letter, and no other square has any.
   claim if not current.has_plotted_mark_on(square) { result is none }
   claim every i in 0..current.notes.size {
@@ -113,17 +117,17 @@ fn letter_at(current: Game, square: Point, has_color: Bool) -> Text? {
         result is none
       } else {
         result is some(letter)
-          and if i == 15 and not has_color { letter == "p" } else { letter == app.label(i) }
+          and if i == 15 and scheme is :letters { letter == "p" } else { letter == app.label(i) }
       }
     }
   }
 
   // Where there are only letters to go by, nobody takes a mark for a peg.
-  claim if not has_color and result is some(letter) { letter != Sign.peg.letter }
+  claim if scheme is :letters and result is some(letter) { letter != Sign.peg.letter }
 
   name = app.label(try current.find_plotted_note(square))
   if name.size > 1 { return none }
-  if name == Sign.peg.letter and not has_color { name.lower_ascii() } else { name }
+  if name == Sign.peg.letter and not scheme.has_color { name.lower_ascii() } else { name }
 }
 
 // A square is two cells wide, so it has room for its two most important signs.
@@ -133,7 +137,7 @@ fn draw_square(
   row: Int,
   take signs: List<Sign>,
   mark_letter: Text?,
-  has_color: Bool,
+  scheme: Scheme,
 ) {
   if mark_letter is not none {
     signs.push(:mark)
@@ -142,12 +146,11 @@ fn draw_square(
 
   left = signs[0]
   right = signs.get(1) else if left.fills { left } else { Sign.blank }
-  var styles = [left.style(has_color), right.style(has_color)]
+  var styles = [left.style(scheme), right.style(scheme)]
 
   // A pencil that there's no room for lights up a cell instead, but never a peg's.
   if signs.find(:pencil) is some(place) {
-    styles[if place == 0 or (place > 1 and left is :player) { 0 } else { 1 }] =
-      pencil_style(has_color)
+    styles[if place == 0 or (place > 1 and left is :player) { 0 } else { 1 }] = pencil_style(scheme)
   }
 
   // Pencil work that there's no room for is an underline.
@@ -156,7 +159,7 @@ fn draw_square(
   frame.put(column + 1, row, right.text(mark_letter), Style { ..styles[1], underline })
 }
 
-fn draw_at_sketch_scale(edit frame: Frame, current: Game, sheet: Board, has_color: Bool) {
+fn draw_at_sketch_scale(edit frame: Frame, current: Game, sheet: Board, scheme: Scheme) {
   // Centering on all of the sketch's walls would give away the place of those that aren't plotted.
   walls = grid.all_squares().filter(square => current.plotted(square) == :pale)
   corner = pages.corner_of_page(walls, sheet.pencil, frame.columns, 2 * frame.rows)
@@ -164,21 +167,21 @@ fn draw_at_sketch_scale(edit frame: Frame, current: Game, sheet: Board, has_colo
     for x in 0..frame.columns {
       upper = signs_at(current, sheet, corner.plus(Point { x, y: 2 * y }))
       lower = signs_at(current, sheet, corner.plus(Point { x, y: 2 * y + 1 }))
-      (letter, style) = shared_cell(upper, lower, has_color)
+      (letter, style) = shared_cell(upper, lower, scheme)
       frame.put(x, y, letter, style)
     }
   }
 }
 
 // In color each square has half of the cell, unless the player or the pencil needs all of it.
-fn shared_cell(upper: [Sign], lower: [Sign], has_color: Bool) -> (Str, Style) {
+fn shared_cell(upper: [Sign], lower: [Sign], scheme: Scheme) -> (Str, Style) {
   chief = topmost(upper + lower)
   if upper.has(:pencil) or lower.has(:pencil) {
     sign = if chief is :player | :peg { chief } else { Sign.pencil }
-    return (sign.letter, pencil_style(has_color))
+    return (sign.letter, pencil_style(scheme))
   }
 
-  if chief is :player or not has_color { return (chief.letter, chief.style(has_color)) }
+  if chief is :player or not scheme.has_color { return (chief.letter, chief.style(scheme)) }
   ("▀", Style { color: topmost(upper).pixel().color(), background: topmost(lower).pixel().color() })
 }
 
@@ -254,7 +257,7 @@ fn describe_cover(cover: Cover) -> Text {
 // A square's signs and its description are the same whatever is buried, sketched or noted, so long
 // as the same thing is plotted there, and any plotted mark has the same entry in the notebook. So
 // they can't say whether a peg or a shape is right.
-pub proof fn board_hides_the_rest(a: Game, b: Game, sheet: Board, square: Point, has_color: Bool) {
+pub proof fn board_hides_the_rest(a: Game, b: Game, sheet: Board, square: Point, scheme: Scheme) {
   require identical(a.land(), b.land()), a.at == b.at, a.pegs == b.pegs
   require a.plotted(square) == b.plotted(square)
   require if a.plotted(square) is not none { a.find_note(square) == b.find_note(square) }
@@ -263,6 +266,6 @@ pub proof fn board_hides_the_rest(a: Game, b: Game, sheet: Board, square: Point,
   }
 
   claim signs_at(a, sheet, square) == signs_at(b, sheet, square)
-  claim letter_at(a, square, has_color) == letter_at(b, square, has_color)
+  claim letter_at(a, square, scheme) == letter_at(b, square, scheme)
   claim describe(a, square) == describe(b, square)
 }

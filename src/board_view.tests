@@ -4,9 +4,7 @@ import ./land { Viewpoint }
 import ./parish { Parish }
 import ./testing/cells { Cell, Cells, rounded_to_256 }
 import ./testing/colors { brightness, is_blue, is_green, parts_of }
-import ./testing/games {
-  aim_at_corner, first_peg, note_corner, playing, two_marks, walk_to_corner, with_256_colors,
-}
+import ./testing/games { aim_at_corner, first_peg, note_corner, playing, two_marks, walk_to_corner }
 import ./testing/screen { type_keys }
 
 // The player is on mark A, pegged and chosen, at 11:51. Mark B has two lines, 6 paces east.
@@ -21,18 +19,15 @@ const second_mark_far: Text = "{aim_at_corner} HHhKk LLlJj4 {walk_to_corner}p"
 // Mark A has a peg on it, but only one line.
 const one_line_and_peg: Text = "{aim_at_corner} {walk_to_corner}p"
 
-type Look = true_color | with_256_colors | letters
-
 // Parish 1 after some keys, and its screen as the terminal shows it.
 data Seen { state: App, cells: Cells, text: Text }
 
-fn after(keys: Str, look: Look = :letters) -> Seen { going_on(playing(), keys, look) }
+fn after(keys: Str, scheme: Scheme = :letters) -> Seen { going_on(playing(), keys, scheme) }
 
-fn going_on(start: App, keys: Str, look: Look = :letters) -> Seen {
-  var state = App { ..start, has_color: look is not :letters }
-  if look is :with_256_colors { state = with_256_colors(state) }
+fn going_on(start: App, keys: Str, scheme: Scheme = :letters) -> Seen {
+  var state = App { ..start, scheme }
   frame = type_keys(edit state, keys)
-  cells = if look is :with_256_colors { rounded_to_256(frame) } else { Cells.of(frame) }
+  cells = if scheme is :flat { rounded_to_256(frame) } else { Cells.of(frame) }
   Seen { state, cells, text: frame.text() }
 }
 
@@ -77,7 +72,7 @@ fn first_walls() -> Set<Point> {
 fn first_ditch() -> Set<Point> { Set.of(run_of(paces(-5, 3), paces(6, 3))) }
 
 test "the first peg plots the walls and the ditch around it, and nothing else" {
-  seen = after(first_peg + "b", each(Look.all))
+  seen = after(first_peg + "b", each(Scheme.all))
   expect seen.places_of('#') == first_walls() and seen.places_of('o') == first_ditch()
   expect seen.places_of('@') == Set.of([paces(0, 0)]) and seen.places_of('P') == seen.places_of('@')
   expect seen.places_of('A').is_empty() and seen.panel().contains("a wall")
@@ -108,13 +103,13 @@ test "what was sketched far from a pegged mark is neither on the board nor in it
 }
 
 test "the board shows the hedges where they are, and they're green" {
-  look = each(Look.all)
-  seen = after(first_peg + "bKK", look)
+  scheme = each(Scheme.all)
+  seen = after(first_peg + "bKK", scheme)
   hedges =
     seen.squares().filter(square => seen.state.game.land().cover_at(square) is :hedge | :gate)
   expect seen.places_of(':') == Set.of(hedges.map(square => square.minus(seen.state.game.at)))
   expect hedges.size > 20
-  if look is not :letters {
+  if scheme is not :letters {
     expect hedges.all(square => is_green(seen.cells_of(square)[1].style.background))
   }
 }
@@ -125,7 +120,7 @@ fn is_lit(cell: Cell) -> Bool {
 }
 
 test "the pencil's square is the only one that's lit, whatever else is on it" {
-  seen = after(first_peg + each("b", "bl", "blk", "bjjj", "jbk", "lb", "jb"), each(Look.all))
+  seen = after(first_peg + each("b", "bl", "blk", "bjjj", "jbk", "lb", "jb"), each(Scheme.all))
   expect seen.squares().filter(square => seen.cells_of(square).any(cell => is_lit(cell)))
     == [seen.state.board.pencil]
 }
@@ -204,7 +199,7 @@ test "z switches to the sketch's scale and back, and leaves the field glasses al
 }
 
 test "at the sketch's scale, each wall, ditch and peg is one pixel in its true place" {
-  seen = after(first_peg + "LLbzL", each(Look.true_color, Look.with_256_colors))
+  seen = after(first_peg + "LLbzL", each(Scheme.true_color, Scheme.flat))
   expect seen.pixels_of(:wall) == first_walls()
   expect seen.pixels_of(:ditch) == first_ditch()
   expect seen.pixels_of(:peg) == Set.of([paces(0, 0)])
@@ -289,17 +284,17 @@ test "the tape measures an unfinished shape, and an even room gets a dot" {
 const long_line = "bKk HHhh "
 
 test "a line along a wall leaves the wall in sight, stays all summer, and can be rubbed out" {
-  look = each(Look.all)
+  scheme = each(Scheme.all)
   line = Set.of(run_of(paces(-12, -6), paces(0, -6)))
-  drawn = after(first_peg + long_line, look)
+  drawn = after(first_peg + long_line, scheme)
   expect drawn.places_of('*') == line and drawn.text.contains("11:31")
   expect drawn.places_of('#').intersection(line) == Set.of(run_of(paces(-7, -6), paces(0, -6)))
 
-  later = after(first_peg + long_line + "bwyb", look)
+  later = after(first_peg + long_line + "bwyb", scheme)
   expect later.text.contains("Week 2") and later.places_of('*') == line
   expect later.places_of('#') == first_walls()
 
-  rubbed = after(first_peg + long_line + "bwybKkx", look)
+  rubbed = after(first_peg + long_line + "bwybKkx", scheme)
   expect rubbed.places_of('*').is_empty() and rubbed.places_of('#') == first_walls()
 }
 
@@ -321,9 +316,9 @@ test "off the board, x and Space leave the drawing alone" {
 fn scribble() -> Text { "HHKK" + " LLLL j HHHH j".repeat(8) }
 
 test "at the ground's scale, pencil work hides no wall, ditch or peg, and doesn't look like one" {
-  (look, pegs) = (each(Look.all), first_peg + "lpjpjjpkkkkkh")
-  bare = after(pegs + "b", look)
-  covered = after(pegs + "b" + scribble() + "bb", look)
+  (scheme, pegs) = (each(Scheme.all), first_peg + "lpjpjjpkkkkkh")
+  bare = after(pegs + "b", scheme)
+  covered = after(pegs + "b" + scribble() + "bb", scheme)
   for letter in ['#', 'o', 'P', '@'] { expect covered.places_of(letter) == bare.places_of(letter) }
 
   real = bare.squares()
@@ -338,7 +333,7 @@ test "at the ground's scale, pencil work hides no wall, ditch or peg, and doesn'
       expect Style { ..now[0].style, underline: false } == before[0].style
     }
 
-    for cell in now.filter(each => each.letter == '*' and look is not :letters) {
+    for cell in now.filter(each => each.letter == '*' and scheme is not :letters) {
       expect real.all(other => other.style.background != cell.style.background)
       expect is_blue(cell.style.color)
     }
@@ -350,7 +345,7 @@ test "at the sketch's scale, pencil work has its own color or letter, and leaves
   keys = first_peg + "Jb\t LlKk HHHz"
   room = Rect.between(paces(0, 0), paces(6, -6))
   work = room.squares().filter(each => room.has_on_edge(each) and each != paces(0, 0))
-  seen = after(keys, each(Look.true_color, Look.with_256_colors))
+  seen = after(keys, each(Scheme.true_color, Scheme.flat))
   expect seen.pixels_of(:line) == Set.of(work + [paces(3, -3)])
   expect seen.pixels_of(:peg) == Set.of([paces(0, 0)])
   expect seen.pixels_of(:wall) == first_walls().difference(Set.of(work))
@@ -482,16 +477,16 @@ test "a mark's letter comes after @ and a peg, and before the wall, or else is l
     (two_close_marks + "Llb", 1, "@B"),
     (second_mark_unfixed + "b", 1, "B#"),
   )
-  expect after(keys, each(Look.all)).reading(mark) == expected
+  expect after(keys, each(Scheme.all)).reading(mark) == expected
 }
 
 test "a lettered square is still lit by the pencil, and underlined by pencil work" {
-  (keys, look) = (two_close_marks + each("b", "jb", "Llb"), each(Look.all))
-  seen = after(keys + "\t Ll ", look)
+  (keys, scheme) = (two_close_marks + each("b", "jb", "Llb"), each(Scheme.all))
+  seen = after(keys + "\t Ll ", scheme)
   mark = seen.state.game.notes[1].mark()
   expect seen.squares().filter(square => seen.cells_of(square).any(cell => is_lit(cell))) == [mark]
   expect seen.cells_of(mark).all(cell => cell.style.underline)
-  expect seen.reading(1) == after(keys, look).reading(1)
+  expect seen.reading(1) == after(keys, scheme).reading(1)
 }
 
 test "a mark that isn't plotted has no letter" {
@@ -520,9 +515,9 @@ fn with_many_marks() -> App {
 }
 
 test "each letter from A to Z is on its own mark's square, and no other square has one" {
-  look = each(Look.all)
-  seen = going_on(with_many_marks(), "b", look)
-  letters = "ABCDEFGHIJKLMNO{if look is :letters { "p" } else { "P" }}QRSTUVWXYZ".char_list()
+  scheme = each(Scheme.all)
+  seen = going_on(with_many_marks(), "b", scheme)
+  letters = "ABCDEFGHIJKLMNO{if scheme is :letters { "p" } else { "P" }}QRSTUVWXYZ".char_list()
   for index, note in seen.state.game.notes {
     under = if seen.state.game.sketch.get(note.mark()) == :pale { "#" } else { "o" }
     expect seen.reading(index) == match index {
@@ -551,25 +546,27 @@ test "the panel names each mark as the sketch's list does, past Z too" {
 }
 
 test "mark P doesn't pass for a peg in any colors, under the pencil, the player or a real peg" {
-  (look, (keys, expected)) =
-    (each(Look.all), each(("kb", "?#"), ("b", "@?"), ("kbj", "?#"), ("pkb", "P?"), ("pkbj", "P?")))
+  (scheme, (keys, expected)) = (
+    each(Scheme.all),
+    each(("kb", "?#"), ("b", "@?"), ("kbj", "?#"), ("pkb", "P?"), ("pkbj", "P?")),
+  )
   var state = with_many_marks()
   (peg, mark) = (state.game.pegs[0], state.game.notes[15].mark())
   state.game.walk_to(mark)
-  seen = going_on(state, keys, look)
-  expect seen.reading(15) == expected.replace("?", if look is :letters { "p" } else { "P" })
+  seen = going_on(state, keys, scheme)
+  expect seen.reading(15) == expected.replace("?", if scheme is :letters { "p" } else { "P" })
 
   // A peg is red, and the letter is on a much lighter color, even with the pencil lighting it.
-  if look is not :letters {
+  if scheme is not :letters {
     paper = seen.cells_of(mark)[expected.find('?') else panic("no letter")].style.background
     expect brightness(paper) > brightness(seen.cells_of(peg)[0].style.background) + 80
   }
 }
 
 test "the sheet at the sketch's scale has no letters" {
-  look = each(Look.all)
-  many = going_on(with_many_marks(), "bz", look)
-  one = after(first_peg + "jbz", look)
+  scheme = each(Scheme.all)
+  many = going_on(with_many_marks(), "bz", scheme)
+  one = after(first_peg + "jbz", scheme)
   for row in 1..22 {
     for column in 0..52 {
       expect many.cells.at(column, row) == one.cells.at(column, row)

@@ -69,7 +69,7 @@ pub fn viewpoint_line(current: Game, viewpoint: Viewpoint) -> Text {
 fn draw_gauge(edit frame: Frame, row: Int, line: Alignment, goal: Point, state: App) {
   frame.put(2, row, "near: {line.near.name}", palette.plain)
   frame.put(2, row + 1, "far:  {line.far.name}", palette.plain)
-  sight(line, state.game.at, state.scheme).paint(edit frame, 2, row + 2, state.has_color)
+  sight(line, state.game.at, state.scheme).paint(edit frame, 2, row + 2, state.scheme)
   style = if line.error_at(state.game.at) == 0 { palette.good } else { palette.plain }
   frame.put(2, row + 2 + sight_rows, verdict(line, state.game.at, goal), style)
 }

@@ -24,7 +24,7 @@ fn gauge_rows_for(line: Alignment, state: App) -> List<Text> {
 }
 
 fn standing_at(square: Point) -> App {
-  var state = App { ..playing(), has_color: false }
+  var state = App { ..playing(), scheme: :letters }
   state.game.walk_to(square)
   state
 }
@@ -110,7 +110,7 @@ test "one step off README.md's first line, the arrow leads back to a square that
 
 // A game with this many lines noted through one of the first week's marks.
 fn with_lines_noted(edit rng: Rng, count: Int) -> App {
-  start = App { ..playing(rng.between(1, 99_999)), has_color: false }
+  start = App { ..playing(rng.between(1, 99_999)), scheme: :letters }
   for square in rng.sample(grid.all_squares(), grid.width * grid.height) {
     var state = App { ..start, crosshair: square }
     for viewpoint in Viewpoint.all {

@@ -25,14 +25,14 @@ table symbol(kind: LandmarkKind) -> Str {
   :gatepost => "╥ "
 }
 
-pub fn draw(edit frame: Frame, current: Game, note: Note?, has_color: Bool, scheme: Scheme) {
+pub fn draw(edit frame: Frame, current: Game, note: Note?, scheme: Scheme) {
   (across, down) = (frame.columns / 2, frame.rows)
   corner = current.at.minus(Point { x: across / 2, y: down / 2 })
   for y in 0..down {
     for x in 0..across {
       tile = tile_at(current, note, corner.plus(Point { x, y }), scheme)
       style = Style { color: tile.ink.color(), background: tile.paper.color() }
-      frame.put(2 * x, y, tile.text, if has_color { style } else { palette.plain })
+      frame.put(2 * x, y, tile.text, if scheme.has_color { style } else { palette.plain })
     }
   }
 }

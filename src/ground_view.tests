@@ -3,7 +3,7 @@ import ./grid { Rect }
 import ./parish { Parish }
 import ./testing/cells { Cell, Cells, rounded_to_256 }
 import ./testing/colors { ColorCheck, is_green }
-import ./testing/games { playing, walk_to_corner, with_256_colors, with_first_corner_noted }
+import ./testing/games { playing, walk_to_corner, with_first_corner_noted }
 import ./testing/screen { type_keys }
 
 // The squares around the player that fit on a screen of 80 by 24.
@@ -42,7 +42,7 @@ test "on foot, marks that have been noted and sketched look like any other crop"
 }
 
 test "at 256 colors on foot, crops are flat, and hedges, trees and woods are green" {
-  var state = with_256_colors(playing())
+  var state = App { ..playing(), scheme: :flat }
   _ = type_keys(edit state, "wy".repeat(each(0..6)))
   var check = ColorCheck.new(state)
   land = copy state.game.land()
@@ -62,7 +62,7 @@ test "at 256 colors on foot, crops are flat, and hedges, trees and woods are gre
 }
 
 test "at 256 colors, a tree in a gauge is green" {
-  var state = with_256_colors(with_first_corner_noted())
+  var state = App { ..with_first_corner_noted(), scheme: :flat }
   cells = rounded_to_256(type_keys(edit state, "g"))
   expect cells.pixel(66, 11) is some(color) and is_green(color)
 }

@@ -29,7 +29,7 @@ pub fn draw(edit frame: Frame, state: App, viewpoint: Viewpoint) {
   draw_ground(edit canvas, lens, state.game, viewpoint, state.scheme)
   if state.offered_line() is some(line) { draw_line(edit canvas, lens, line) }
   draw_standing_things(edit canvas, lens, state, viewpoint)
-  canvas.paint(edit frame, 0, 0, state.has_color)
+  canvas.paint(edit frame, 0, 0, state.scheme)
   draw_labels(edit frame, lens, state.game, state.crosshair)
   draw_crosshair(edit frame, lens, state.crosshair)
   draw_caption(edit frame, state, viewpoint)

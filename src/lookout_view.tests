@@ -9,7 +9,7 @@ import ./testing/cells { Cells, rounded_to_256 }
 import ./testing/colors { ColorCheck, brightness, is_green, parts_of }
 import ./testing/damp { would_hide_wall }
 import ./testing/games {
-  aim_at_corner, note_corner, playing, with_256_colors, with_a_full_notebook, with_forty_marks,
+  aim_at_corner, note_corner, playing, with_a_full_notebook, with_forty_marks,
 }
 import ./testing/lettering { Lettering }
 import ./testing/screen { type_keys }
@@ -62,7 +62,7 @@ fn obstructions(state: App, viewpoint: Viewpoint) -> Cells {
   lens = lens_for(state)
   if state.offered_line() is some(line) { draw_line(edit canvas, lens, line) }
   draw_standing_things(edit canvas, lens, state, viewpoint)
-  canvas.paint(edit frame, 0, 0, has_color: false)
+  canvas.paint(edit frame, 0, 0, :letters)
   draw_crosshair(edit frame, lens, state.crosshair)
   Cells.of(frame)
 }
@@ -75,11 +75,11 @@ fn check_picture(
   marks: Map<Point, Mark>,
 ) -> Set<Mark> {
   (lens, hidden) = (lens_for(state), obstructions(state, viewpoint))
-  height = if state.has_color { 1 } else { 2 }
+  height = if state.scheme is not :letters { 1 } else { 2 }
   var seen = Set<Mark>()
   for y in 0..picture_height by height {
     for x in 0..picture_width {
-      shown = if state.has_color {
+      shown = if state.scheme is not :letters {
         mark_of_color(cells.pixel(x, y))
       } else {
         mark_of_letter(cells.at(x, 1 + y / 2).letter)
@@ -115,12 +115,12 @@ fn marks_in_sight(site: Parish, viewpoint: Viewpoint, week: Int) -> Map<Point, M
 
 test "walls are drawn pale and ditches green, each on its own square and nowhere else" {
   viewpoint = each(Viewpoint.all)
-  has_color = each(true, false)
+  scheme = each(Scheme.true_color, Scheme.letters)
   site = Parish.generate(1)
   var seen = Set<Mark>()
   for week in 1..=6 {
     marks = marks_in_sight(site, viewpoint, week)
-    var state = App { ..looking_from(viewpoint, week), has_color }
+    var state = App { ..looking_from(viewpoint, week), scheme }
     state.crosshair = site.villa.yard().center()
     for zoom in Zoom.all {
       state.zoom = zoom
@@ -155,7 +155,7 @@ test "at 256 colors, crops are flat, hedges and woods are green, and only marks 
   (viewpoint, week) = (each(Viewpoint.all), each(1..=6))
   site = Parish.generate(1)
   marks = marks_in_sight(site, viewpoint, week)
-  var state = with_256_colors(looking_from(viewpoint, week))
+  var state = App { ..looking_from(viewpoint, week), scheme: :flat }
   var clear = ColorCheck.new(state), hazy = ColorCheck.new(state)
   state.crosshair = site.villa.yard().center()
   for zoom in Zoom.all {
@@ -183,7 +183,7 @@ test "at 256 colors, walls and ditches stand out from each crop in its week" {
   var plain = Set<Int>(), walls = Set<Int>(), ditches = Set<Int>()
   for number in 1..=4 {
     site = Parish.generate(number)
-    var state = with_256_colors(playing(number))
+    var state = App { ..playing(number), scheme: :flat }
     _ = type_keys(edit state, "wy".repeat(week - 1))
     for viewpoint in Viewpoint.all {
       cells = rounded_to_256(type_keys(edit state, key_for(viewpoint)))
@@ -216,13 +216,13 @@ fn standing_things_at_256(state: App, viewpoint: Viewpoint) -> Cells {
   var canvas = Picture.new(picture_width, picture_height / 2, palette.black)
   var frame = Frame.new((80, 24))
   draw_standing_things(edit canvas, lens_for(state), state, viewpoint)
-  canvas.paint(edit frame, 0, 1, has_color: true)
+  canvas.paint(edit frame, 0, 1, :flat)
   rounded_to_256(frame)
 }
 
 test "at 256 colors, trees are green, near and far" {
   viewpoint = each(Viewpoint.all)
-  var state = with_256_colors(looking_from(viewpoint, 6)), trees = 0
+  var state = App { ..looking_from(viewpoint, 6), scheme: :flat }, trees = 0
   for zoom in Zoom.all {
     state.zoom = zoom
     (cells, letters) = (standing_things_at_256(state, viewpoint), obstructions(state, viewpoint))
@@ -240,7 +240,7 @@ test "at 256 colors, trees are green, near and far" {
 
 test "at 256 colors, every hill is one green, which no mark or other ground has" {
   (viewpoint, week) = (each(Viewpoint.all), each(1..=6))
-  var state = with_256_colors(looking_from(viewpoint, week)), colors = Set<Color>()
+  var state = App { ..looking_from(viewpoint, week), scheme: :flat }, colors = Set<Color>()
   for hill in Viewpoint.all.filter(other => not other.is_tower and other != viewpoint) {
     state.crosshair = state.game.land().foot_of(hill)
     for zoom in Zoom.all {
@@ -265,7 +265,7 @@ test "at 256 colors, every hill is one green, which no mark or other ground has"
 }
 
 test "the crosshair is drawn on its own square, and so is each landmark" {
-  var state = App { ..looking_from(each(Viewpoint.all), 6), has_color: false, zoom: :telescope }
+  var state = App { ..looking_from(each(Viewpoint.all), 6), scheme: :letters, zoom: :telescope }
   var standing = 0
   for corner in Parish.generate(1).villa.corners() {
     state.crosshair = corner
@@ -286,7 +286,7 @@ test "the crosshair is drawn on its own square, and so is each landmark" {
 }
 
 test "the crosshair moves across the picture the way that its arrow points" {
-  var state = App { ..looking_from(each(Viewpoint.all), 6), has_color: false }
+  var state = App { ..looking_from(each(Viewpoint.all), 6), scheme: :letters }
   (column, row) = Cells.of(type_keys(edit state, "")).find('+')
   expect Cells.of(type_keys(edit state, "L")).find('+').0 > column
   expect Cells.of(type_keys(edit state, "HH")).find('+').0 < column
@@ -426,7 +426,7 @@ test "in parish 3684, the barley where the wing's wall stops isn't called damp" 
 }
 
 test "in parish 3684 at 256 colors, that square is the color of dry barley" {
-  var state = with_256_colors(playing(3684))
+  var state = App { ..playing(3684), scheme: :flat }
   _ = type_keys(edit state, "3Khhhhh")
   square = copy state.crosshair
   cells = rounded_to_256(type_keys(edit state, "Lzz"))
@@ -519,7 +519,7 @@ fn lettering_on(lens: Camera, square: Point, text: Str) -> Lettering {
 }
 
 test "with 40 marks, every name is whole from Hare Knoll" {
-  var state = App { ..with_forty_marks(), has_color: each(true, false) }
+  var state = App { ..with_forty_marks(), scheme: each(Scheme.true_color, Scheme.letters) }
   check_names(edit state)
 }
 

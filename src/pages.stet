@@ -46,7 +46,7 @@ pub fn draw_help(edit frame: Frame) {
 // This includes the margins on both sides of the map.
 const legend_columns = 37
 
-pub fn draw_map(edit frame: Frame, current: Game, has_color: Bool, scheme: Scheme) {
+pub fn draw_map(edit frame: Frame, current: Game, scheme: Scheme) {
   is_roomy = frame.columns >= grid.width + legend_columns and frame.rows > grid.height / 2
   shrink = if is_roomy { 1 } else { 2 }
   land = current.land()
@@ -58,7 +58,7 @@ pub fn draw_map(edit frame: Frame, current: Game, has_color: Bool, scheme: Schem
     canvas.set(square.x / shrink, square.y / shrink, Pixel { color, ink })
   }
 
-  canvas.paint(edit frame, 1, 1, has_color)
+  canvas.paint(edit frame, 1, 1, scheme)
   pins = pins_for(current)
   for name in map_names.lay_out(land, shrink, pins.map(pin => map_names.cell_of(pin.at, shrink))) {
     paper = palette.crop_color(name.crop, current.week, scheme)
@@ -136,7 +136,7 @@ pub fn draw_sketch(edit frame: Frame, state: App) {
     canvas.set(square.x - corner.x, square.y - corner.y, pixel)
   }
 
-  canvas.paint(edit frame, 0, 0, state.has_color)
+  canvas.paint(edit frame, 0, 0, state.scheme)
   name_marks(edit frame, state, corner, canvas.width)
   list_marks(edit frame, canvas.width + list_margin, state)
 }

@@ -3,9 +3,7 @@ import ./land { Field, Land }
 import ./parish { Parish }
 import ./testing/cells { Cells, rounded_to_256 }
 import ./testing/colors { ColorCheck }
-import ./testing/games {
-  playing, with_256_colors, with_a_full_notebook, with_first_corner_noted, with_forty_marks,
-}
+import ./testing/games { playing, with_a_full_notebook, with_first_corner_noted, with_forty_marks }
 import ./testing/lettering { Lettering }
 import ./testing/screen { type_keys }
 
@@ -20,7 +18,7 @@ test "the map is the same whether or not marks have been seen" {
 
 test "at 256 colors, the map's crops are flat and its hedges are green" {
   (size, shrink) = each(((80, 24), 2), ((130, 40), 1))
-  var state = with_256_colors(playing())
+  var state = App { ..playing(), scheme: :flat }
   cells = rounded_to_256(type_keys(edit state, "wy".repeat(each(0..6)) + "m", size))
   var check = ColorCheck.new(state)
   for y in 0..grid.height by shrink {
@@ -74,7 +72,7 @@ fn marks_with_lines(site: Parish, week: Int) -> List<Point> {
 }
 
 test "a ring ditch that's noted far from the villa is on the sketch" {
-  var state = App { ..with_first_corner_noted(), has_color: false }
+  var state = App { ..with_first_corner_noted(), scheme: :letters }
   corner = state.crosshair
   marks = marks_with_lines(Parish.generate(1), 1)
   note_mark(edit state, marks.max_by(mark => mark.squares_to(corner)) else panic("no marks"))
@@ -86,7 +84,7 @@ test "a ring ditch that's noted far from the villa is on the sketch" {
 }
 
 test "the chosen letter isn't hidden by a mark that shares its cell" {
-  var state = App { ..playing(4), has_color: false }
+  var state = App { ..playing(4), scheme: :letters }
   _ = type_keys(edit state, "wywywy")
   for y in [29, 28] { note_mark(edit state, Point { x: 17, y }) }
 
@@ -105,7 +103,7 @@ test "whichever mark is chosen, each name on the sketch is whole and in its plac
   set_time_limit(120s)
   var state = App {
     ..with_a_full_notebook(each(1..=3)),
-    has_color: each(true, false),
+    scheme: each(Scheme.true_color, Scheme.letters),
     page: :sketch,
   }
 
@@ -199,7 +197,7 @@ data Word { text: Text, column: Int, row: Int }
 
 // The map's rows, as they're drawn in letters.
 fn map_rows(state: App, size: (Int, Int), shrink: Int) -> List<Text> {
-  var reading = App { ..state, page: :map, has_color: false }
+  var reading = App { ..state, page: :map, scheme: :letters }
   lines = type_keys(edit reading, "", size).text().lines().map(line => line.pad_end(size.0))
   lines[2..2 + grid.height / shrink / 2].map(line => Text(line[1..1 + grid.width / shrink]))
 }

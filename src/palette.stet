@@ -28,14 +28,16 @@ fn channel(value: F64) -> u8 { u8(value.round().to_int_clamped(0, 255)) }
 
 // A terminal with 256 colors shows the nearest that it has. That turns faint shading into blotches,
 // and a dull green into gray, so the flat scheme has no shading and uses the terminal's own colors.
-pub table Scheme | hedge: Rgb    | foliage: Rgb  | bark: Rgb     | shading: F64 {
-  true_color     | hex(0x35492a) | hex(0x1f3d24) | hex(0x4a3420) | 1.0
-  flat           | hex(0x5f8700) | hex(0x005f00) | hex(0x5f5f00) | 0.0
+// With fewer colors than that, pictures are drawn in letters.
+pub table Scheme | has_color: Bool | hedge: Rgb    | foliage: Rgb  | bark: Rgb     | shading: F64 {
+  true_color     | true            | hex(0x35492a) | hex(0x1f3d24) | hex(0x4a3420) | 1.0
+  flat           | true            | hex(0x5f8700) | hex(0x005f00) | hex(0x5f5f00) | 0.0
+  letters        | false           | hex(0x35492a) | hex(0x1f3d24) | hex(0x4a3420) | 1.0
 }
 
 // Leaves true color as it is. For the flat scheme, it's the nearest in the terminal's color cube.
 pub fn Scheme.fit(self, color: Rgb) -> Rgb {
-  if self is :true_color { return color }
+  if self is not :flat { return color }
   Rgb { red: cube_level(color.red), green: cube_level(color.green), blue: cube_level(color.blue) }
 }
 
@@ -87,7 +89,7 @@ pub fn crop_color(crop: Crop, week: Week, scheme: Scheme) -> Rgb {
 // Flat damp is one bluish patch, since rings of darker shades would look like a ring ditch.
 fn dampened(dry: Rgb, current: Game, square: Point, scheme: Scheme) -> Rgb {
   match scheme {
-    :true_color => dry.toward(rushes, F64(current.land().dampness_at(square)) / 90.0)
+    :true_color | :letters => dry.toward(rushes, F64(current.land().dampness_at(square)) / 90.0)
     :flat => if current.is_damp(square) { dry.toward(flat_damp, 0.55) } else { dry }
   }
 }
@@ -95,8 +97,8 @@ fn dampened(dry: Rgb, current: Game, square: Point, scheme: Scheme) -> Rgb {
 // What a mark looks like, in a crop of this color.
 pub fn mark_color(mark: Mark, crop: Rgb, scheme: Scheme) -> Rgb {
   match (scheme, mark) {
-    (:true_color, :pale) => crop.toward(hex(0xfff3bd), 0.9)
-    (:true_color, :green) => crop.toward(hex(0x17753a), 0.9)
+    (:true_color | :letters, :pale) => crop.toward(hex(0xfff3bd), 0.9)
+    (:true_color | :letters, :green) => crop.toward(hex(0x17753a), 0.9)
     (:flat, :pale) => hex(0xffffaf)
     (:flat, :green) => hex(0x00875f)
   }

@@ -1,7 +1,7 @@
 // Pictures with two square pixels in each of the terminal's cells.
 import extra/tui { Frame, Style }
 import ./land { Cover }
-import ./palette { Rgb }
+import ./palette { Rgb, Scheme }
 
 // What a pixel shows, for a terminal without colors. Of a cell's two, the later case wins.
 pub table Ink | letter: Str {
@@ -73,11 +73,11 @@ pub fn Picture.fill_oval(
   }
 }
 
-pub fn Picture.paint(self, edit frame: Frame, column: Int, row: Int, has_color: Bool) {
+pub fn Picture.paint(self, edit frame: Frame, column: Int, row: Int, scheme: Scheme) {
   for y in 0..@height / 2 {
     for x in 0..@width {
       (upper, lower) = (@pixels[2 * y * @width + x], @pixels[(2 * y + 1) * @width + x])
-      if has_color {
+      if scheme.has_color {
         style = Style { color: upper.color.color(), background: lower.color.color() }
         frame.put(column + x, row + y, "▀", style)
       } else {
@@ -92,6 +92,6 @@ test "without color, each cell shows the more important of its pixels" {
   var picture = Picture.new(3, 1, palette.black), frame = Frame.new((3, 1))
   picture.fill_box(1.5, 1.5, 9.0, 9.0, Pixel { color: palette.white, ink: :crop })
   picture.set(1, 1, Pixel { color: palette.white, ink: :pale_mark })
-  picture.paint(edit frame, 0, 0, has_color: false)
+  picture.paint(edit frame, 0, 0, :letters)
   expect frame.text().trim() == ".#."
 }

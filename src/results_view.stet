@@ -47,27 +47,20 @@ table tessera(letter: u8) -> (Int, Ink) {
 
 // With 256 colors, the nearest to the true soil is a pink.
 table look(remains: Remains, scheme: Scheme) -> (Int, Ink) {
-  :nothing | :true_color => (0x7a5c3c, :blank)
-  :nothing | :flat       => (0x875f00, :blank)
-  :wall    | _           => (0xe0d8c0, :pale_mark)
-  :floor   | _           => (0xa8745c, :crop)
-  :mosaic  | _           => (0x28588c, :building)
-  :ditch   | _           => (0x46331f, :green_mark)
+  :nothing | :flat => (0x875f00, :blank)
+  :nothing | _     => (0x7a5c3c, :blank)
+  :wall    | _     => (0xe0d8c0, :pale_mark)
+  :floor   | _     => (0xa8745c, :crop)
+  :mosaic  | _     => (0x28588c, :building)
+  :ditch   | _     => (0x46331f, :green_mark)
 }
 
 fn pixel_of(appearance: (Int, Ink)) -> Pixel {
   Pixel { color: palette.hex(appearance.0), ink: appearance.1 }
 }
 
-pub fn draw(
-  edit frame: Frame,
-  current: Game,
-  site: Parish,
-  earned: Score,
-  has_color: Bool,
-  scheme: Scheme,
-) {
-  draw_plan(edit frame, current, site, earned, has_color, scheme)
+pub fn draw(edit frame: Frame, current: Game, site: Parish, earned: Score, scheme: Scheme) {
+  draw_plan(edit frame, current, site, earned, scheme)
   column = plan_columns + 3
   frame.put(column, 1, headline(earned), palette.heading)
   for i, line in tally(earned) { frame.put(column, 3 + i, line, palette.plain) }
@@ -80,7 +73,7 @@ pub fn draw(
 
   :dug(center) = current.ending else return
   frame.put(column, 9, "Your trench", palette.faint)
-  trench_picture(site, center, scheme).paint(edit frame, column, 10, has_color)
+  trench_picture(site, center, scheme).paint(edit frame, column, 10, scheme)
 }
 
 fn headline(earned: Score) -> Str {
@@ -110,14 +103,7 @@ table rank(total: Int) -> Str {
   else     => "County archaeologist"
 }
 
-fn draw_plan(
-  edit frame: Frame,
-  current: Game,
-  site: Parish,
-  earned: Score,
-  has_color: Bool,
-  scheme: Scheme,
-) {
+fn draw_plan(edit frame: Frame, current: Game, site: Parish, earned: Score, scheme: Scheme) {
   var canvas = Picture.new(plan_columns, frame.rows, palette.black)
   corner = site.villa.yard().center().minus(Point { x: canvas.width / 2, y: canvas.height / 2 })
   for y in 0..canvas.height {
@@ -141,7 +127,7 @@ fn draw_plan(
     }
   }
 
-  canvas.paint(edit frame, 1, 0, has_color)
+  canvas.paint(edit frame, 1, 0, scheme)
   pegs = current.pegs.map(peg => peg.minus(corner))
   corners = site.villa.corners().map(square => square.minus(corner))
   for i, cell in place_signs(corners, pegs, frame.rows) {

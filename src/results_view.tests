@@ -4,7 +4,7 @@ import ./app { App }
 import ./grid { Rect }
 import ./testing/cells { Cells, rounded_to_256, trench_pixels }
 import ./testing/colors { is_brown }
-import ./testing/games { first_peg, playing, with_256_colors }
+import ./testing/games { first_peg, playing }
 import ./testing/screen { type_keys }
 
 test "the headline says what the trench found" {
@@ -36,14 +36,14 @@ test "with the whole mosaic, the rank goes by how many corners are pegged" {
 }
 
 test "the results show a corner's ~ and the peg one pace north of it" {
-  var state = App { ..playing(), has_color: each(true, false) }
+  var state = App { ..playing(), scheme: each(Scheme.true_color, Scheme.letters) }
   frame = type_keys(edit state, first_peg + "pkpKKKty")
   expect frame.text().contains("30 of 960 points")
 
   cells = Cells.of(frame)
   (column, row) = cells.find('~')
   expect column <= plan_columns
-  if state.has_color {
+  if state.scheme is not :letters {
     expect cells.at(column, row - 1).style.color == palette.peg.color()
   } else {
     expect cells.at(column, row - 1).letter == '|'
@@ -59,7 +59,7 @@ fn check_plan(number: Int, pegs: [Point]) {
   }
 
   colors = Cells.of(type_keys(edit state, "wy".repeat(6)))
-  state.has_color = false
+  state.scheme = :letters
   letters = Cells.of(type_keys(edit state, ""))
   house = (state.game.revealed() else panic("the game isn't over")).villa
   origin = house.yard().center().minus(Point { x: 20, y: 21 })
@@ -99,7 +99,7 @@ test "with all twelve pegs crowded round one corner, every peg and every sign st
 
 // The one color that the plan has for each kind of remains, at 256 colors.
 fn plan_colors(site: Parish, number: Int) -> Map<Remains, Color> {
-  var state = with_256_colors(playing(number)), colors = Map<Remains, Color>()
+  var state = App { ..playing(number), scheme: :flat }, colors = Map<Remains, Color>()
   cells = rounded_to_256(type_keys(edit state, "wy".repeat(6)))
   origin = site.villa.yard().center().minus(Point { x: 20, y: 21 })
   for pixel in Rect { left: 1, top: 0, right: plan_columns, bottom: 41 }.squares() {
@@ -126,7 +126,7 @@ fn trench_colors(cells: Cells) -> Map<Point, Color> {
 
 test "at 256 colors, whatever a trench finds is flat, in its own color on the plan" {
   number = each(1..=3)
-  (site, start) = (Parish.generate(number), with_256_colors(playing(number)))
+  (site, start) = (Parish.generate(number), App { ..playing(number), scheme: :flat })
   colors = plan_colors(site, number)
   expect Set.of(colors.values()).size == Remains.all.size
   expect colors.get(:nothing) is some(soil) and is_brown(soil)
@@ -147,7 +147,7 @@ test "at 256 colors, whatever a trench finds is flat, in its own color on the pl
 
 test "at 256 colors, the mosaic has its dolphin, with a color for each kind of tile" {
   center = Parish.generate(1).villa.mosaic().center()
-  cells = rounded_to_256(dig_at(with_256_colors(playing()), center))
+  cells = rounded_to_256(dig_at(App { ..playing(), scheme: :flat }, center))
   var colors = Map<u8, Color>()
   for pixel, color in trench_colors(cells) {
     expect colors.get_or_insert(mosaic[pixel.y][pixel.x], color) == color

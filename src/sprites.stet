@@ -70,7 +70,7 @@ fn draw_hill(edit canvas: Picture, x: F64, y: F64, scale: F64, scheme: Scheme) {
     across = F64(column) / (8.0 * scale)
     height = 7.0 * scale * (1.0 - across * across).powi(2)
     color = match scheme {
-      :true_color => palette.turf.darker(0.2 + 0.25 * across.clamp(-0.8, 0.8))
+      :true_color | :letters => palette.turf.darker(0.2 + 0.25 * across.clamp(-0.8, 0.8))
       :flat => flat_hill
     }
 

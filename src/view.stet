@@ -96,14 +96,14 @@ fn draw(edit frame: Frame, state: App) {
 
 fn draw_body(edit frame: Frame, state: App) {
   if state.game.revealed() is some(site) and state.game.score() is some(earned) {
-    return results_view.draw(edit frame, state.game, site, earned, state.has_color, state.scheme)
+    return results_view.draw(edit frame, state.game, site, earned, state.scheme)
   }
 
   match (state.page, state.game.lookout) {
     (some(:help), _) => pages.draw_help(edit frame)
-    (some(:map), _) => pages.draw_map(edit frame, state.game, state.has_color, state.scheme)
+    (some(:map), _) => pages.draw_map(edit frame, state.game, state.scheme)
     (some(:sketch), _) => pages.draw_sketch(edit frame, state)
-    (some(:board), _) => board_view.draw(edit frame, state.game, state.board, state.has_color)
+    (some(:board), _) => board_view.draw(edit frame, state.game, state.board, state.scheme)
     (none, some(viewpoint)) => lookout_view.draw(edit frame, state, viewpoint)
     (none, none) => draw_on_foot(edit frame, state)
   }
@@ -112,7 +112,7 @@ fn draw_body(edit frame: Frame, state: App) {
 fn draw_on_foot(edit frame: Frame, state: App) {
   split = Size(frame.columns - gauge_view.columns)
   var fields = Frame.new((split, frame.rows)), panel = Frame.new((gauge_view.columns, frame.rows))
-  ground_view.draw(edit fields, state.game, state.selected_note(), state.has_color, state.scheme)
+  ground_view.draw(edit fields, state.game, state.selected_note(), state.scheme)
   gauge_view.draw(edit panel, state)
   frame.put_frame(0, 0, fields)
   frame.put_frame(split, 0, panel)

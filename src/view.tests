@@ -1,4 +1,5 @@
 import ./app
+import ./palette { Scheme }
 import ./parish
 import ./testing/cells { Cells }
 import ./testing/games { aim_at_corner, playing, two_marks, with_first_corner_noted }
@@ -157,7 +158,7 @@ test "trying to resize a small terminal with stty doesn't dig the trench" {
 }
 
 fn letters_after(keys: Str) -> Text {
-  var state = App { ..playing(), has_color: false }
+  var state = App { ..playing(), scheme: :letters }
   type_keys(edit state, keys).text()
 }
 
@@ -262,7 +263,7 @@ test "the map says when each crop shows, and a viewpoint can be chosen from it" 
 
 test "the sketch fills in as lines are noted, and doesn't show where the player is" {
   expect screen_after("s").contains("The page is blank")
-  var state = App { ..with_mark_fixed(), has_color: false }
+  var state = App { ..with_mark_fixed(), scheme: :letters }
   screen = type_keys(edit state, "gs").text()
   expect screen.contains("####") and screen.contains("A  two lines") and not screen.contains("@")
 }
@@ -302,7 +303,7 @@ test "the results count the pegs and show the mosaic" {
 }
 
 test "the results put each corner's sign where the walls turn" {
-  var state = App { ..playing(), has_color: false }
+  var state = App { ..playing(), scheme: :letters }
   house = parish.Parish.generate(1).villa
   exact = house.corners()[each(0, 7)]
   state.game.walk_to(exact)
@@ -333,9 +334,10 @@ test "any keys can be pressed, on a screen of any size" (
   choices: List<KeyIndex>,
   wider: Extra,
   taller: Extra,
+  scheme: Scheme,
 ) {
   set_time_limit(120s)
-  var state = App { ..with_mark_fixed(), has_color: wider % 2 == 0 }
+  var state = App { ..with_mark_fixed(), scheme }
   for choice in choices.first_items(20) {
     _ = type_keys(edit state, some_keys[choice], (78 + wider, 23 + taller / 2))
   }

@@ -22,9 +22,6 @@ pub const two_marks: Text = "{aim_at_corner} Ll "
 // A new game, with the help page closed.
 pub fn playing(number: Int = 1) -> App { App { ..App.new(number), page: none } }
 
-// The game as main sets it up for a terminal with 256 colors.
-pub fn with_256_colors(take state: App) -> App { App { ..state, scheme: :flat } }
-
 // README.md's first corner, noted from the church tower and from Hare Knoll.
 pub fn with_first_corner_noted() -> App {
   var state = playing()

@@ -12,7 +12,7 @@ pub type Player { state: App, corners: [Point; 12], pub readonly screen: Text = 
 pub data Dusk {}
 
 pub fn Player.new(number: Int) -> Player {
-  state = App { ..games.playing(number), has_color: false }
+  state = App { ..games.playing(number), scheme: :letters }
   Player { state, corners: Parish.generate(number).villa.corners() }
 }
 
