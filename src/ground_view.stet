@@ -40,13 +40,7 @@ pub fn draw(edit frame: Frame, current: Game, note: Note?, scheme: Scheme) {
 fn tile_at(current: Game, note: Note?, square: Point, scheme: Scheme) -> Tile {
   if not square.is_in_parish() {
     text = if palette.speckle(square) < 0.4 { "♣♣" } else { "::" }
-
-    // The flat scheme has no green that's darker than its foliage.
-    if scheme is :flat {
-      return Tile { text, ink: scheme.hedge, paper: scheme.foliage }
-    }
-
-    return Tile { text, ink: scheme.foliage, paper: scheme.foliage.darker(0.4) }
+    return Tile { text, ink: scheme.color_of(:thicket_leaves), paper: scheme.color_of(:thicket) }
   }
 
   land = current.land()
@@ -75,7 +69,7 @@ fn tile_at(current: Game, note: Note?, square: Point, scheme: Scheme) -> Tile {
       return Tile { text: symbol(landmark.kind), ink: palette.black, paper: palette.sighted }
     }
 
-    backing = if landmark.kind is :gatepost { paper } else { scheme.foliage }
+    backing = if landmark.kind is :gatepost { paper } else { scheme.color_of(:foliage) }
     return Tile {
       text: symbol(landmark.kind),
       ink: palette.white.toward(paper, 0.2),
@@ -84,8 +78,7 @@ fn tile_at(current: Game, note: Note?, square: Point, scheme: Scheme) -> Tile {
   }
 
   cover = land.cover_at(square)
-  ink = if cover is :hedge and scheme is :flat { scheme.foliage } else { paper.darker(0.25) }
-  Tile { text: texture(cover, square), ink, paper }
+  Tile { text: texture(cover, square), ink: palette.texture_color(cover, paper, scheme), paper }
 }
 
 fn texture(cover: Cover, square: Point) -> Str {

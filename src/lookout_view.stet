@@ -72,8 +72,8 @@ fn draw_ground(
         if Int(seen.ink) >= Int(chief.ink) { chief = seen }
       }
 
-      // With 256 colors, a blend could lose a thin mark, or make a hedge's edge look like one.
-      canvas.set(x, y, if scheme is :flat { chief } else { Pixel { ..chief, color: blend } })
+      // In a flat picture, a blend could lose a thin mark, or make a hedge's edge look like one.
+      canvas.set(x, y, if scheme.has_shading { Pixel { ..chief, color: blend } } else { chief })
     }
   }
 }
@@ -81,9 +81,9 @@ fn draw_ground(
 fn pixel_seen(lens: Camera, pixels: [Pixel], x: F64, y: F64, scheme: Scheme) -> Pixel {
   square = lens.square_at(x, y) else return Pixel { color: sky_color(lens, x, y), ink: :blank }
   if square.is_in_parish() { return pixels[square.index()] }
-  if scheme is :flat { return Pixel { color: scheme.foliage, ink: :blank } }
-  woods = palette.woods.darker(0.25 * palette.speckle(square))
-  Pixel { color: woods.toward(haze, (lens.depth(square) / 250.0).clamp(0.0, 1.0)), ink: :blank }
+  woods = scheme.shade(scheme.color_of(:woods), 0.25 * palette.speckle(square))
+  hazing = (lens.depth(square) / 250.0).clamp(0.0, 1.0)
+  Pixel { color: scheme.shade(woods, hazing, haze), ink: :blank }
 }
 
 fn sky_color(lens: Camera, x: F64, y: F64) -> Rgb {

@@ -1,8 +1,10 @@
-// The colors of the parish as the summer goes on.
+// The three ways to draw, and the colors of the parish as the summer goes on. No other module
+// picks a color by asking which scheme it is.
 import extra/tui { Color, Style }
 import ./crops { Crop, Mark, Week }
 import ./game { Game }
 import ./grid { Point }
+import ./land { Cover }
 
 // Each part is from 0 to 255.
 pub data Rgb { red: F64, green: F64, blue: F64 }
@@ -26,16 +28,47 @@ pub fn Rgb.color(self) -> Color { :rgb(channel(@red), channel(@green), channel(@
 
 fn channel(value: F64) -> u8 { u8(value.round().to_int_clamped(0, 255)) }
 
-// A terminal with 256 colors shows the nearest that it has. That turns faint shading into blotches,
-// and a dull green into gray, so the flat scheme has no shading and uses the terminal's own colors.
-// With fewer colors than that, pictures are drawn in letters.
-pub table Scheme | has_color: Bool | hedge: Rgb    | foliage: Rgb  | bark: Rgb     | shading: F64 {
-  true_color     | true            | hex(0x35492a) | hex(0x1f3d24) | hex(0x4a3420) | 1.0
-  flat           | true            | hex(0x5f8700) | hex(0x005f00) | hex(0x5f5f00) | 0.0
-  letters        | false           | hex(0x35492a) | hex(0x1f3d24) | hex(0x4a3420) | 1.0
+// A terminal with 256 colors shows the nearest that it has, which turns faint shading into blotches
+// and a dull green into gray. So the flat scheme differs from true color in three ways:
+// - It has no shading, no speckle, and no blending at the edges of things.
+// - It has its own `Paint`s, which are colors that the terminal has, and it rounds a mixed color
+//   to one of those.
+// - Damp ground is one patch, and not a tint that deepens toward a pond.
+//
+// With fewer colors, pictures are drawn in letters. Names still ask for true color's patches, and
+// the terminal shows what it can of those.
+pub table Scheme | has_color: Bool | has_shading: Bool {
+  true_color     | true            | true
+  flat           | true            | false
+  letters        | false           | true
 }
 
-// Leaves true color as it is. For the flat scheme, it's the nearest in the terminal's color cube.
+// `thicket` is the woods beyond the parish as they're seen on foot, and `woods` from high ground.
+// Flat foliage is the darkest green that there is, so a flat thicket's leaves are lighter. Merely
+// rounded, a hill would have a young crop's green, and soil would be pink.
+pub table Paint  | true_color: Rgb           | flat: Rgb {
+  hedge          | hex(0x35492a)             | hex(0x5f8700)
+  foliage        | hex(0x1f3d24)             | hex(0x005f00)
+  bark           | hex(0x4a3420)             | hex(0x5f5f00)
+  woods          | hex(0x465c3c)             | hex(0x005f00)
+  thicket        | hex(0x1f3d24).darker(0.4) | hex(0x005f00)
+  thicket_leaves | hex(0x1f3d24)             | hex(0x5f8700)
+  hill           | turf                      | hex(0x5faf00)
+  soil           | hex(0x7a5c3c)             | hex(0x875f00)
+  pale_mark      | hex(0xfff3bd)             | hex(0xffffaf)
+  green_mark     | hex(0x17753a)             | hex(0x00875f)
+}
+
+pub fn Scheme.color_of(self, paint: Paint) -> Rgb {
+  if self is :flat { paint.flat } else { paint.true_color }
+}
+
+// Goes `amount` of the way from `color` to `other`, unless the scheme has no shading.
+pub fn Scheme.shade(self, color: Rgb, amount: F64, other: Rgb = black) -> Rgb {
+  if @has_shading { color.toward(other, amount) } else { color }
+}
+
+// For the flat scheme, this is the nearest color in the terminal's color cube.
 pub fn Scheme.fit(self, color: Rgb) -> Rgb {
   if self is not :flat { return color }
   Rgb { red: cube_level(color.red), green: cube_level(color.green), blue: cube_level(color.blue) }
@@ -51,12 +84,11 @@ fn cube_level(value: F64) -> F64 {
 
 pub const black = hex(0x000000)
 pub const white = hex(0xffffff)
-pub const woods = hex(0x465c3c)
 pub const peg = hex(0xe0301e)
 pub const sighted = hex(0x30e0ff)
 
 const water = hex(0x4f8fbf)
-pub const turf = hex(0x86a86a)
+const turf = hex(0x86a86a)
 const track = hex(0x9a8058)
 const rushes = hex(0x4f8a72)
 const flat_damp = hex(0x5fafaf)
@@ -96,25 +128,27 @@ fn dampened(dry: Rgb, current: Game, square: Point, scheme: Scheme) -> Rgb {
 
 // What a mark looks like, in a crop of this color.
 pub fn mark_color(mark: Mark, crop: Rgb, scheme: Scheme) -> Rgb {
-  match (scheme, mark) {
-    (:true_color | :letters, :pale) => crop.toward(hex(0xfff3bd), 0.9)
-    (:true_color | :letters, :green) => crop.toward(hex(0x17753a), 0.9)
-    (:flat, :pale) => hex(0xffffaf)
-    (:flat, :green) => hex(0x00875f)
-  }
+  paint: Paint = if mark is :pale { :pale_mark } else { :green_mark }
+  if scheme is :flat { paint.flat } else { crop.toward(paint.true_color, 0.9) }
 }
 
 // What a square looks like without any mark.
 pub fn ground_color(current: Game, square: Point, scheme: Scheme) -> Rgb {
   base = match current.land().cover_at(square) {
     :crop(crop) => dampened(crop_color(crop, current.week, scheme), current, square, scheme)
-    :hedge => scheme.hedge
+    :hedge => scheme.color_of(:hedge)
     :gate => track
     :pond => water
     :hill => turf
   }
 
-  scheme.fit(base.darker(0.05 * scheme.shading * speckle(square)))
+  scheme.fit(scheme.shade(base, 0.05 * speckle(square)))
+}
+
+// What a square's stalks or leaves are drawn in on foot, over ground of this color. A darker shade
+// of the flat hedge wouldn't be green.
+pub fn texture_color(cover: Cover, ground: Rgb, scheme: Scheme) -> Rgb {
+  if scheme is :flat and cover is :hedge { Paint.foliage.flat } else { ground.darker(0.25) }
 }
 
 // A fixed number from 0 to 1 for each square, which gives the ground some texture.

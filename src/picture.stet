@@ -52,7 +52,7 @@ pub fn Picture.fill_box(edit self, x: F64, y: F64, width: F64, height: F64, pixe
   }
 }
 
-// The oval is lit from the upper left, as strongly as `shading` says. It always covers its center.
+// The oval is lit from the upper left, if the scheme has shading. It always covers its center.
 pub fn Picture.fill_oval(
   edit self,
   x: F64,
@@ -60,15 +60,15 @@ pub fn Picture.fill_oval(
   x_radius: F64,
   y_radius: F64,
   pixel: Pixel,
-  shading: F64,
+  scheme: Scheme,
 ) {
   @set(pixel_at(x), pixel_at(y), pixel)
   for row in pixel_at(y - y_radius)..=pixel_at(y + y_radius) {
     for column in pixel_at(x - x_radius)..=pixel_at(x + x_radius) {
       (across, down) = ((F64(column) + 0.5 - x) / x_radius, (F64(row) + 0.5 - y) / y_radius)
       if across * across + down * down > 1.0 { continue }
-      light = (-0.12 * shading * (across + down)).clamp(0.0, 1.0)
-      @set(column, row, Pixel { ..pixel, color: pixel.color.toward(palette.white, light) })
+      light = (-0.12 * (across + down)).clamp(0.0, 1.0)
+      @set(column, row, Pixel { ..pixel, color: scheme.shade(pixel.color, light, palette.white) })
     }
   }
 }

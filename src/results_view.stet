@@ -3,9 +3,9 @@
 import extra/tui { Frame, Style }
 import ./game { Game }
 import ./grid { Point, Rect }
-import ./palette { Rgb, Scheme }
+import ./palette { Rgb, Scheme, hex }
 import ./parish { Parish }
-import ./picture { Ink, Picture, Pixel }
+import ./picture { Picture, Pixel }
 import ./score { Score }
 import ./villa { Remains }
 
@@ -36,27 +36,23 @@ const mosaic = [
   "kkkkkkkkkkkkkkkkkk",
 ]
 
-table tessera(letter: u8) -> (Int, Ink) {
-  'k'  => (0x2a2622, :pale_mark)
-  'r'  => (0xb04228, :line)
-  'y'  => (0xe0b040, :line)
-  'b'  => (0x28588c, :building)
-  's'  => (0x78aac8, :water)
-  else => (0xf0e8d4, :blank)
+table tessera(letter: u8) -> Pixel {
+  'k'  => Pixel { color: hex(0x2a2622), ink: :pale_mark }
+  'r'  => Pixel { color: hex(0xb04228), ink: :line }
+  'y'  => Pixel { color: hex(0xe0b040), ink: :line }
+  'b'  => Pixel { color: hex(0x28588c), ink: :building }
+  's'  => Pixel { color: hex(0x78aac8), ink: :water }
+  else => Pixel { color: hex(0xf0e8d4), ink: :blank }
 }
 
-// With 256 colors, the nearest to the true soil is a pink.
-table look(remains: Remains, scheme: Scheme) -> (Int, Ink) {
-  :nothing | :flat => (0x875f00, :blank)
-  :nothing | _     => (0x7a5c3c, :blank)
-  :wall    | _     => (0xe0d8c0, :pale_mark)
-  :floor   | _     => (0xa8745c, :crop)
-  :mosaic  | _     => (0x28588c, :building)
-  :ditch   | _     => (0x46331f, :green_mark)
-}
-
-fn pixel_of(appearance: (Int, Ink)) -> Pixel {
-  Pixel { color: palette.hex(appearance.0), ink: appearance.1 }
+fn pixel_of(remains: Remains, scheme: Scheme) -> Pixel {
+  match remains {
+    :nothing => Pixel { color: scheme.color_of(:soil), ink: :blank }
+    :wall => Pixel { color: hex(0xe0d8c0), ink: :pale_mark }
+    :floor => Pixel { color: hex(0xa8745c), ink: :crop }
+    :mosaic => Pixel { color: hex(0x28588c), ink: :building }
+    :ditch => Pixel { color: hex(0x46331f), ink: :green_mark }
+  }
 }
 
 pub fn draw(edit frame: Frame, current: Game, site: Parish, earned: Score, scheme: Scheme) {
@@ -109,7 +105,7 @@ fn draw_plan(edit frame: Frame, current: Game, site: Parish, earned: Score, sche
   for y in 0..canvas.height {
     for x in 0..canvas.width {
       square = corner.plus(Point { x, y })
-      var pixel = pixel_of(look(site.remains_at(square), scheme))
+      var pixel = pixel_of(site.remains_at(square), scheme)
       if current.ending is some(:dug(center)) and score.trench_at(center).has(square) {
         pixel = Pixel { color: pixel.color.toward(palette.sighted, 0.6), ink: :line }
       }
@@ -156,8 +152,8 @@ fn place_signs(corners: [Point], pegs: [Point], rows: Int) -> List<Point> {
 }
 
 fn corner_sign(points: Int) -> (Str, Rgb) {
-  if points == score.exact_peg_points { return ("✓", palette.hex(0x60d060)) }
-  if points > 0 { ("~", palette.hex(0xf0d040)) } else { ("?", palette.white) }
+  if points == score.exact_peg_points { return ("✓", hex(0x60d060)) }
+  if points > 0 { ("~", hex(0xf0d040)) } else { ("?", palette.white) }
 }
 
 fn trench_picture(site: Parish, center: Point, scheme: Scheme) -> Picture {
@@ -169,11 +165,10 @@ fn trench_picture(site: Parish, center: Point, scheme: Scheme) -> Picture {
       found = site.remains_at(square)
       pixel = if found is :mosaic {
         row = mosaic[(square.y - panel.top) * detail + y % detail]
-        pixel_of(tessera(row[(square.x - panel.left) * detail + x % detail]))
+        tessera(row[(square.x - panel.left) * detail + x % detail])
       } else {
-        bare = pixel_of(look(found, scheme))
-        shade = 0.25 * scheme.shading * palette.speckle(Point { x, y })
-        Pixel { ..bare, color: bare.color.darker(shade) }
+        bare = pixel_of(found, scheme)
+        Pixel { ..bare, color: scheme.shade(bare.color, 0.25 * palette.speckle(Point { x, y })) }
       }
 
       canvas.set(x, y, pixel)

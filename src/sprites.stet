@@ -7,11 +7,8 @@ const stone = Pixel { color: palette.hex(0x9c968a), ink: :building }
 const slate = Pixel { color: palette.hex(0x4c5260), ink: :building }
 const sail = Pixel { color: palette.white, ink: :building }
 
-// The turf's own green is also a young crop's, so a flat hill in it would pass for a field.
-const flat_hill = palette.hex(0x5faf00)
-
 pub fn usual_color(kind: LandmarkKind, scheme: Scheme) -> Rgb {
-  if kind is :gatepost { palette.hex(0x8a4a2c) } else { scheme.foliage }
+  if kind is :gatepost { palette.hex(0x8a4a2c) } else { scheme.color_of(:foliage) }
 }
 
 pub fn draw_landmark(
@@ -23,16 +20,16 @@ pub fn draw_landmark(
   scale: F64,
   scheme: Scheme,
 ) {
-  (leaves, trunk) = (Pixel { color, ink: :tree }, Pixel { color: scheme.bark, ink: :post })
+  leaves = Pixel { color, ink: :tree }
+  trunk = Pixel { color: scheme.color_of(:bark), ink: :post }
   if kind is not :gatepost {
     canvas.fill_box(x, y, 0.3 * scale, scale, if scale < 1.2 { leaves } else { trunk })
   }
 
   match kind {
     :gatepost => canvas.fill_box(x, y, 0.4 * scale, 1.3 * scale, Pixel { color, ink: :post })
-    :tree => canvas.fill_oval(x, y - 1.3 * scale, 0.95 * scale, 0.8 * scale, leaves, scheme.shading)
-    :poplar =>
-      canvas.fill_oval(x, y - 1.6 * scale, 0.5 * scale, 1.25 * scale, leaves, scheme.shading)
+    :tree => canvas.fill_oval(x, y - 1.3 * scale, 0.95 * scale, 0.8 * scale, leaves, scheme)
+    :poplar => canvas.fill_oval(x, y - 1.6 * scale, 0.5 * scale, 1.25 * scale, leaves, scheme)
   }
 }
 
@@ -69,11 +66,7 @@ fn draw_hill(edit canvas: Picture, x: F64, y: F64, scale: F64, scheme: Scheme) {
   for column in -reach..=reach {
     across = F64(column) / (8.0 * scale)
     height = 7.0 * scale * (1.0 - across * across).powi(2)
-    color = match scheme {
-      :true_color | :letters => palette.turf.darker(0.2 + 0.25 * across.clamp(-0.8, 0.8))
-      :flat => flat_hill
-    }
-
+    color = scheme.shade(scheme.color_of(:hill), 0.2 + 0.25 * across.clamp(-0.8, 0.8))
     canvas.fill_box(x + F64(column), y, 1.0, height, Pixel { color, ink: :hill })
   }
 }
