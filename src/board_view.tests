@@ -2,10 +2,11 @@ import ./app { App }
 import ./grid { Rect }
 import ./land { Viewpoint }
 import ./parish { Parish }
-import ./testing/cells { Cell, Cells, rounded_to_256 }
+import ./testing/cells { Cell }
 import ./testing/colors { brightness, is_blue, is_green, parts_of }
-import ./testing/games { aim_at_corner, first_peg, note_corner, playing, two_marks, walk_to_corner }
+import ./testing/games { aim_at_corner, first_peg, note_corner, two_marks, walk_to_corner }
 import ./testing/screen { type_keys }
+import ./testing/seen { Seen, after, going_on }
 
 // The player is on mark A, pegged and chosen, at 11:51. Mark B has two lines, 6 paces east.
 const two_close_marks: Text = "{two_marks}4 Jj {walk_to_corner}p"
@@ -19,34 +20,10 @@ const second_mark_far: Text = "{aim_at_corner} HHhKk LLlJj4 {walk_to_corner}p"
 // Mark A has a peg on it, but only one line.
 const one_line_and_peg: Text = "{aim_at_corner} {walk_to_corner}p"
 
-// Parish 1 after some keys, and its screen as the terminal shows it.
-data Seen { state: App, cells: Cells, text: Text }
-
-fn after(keys: Str, scheme: Scheme = :letters) -> Seen { going_on(playing(), keys, scheme) }
-
-fn going_on(start: App, keys: Str, scheme: Scheme = :letters) -> Seen {
-  var state = App { ..start, scheme }
-  frame = type_keys(edit state, keys)
-  cells = if scheme is :flat { rounded_to_256(frame) } else { Cells.of(frame) }
-  Seen { state, cells, text: frame.text() }
-}
-
 fn Seen.panel(self) -> Text {
   List
     .filled_by(21, row => List.filled_by(28, i => "{@cells.at(52 + i, 1 + row).letter}").join(""))
     .join("\n")
-}
-
-// The squares that fit at the ground's scale, where the pencil is in the middle.
-fn Seen.squares(self) -> List<Point> {
-  corner = @state.board.pencil.minus(Point { x: 13, y: 10 })
-  Rect.between(corner, corner.plus(Point { x: 25, y: 20 })).squares()
-}
-
-fn Seen.cells_of(self, square: Point) -> [Cell; 2] {
-  offset = square.minus(@state.board.pencil)
-  (column, row) = (26 + 2 * offset.x, 11 + offset.y)
-  [@cells.at(column, row), @cells.at(column + 1, row)]
 }
 
 // The squares that show this letter, in paces east and south of the player.

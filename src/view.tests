@@ -4,11 +4,7 @@ import ./parish
 import ./testing/cells { Cells }
 import ./testing/games { aim_at_corner, playing, two_marks, with_first_corner_noted }
 import ./testing/screen { type_keys }
-
-fn screen_after(keys: Str) -> Text {
-  var state = playing()
-  type_keys(edit state, keys).text()
-}
+import ./testing/seen { after }
 
 test "arrows and letters walk, and Shift goes five paces" {
   var state = playing()
@@ -18,7 +14,7 @@ test "arrows and letters walk, and Shift goes five paces" {
 }
 
 test "the header has the week and the time" {
-  expect screen_after("k").contains("Week 1 of 6   9:01, dusk in 8h59")
+  expect after("k", :true_color).text.contains("Week 1 of 6   9:01, dusk in 8h59")
 }
 
 test "each key takes the time that NOTES.md gives it" {
@@ -46,7 +42,7 @@ test "at dusk the player can still pull up a peg and dig, but not walk or peg" {
 }
 
 test "at dusk in the last week, the player isn't told to come back next week" {
-  screen = screen_after("wy".repeat(5) + "13".repeat(5))
+  screen = after("wy".repeat(5) + "13".repeat(5), :true_color).text
   expect screen.contains("isn't enough daylight") and not screen.contains("next week")
 }
 
@@ -71,12 +67,14 @@ test "the line of keys on the ground is whole at any width, and names b" {
   }
 }
 
-test "a refusal is explained" { expect screen_after("J").contains("parish boundary") }
+test "a refusal is explained" {
+  expect after("J", :true_color).text.contains("parish boundary")
+}
 
 test "a week passes only after y" {
-  expect screen_after("w").contains("Go home until next week?")
-  expect screen_after("wny").contains("Week 1")
-  expect screen_after("wy").contains("Week 2")
+  expect after("w", :true_color).text.contains("Go home until next week?")
+  expect after("wny", :true_color).text.contains("Week 1")
+  expect after("wy", :true_color).text.contains("Week 2")
 }
 
 test "each week starts with its news, and only the storm's own week tells of the storm" {
@@ -85,7 +83,7 @@ test "each week starts with its news, and only the storm's own week tells of the
     (4, "Hot and dry. Look for marks in the oats this week."),
     (6, "The combines come on Monday. Finish your pegs, and press t to dig."),
   )
-  expect screen_after("wy".repeat(week - 1)).lines()[22] == " {news}"
+  expect after("wy".repeat(week - 1), :true_color).text.lines()[22] == " {news}"
 }
 
 test "any key but y means no" {
@@ -134,7 +132,9 @@ test "a page names every key that spends daylight or changes the game there" {
 }
 
 // Some terminals send Ctrl-H for Backspace.
-test "Ctrl-H takes back a t" { expect not screen_after("t\x08y").contains("points") }
+test "Ctrl-H takes back a t" {
+  expect not after("t\x08y", :true_color).text.contains("points")
+}
 
 test "a small terminal is asked to grow" {
   var state = playing()
@@ -157,16 +157,11 @@ test "trying to resize a small terminal with stty doesn't dig the trench" {
   expect state.game.ending is none
 }
 
-fn letters_after(keys: Str) -> Text {
-  var state = App { ..playing(), scheme: :letters }
-  type_keys(edit state, keys).text()
-}
-
 test "walls show from a viewpoint, but not on the ground, nor once the crops are past it" {
-  expect ["1", "2", "3", "4"].any(key => letters_after(key).contains("###"))
+  expect ["1", "2", "3", "4"].any(key => after(key, :letters).text.contains("###"))
   for key in ["1", "2", "3", "4"] {
-    expect not letters_after("{key}d").contains("#")
-    expect not letters_after("{key}wywywywywy").contains("#")
+    expect not after("{key}d", :letters).text.contains("#")
+    expect not after("{key}wywywywywy", :letters).text.contains("#")
   }
 }
 
@@ -216,18 +211,18 @@ test "g goes down to the first line's near landmark, and p pegs the square" {
 }
 
 test "from a viewpoint, g goes to the noted mark under the crosshair, and chooses it" {
-  screen = screen_after(two_marks + "Hhg")
+  screen = after(two_marks + "Hhg", :true_color).text
   expect screen.contains("At the mossy elm") and screen.contains(" 9:59,")
   expect screen.contains("Mark A: one line")
 }
 
 test "g goes to the mark under the crosshair even when it has faded" {
-  screen = screen_after(two_marks + "Hhwyg")
+  screen = after(two_marks + "Hhwyg", :true_color).text
   expect screen.contains("At the mossy elm") and screen.contains("Mark A: one line")
 }
 
 test "with the crosshair on no noted mark, or on the ground, g goes to the chosen mark" {
-  screen = screen_after(two_marks + each("kg", "Hhkg", "Hhdg"))
+  screen = after(two_marks + each("kg", "Hhkg", "Hhdg"), :true_color).text
   expect screen.contains("At the squat thorn") and screen.contains(" 9:54,")
   expect screen.contains("Mark B: one line")
 }
@@ -244,8 +239,8 @@ test "with too little daylight for the walk, g doesn't even choose the mark" {
 }
 
 test "Space and g explain themselves when there's no line" {
-  expect screen_after(" ").contains("To note a line")
-  expect screen_after("g").contains("haven't noted")
+  expect after(" ", :true_color).text.contains("To note a line")
+  expect after("g", :true_color).text.contains("haven't noted")
 }
 
 test "the game opens on the help, and the key that closes it does nothing else" {
@@ -256,13 +251,13 @@ test "the game opens on the help, and the key that closes it does nothing else" 
 }
 
 test "the map says when each crop shows, and a viewpoint can be chosen from it" {
-  expect screen_after("m").contains("wheat    week 3")
-  expect not screen_after("mm").contains("When marks show")
-  expect screen_after("m3").contains("Facing north")
+  expect after("m", :true_color).text.contains("wheat    week 3")
+  expect not after("mm", :true_color).text.contains("When marks show")
+  expect after("m3", :true_color).text.contains("Facing north")
 }
 
 test "the sketch fills in as lines are noted, and doesn't show where the player is" {
-  expect screen_after("s").contains("The page is blank")
+  expect after("s", :true_color).text.contains("The page is blank")
   var state = App { ..with_mark_fixed(), scheme: :letters }
   screen = type_keys(edit state, "gs").text()
   expect screen.contains("####") and screen.contains("A  two lines") and not screen.contains("@")
@@ -278,14 +273,14 @@ test "the sketch's line of keys says that 1 to 4 climb, and they do" {
 }
 
 test "the trench is dug only on the ground, and only after y" {
-  expect screen_after("3t").contains("come down first")
-  expect not screen_after("tn").contains("points")
-  expect screen_after("ty").contains("Nothing but soil")
+  expect after("3t", :true_color).text.contains("come down first")
+  expect not after("tn", :true_color).text.contains("points")
+  expect after("ty", :true_color).text.contains("Nothing but soil")
 }
 
 test "the harvest ends the game, after a warning" {
-  expect screen_after("wy".repeat(5) + "w").contains("no trench dug?")
-  expect screen_after("wy".repeat(6)).contains("The combines came")
+  expect after("wy".repeat(5) + "w", :true_color).text.contains("no trench dug?")
+  expect after("wy".repeat(6), :true_color).text.contains("The combines came")
 }
 
 test "the results count the pegs and show the mosaic" {
