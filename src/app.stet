@@ -2,11 +2,12 @@
 import ./alignment { Alignment, Note }
 import ./board { Board }
 import ./camera { Zoom }
+import ./crops
 import ./game { Game }
 import ./grid { Heading, Point }
 import ./land { Viewpoint }
+import ./mark_names { name_of }
 import ./palette { Scheme }
-import ./crops
 
 pub type Command =
   | move(Heading, paces: Int)
@@ -245,12 +246,6 @@ pub fn App.offered_line(self) -> Alignment? {
 
 pub fn App.selected_note(self) -> read Note? { @game.notes.get(@selected) }
 
-// Marks are lettered A to Z, then A2 to Z2, and so on.
-pub fn label(index: Size) -> Text {
-  letter = Char(u8('A') + u8(index % 26))
-  if index < 26 { "{letter}" } else { "{letter}{index / 26 + 1}" }
-}
-
 fn App.choose_next(edit self) {
   if @game.lookout is none { @select_next_mark() } else { @line_choice += 1 }
 }
@@ -267,9 +262,9 @@ fn App.note_line(edit self) {
 
   @selected = @game.note(line)
   @message = if @game.notes[@selected].second is none {
-    "Noted as mark {label(@selected)}. It needs a second line, to cross this one."
+    "Noted as mark {name_of(@selected)}. It needs a second line, to cross this one."
   } else {
-    "Two lines cross at mark {label(@selected)}. Press g to go down and walk them."
+    "Two lines cross at mark {name_of(@selected)}. Press g to go down and walk them."
   }
 }
 
@@ -337,5 +332,4 @@ fn week_news(current: Game) -> Text {
   }
 }
 
-expect [0, 25, 26].map(index => label(index)) == ["A", "Z", "A2"]
 expect bearing(Point { x: 1, y: -4 }) == "north" and bearing(Point { x: -3, y: 2 }) == "south-west"

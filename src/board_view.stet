@@ -1,13 +1,13 @@
 // The drawing board: the pegs and the sketch on one sheet, and a panel about the pencil's square.
 import extra/tui { Frame, Style }
-import ./app
 import ./board { Board, Stroke }
 import ./game { Game }
-import ./gauge_view
 import ./grid { Point }
 import ./land { Cover }
-import ./pages
+import ./mark_names { name_of }
 import ./palette { Rgb, Scheme, hex }
+import ./sketch_scale
+import ./wording
 
 const panel_columns = 28
 
@@ -117,7 +117,7 @@ fn letter_at(current: Game, square: Point, scheme: Scheme) -> Text? {
         result is none
       } else {
         result is some(letter)
-          and if i == 15 and scheme is :letters { letter == "p" } else { letter == app.label(i) }
+          and if i == 15 and scheme is :letters { letter == "p" } else { letter == name_of(i) }
       }
     }
   }
@@ -125,7 +125,7 @@ fn letter_at(current: Game, square: Point, scheme: Scheme) -> Text? {
   // Where there are only letters to go by, nobody takes a mark for a peg.
   claim if scheme is :letters and result is some(letter) { letter != Sign.peg.letter }
 
-  name = app.label(try current.find_plotted_note(square))
+  name = name_of(try current.find_plotted_note(square))
   if name.size > 1 { return none }
   if name == Sign.peg.letter and not scheme.has_color { name.lower_ascii() } else { name }
 }
@@ -162,7 +162,7 @@ fn draw_square(
 fn draw_at_sketch_scale(edit frame: Frame, current: Game, sheet: Board, scheme: Scheme) {
   // Centering on all of the sketch's walls would give away the place of those that aren't plotted.
   walls = grid.all_squares().filter(square => current.plotted(square) == :pale)
-  corner = pages.corner_of_page(walls, sheet.pencil, frame.columns, 2 * frame.rows)
+  corner = sketch_scale.corner_of_page(walls, sheet.pencil, frame.columns, 2 * frame.rows)
   for y in 0..frame.rows {
     for x in 0..frame.columns {
       upper = signs_at(current, sheet, corner.plus(Point { x, y: 2 * y }))
@@ -222,7 +222,7 @@ fn draw_panel(edit frame: Frame, column: Int, current: Game, sheet: Board) {
   minutes = current.at.steps_to(sheet.pencil)
   frame.put(column, 9, "{minutes.with_noun("minute", "minutes")} to walk there", palette.plain)
   if sheet.start is some(start) {
-    distance = if start == sheet.pencil { "0" } else { gauge_view.tape(sheet.pencil.minus(start)) }
+    distance = if start == sheet.pencil { "0" } else { wording.tape(sheet.pencil.minus(start)) }
     frame.put(column, 10, "From the start: {distance}", palette.good)
   }
 
@@ -237,7 +237,7 @@ fn describe(current: Game, square: Point) -> List<Text> {
 
   if current.pegs.has(square) { lines.push("your peg") }
   if current.find_plotted_note(square) is some(index) {
-    lines.push("mark {app.label(index)}: {current.progress(current.notes[index])}")
+    lines.push("mark {name_of(index)}: {current.progress(current.notes[index])}")
   }
 
   lines

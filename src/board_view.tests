@@ -7,6 +7,7 @@ import ./testing/colors { brightness, is_blue, is_green, parts_of }
 import ./testing/games { aim_at_corner, first_peg, note_corner, two_marks, walk_to_corner }
 import ./testing/screen { type_keys }
 import ./testing/seen { Seen, after, going_on }
+import ./sketch_scale
 
 // The player is on mark A, pegged and chosen, at 11:51. Mark B has two lines, 6 paces east.
 const two_close_marks: Text = "{two_marks}4 Jj {walk_to_corner}p"
@@ -152,7 +153,7 @@ test "b closes the board, and m turns to the map" {
 // The squares of the page at the sketch's scale, in the order of its pixels.
 fn Seen.small_squares(self) -> List<Point> {
   walls = grid.all_squares().filter(square => @state.game.plotted(square) == :pale)
-  corner = pages.corner_of_page(walls, @state.board.pencil, 52, 42)
+  corner = sketch_scale.corner_of_page(walls, @state.board.pencil, 52, 42)
   Rect.between(corner, corner.plus(Point { x: 51, y: 41 })).squares()
 }
 
@@ -514,7 +515,7 @@ test "the panel names each mark as the sketch's list does, past Z too" {
   for index, note in copy state.game.notes {
     state.board.open_at(note.mark())
     sketch = going_on(App { ..state, selected: index }, "s")
-    (name, progress) = (app.label(index), if index == 0 { "pegged" } else { "one line" })
+    (name, progress) = (name_of(index), if index == 0 { "pegged" } else { "one line" })
     expect sketch.text.contains("{name.pad_end(3)}{progress}")
     expect going_on(state, "").under_pencil().contains("; mark {name}: {progress};")
   }

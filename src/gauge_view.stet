@@ -2,13 +2,14 @@
 import extra/tui { Frame, Style }
 import ./alignment { Alignment }
 import ./app { App }
-import ./game { Game }
-import ./grid { Heading, Point }
+import ./grid { Point }
+import ./land { Viewpoint }
+import ./mark_names { name_of }
 import ./palette { Scheme }
 import ./picture { Picture, Pixel }
 import ./sprites
-import ./land { Viewpoint }
 import ./villa
+import ./wording
 
 pub const columns = 28
 
@@ -20,18 +21,11 @@ const widest_gap = sight_columns / 2 - 2
 const sky = palette.hex(0xa9cbe6)
 const far_color = palette.hex(0x3d5f8f)
 
-table arrow(heading: Heading) -> Str {
-  :north => "↑"
-  :east  => "→"
-  :south => "↓"
-  :west  => "←"
-}
-
 pub fn draw(edit frame: Frame, state: App) {
   draw_pegs(edit frame, state.game.at, state.game.pegs)
   note = state.selected_note() else return draw_viewpoints(edit frame, state)
   frame.put(2, frame.rows - 1, "1-4 climb a viewpoint", palette.faint)
-  title = "Mark {app.label(state.selected)}"
+  title = "Mark {name_of(state.selected)}"
   if note.is_fixed_at(state.game.at) {
     frame.put(2, 0, " {title}: this is it! ", Style { ..palette.good, reverse: true })
   } else {
@@ -57,13 +51,8 @@ fn draw_viewpoints(edit frame: Frame, state: App) {
   frame.put(2, 0, "Nothing shows down here.", palette.heading)
   frame.put(2, 2, "Climb a viewpoint:", palette.plain)
   for i, viewpoint in Viewpoint.all {
-    frame.put(2, 4 + i, viewpoint_line(state.game, viewpoint), palette.plain)
+    frame.put(2, 4 + i, wording.viewpoint_line(state.game, viewpoint), palette.plain)
   }
-}
-
-pub fn viewpoint_line(current: Game, viewpoint: Viewpoint) -> Text {
-  minutes = "{current.minutes_to_climb(viewpoint)}".pad_start(3)
-  "{Int(viewpoint) + 1} {viewpoint.title.pad_end(14)} {minutes} min"
 }
 
 fn draw_gauge(edit frame: Frame, row: Int, line: Alignment, goal: Point, state: App) {
@@ -112,21 +101,11 @@ fn verdict(line: Alignment, from: Point, goal: Point) -> Text {
     "Wide open"
   }
 
-  "{gap}: {arrow(heading)} {heading.name}"
+  "{gap}: {wording.arrow(heading)} {heading.name}"
 }
 
 fn draw_pegs(edit frame: Frame, at: Point, pegs: [Point]) {
   frame.put(2, frame.rows - 3, "Pegs placed: {pegs.size} of {villa.corner_count}", palette.plain)
   nearest = pegs.filter(peg => peg != at).min_by(peg => peg.squared_distance(at)) else return
-  frame.put(2, frame.rows - 2, "Tape to a peg: {tape(nearest.minus(at))}", palette.faint)
+  frame.put(2, frame.rows - 2, "Tape to a peg: {wording.tape(nearest.minus(at))}", palette.faint)
 }
-
-pub fn tape(offset: Point) -> Text {
-  Heading.all
-    .filter(heading => offset.dot(heading.forward()) > 0)
-    .map(heading => "{arrow(heading)}{offset.dot(heading.forward())}")
-    .join(" ")
-}
-
-expect tape(Point { x: -3, y: 4 }) == "↓4 ←3"
-expect tape(Point { x: 0, y: -2 }) == "↑2"

@@ -1,5 +1,5 @@
 import random { Rng }
-import ./grid { Rect }
+import ./grid { Heading, Rect }
 import ./land { Landmark, LandmarkKind }
 import ./testing/games { playing, walk_to_corner, with_first_corner_noted }
 import ./testing/screen { type_keys }

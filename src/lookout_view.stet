@@ -7,7 +7,7 @@ import ./crops { Mark }
 import ./game { Game }
 import ./grid { Point, Rect }
 import ./land { Viewpoint }
-import ./mark_names { Name }
+import ./mark_names { Name, name_of }
 import ./palette { Rgb, Scheme }
 import ./picture { Picture, Pixel }
 import ./sprites
@@ -149,7 +149,7 @@ fn draw_labels(edit frame: Frame, lens: Camera, current: Game, crosshair: Point)
   area = Rect { left: 0, top: 0, right: frame.columns - 1, bottom: frame.rows - caption_rows - 1 }
   for name in mark_names.lay_out(names.reversed(), area, [cell_of(lens, crosshair)]) {
     paper = if current.notes[name.index].second is none { palette.sighted } else { palette.white }
-    frame.put(name.start.x, name.start.y, name.text, palette.label(paper))
+    frame.put(name.start.x, name.start.y, name.text, palette.black_on(paper))
   }
 }
 
@@ -177,7 +177,7 @@ fn describe_lines(state: App) -> Text {
   if noted is some(index)
       and state.game.notes[index].second is not none
       and state.new_lines().is_empty() {
-    return "Mark {app.label(index)} is fixed by two lines."
+    return "Mark {name_of(index)} is fixed by two lines."
   }
 
   line = state.offered_line() else {

@@ -507,7 +507,7 @@ fn check_names(edit state: App) {
     (cells, lens) = (Cells.of(type_keys(edit state, "z")), lens_for(state))
     var wanted = Map.of_pairs([(lettering_on(lens, state.crosshair, "+"), 0)])
     for index, note in state.game.notes {
-      wanted[lettering_on(lens, note.mark(), app.label(index))] = state.game.notes.size - index
+      wanted[lettering_on(lens, note.mark(), name_of(index))] = state.game.notes.size - index
     }
 
     lettering.check_names(cells, Rect { left: 0, top: 1, right: 79, bottom: 19 }, wanted)

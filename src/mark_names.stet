@@ -1,12 +1,17 @@
-// Which marks' names there's room for on a picture. Part of a name could pass for another, as F2
-// would for F, so each is drawn whole or not at all.
-import ./app
+// What marks are called, and which names there's room for on a picture. Part of a name could pass
+// for another, as F2 would for F, so each is drawn whole or not at all.
 import ./grid { Point, Rect }
+
+// Marks are lettered A to Z, then A2 to Z2, and so on.
+pub fn name_of(index: Size) -> Text {
+  letter = Char(u8('A') + u8(index % 26))
+  if index < 26 { "{letter}" } else { "{letter}{index / 26 + 1}" }
+}
 
 // `index` is the mark's position in the notebook, and `start` is the cell of the name's letter.
 pub data Name { index: Size, text: Text, start: Point }
 
-pub fn Name.new(index: Size, start: Point) -> Name { Name { index, text: app.label(index), start } }
+pub fn Name.new(index: Size, start: Point) -> Name { Name { index, text: name_of(index), start } }
 
 // The column of its last cell.
 fn Name.end(self) -> Int { @start.x + @text.size - 1 }
@@ -61,3 +66,5 @@ pub fn lay_out(names: [Name], area: Rect, pins: [Point]) -> List<Name> {
 
   placed
 }
+
+expect [0, 25, 26].map(index => name_of(index)) == ["A", "Z", "A2"]

@@ -6,10 +6,11 @@ import ./game { Game }
 import ./grid { Point, Rect }
 import ./land { Viewpoint }
 import ./map_names
-import ./mark_names { Name }
+import ./mark_names { Name, name_of }
 import ./palette { Rgb, Scheme }
 import ./picture { Picture, Pixel }
-import ./gauge_view
+import ./sketch_scale
+import ./wording
 
 const story = """
   A Roman villa lies under these fields. Its walls turn the        o───o
@@ -62,12 +63,12 @@ pub fn draw_map(edit frame: Frame, current: Game, scheme: Scheme) {
   pins = pins_for(current)
   for name in map_names.lay_out(land, shrink, pins.map(pin => map_names.cell_of(pin.at, shrink))) {
     paper = palette.crop_color(name.crop, current.week, scheme)
-    frame.put(1 + name.start.x, 1 + name.start.y, name.crop.title, palette.label(paper))
+    frame.put(1 + name.start.x, 1 + name.start.y, name.crop.title, palette.black_on(paper))
   }
 
   for pin in pins {
     cell = map_names.cell_of(pin.at, shrink)
-    frame.put(1 + cell.x, 1 + cell.y, pin.letter, palette.label(pin.paper))
+    frame.put(1 + cell.x, 1 + cell.y, pin.letter, palette.black_on(pin.paper))
   }
 
   draw_legend(edit frame, canvas.width + 3, current, scheme)
@@ -95,14 +96,14 @@ fn draw_legend(edit frame: Frame, column: Int, current: Game, scheme: Scheme) {
   for i, crop in Crop.all {
     when = if crop.week is some(week) { "week {week}" } else { "never" }
     style = if crop.week == current.week { palette.good } else { palette.plain }
-    frame.put(column, 2 + i, "  ", palette.label(palette.crop_color(crop, current.week, scheme)))
+    frame.put(column, 2 + i, "  ", palette.black_on(palette.crop_color(crop, current.week, scheme)))
     frame.put(column + 3, 2 + i, "{crop.title.pad_end(9)}{when}", style)
   }
 
   frame.put(column, 8, "Damp ground near ponds hides them.", palette.faint)
   frame.put(column, 10, "Viewpoints", palette.heading)
   for i, viewpoint in Viewpoint.all {
-    frame.put(column, 11 + i, gauge_view.viewpoint_line(current, viewpoint), palette.plain)
+    frame.put(column, 11 + i, wording.viewpoint_line(current, viewpoint), palette.plain)
   }
 }
 
@@ -126,7 +127,7 @@ pub fn draw_sketch(edit frame: Frame, state: App) {
 
   var canvas = Picture.new(Size(frame.columns - list_columns), frame.rows, paper_color)
   walls = state.game.sketch.filter_map((square, mark) => if mark is :pale { square } else { none })
-  corner = corner_of_page(walls, note.mark(), canvas.width, canvas.height)
+  corner = sketch_scale.corner_of_page(walls, note.mark(), canvas.width, canvas.height)
   for square, mark in state.game.sketch {
     pixel = match mark {
       :pale => Pixel { color: wall_color, ink: :pale_mark }
@@ -147,27 +148,14 @@ fn name_marks(edit frame: Frame, state: App, corner: Point, paper_width: Int) {
   var names = List<Name>()
   for index, note in state.game.notes {
     at = note.mark().minus(corner)
-    if at.x < paper_width {
-      names.push(Name(index, Point { x: at.x, y: at.y.floor_div(2) }))
-    }
+    if at.x < paper_width { names.push(Name(index, picture.cell_of(at))) }
   }
 
   names.sort_by(name => (name.index != state.selected, name.text.size > 1, -name.index))
   area = Rect { left: 0, top: 0, right: paper_width + list_margin - 1, bottom: frame.rows - 1 }
   for name in mark_names.lay_out(names, area, []) {
     paper = if name.index == state.selected { palette.sighted } else { palette.white }
-    frame.put(name.start.x, name.start.y, name.text, palette.label(paper))
-  }
-}
-
-// The square at the top left of a page at the sketch's scale. The walls are in the middle, unless
-// the page has to slide to take in what's around the chosen square.
-pub fn corner_of_page(walls: [Point], chosen: Point, width: Int, height: Int) -> Point {
-  center = Rect.enclosing(walls)?.center() else chosen
-  needed = Rect.around(chosen, game.sketch_reach)
-  Point {
-    x: (center.x - width / 2).clamp(needed.right - width + 1, needed.left),
-    y: (center.y - height / 2).clamp(needed.bottom - height + 1, needed.top),
+    frame.put(name.start.x, name.start.y, name.text, palette.black_on(paper))
   }
 }
 
@@ -175,7 +163,7 @@ fn list_marks(edit frame: Frame, column: Int, state: App) {
   frame.put(column, 0, "Sketch, north up", palette.heading)
   first = max(0, state.selected - (frame.rows - 3))
   for row, note in state.game.notes[first..] {
-    text = "{app.label(first + row).pad_end(3)}{state.game.progress(note)}"
+    text = "{name_of(first + row).pad_end(3)}{state.game.progress(note)}"
     frame.put(column, 2 + row, text, Style { reverse: first + row == state.selected })
   }
 }

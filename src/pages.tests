@@ -110,13 +110,13 @@ test "whichever mark is chosen, each name on the sketch is whole and in its plac
   walls = state.game.sketch.keys().filter(square => state.game.sketch.get(square) == :pale)
   for _ in 0..state.game.notes.size {
     cells = Cells.of(type_keys(edit state, "\t"))
-    corner = corner_of_page(walls, state.game.notes[state.selected].mark(), 58, 42)
+    corner = sketch_scale.corner_of_page(walls, state.game.notes[state.selected].mark(), 58, 42)
     var wanted = Map<Lettering, Int>()
     for index, note in state.game.notes {
       pixel = note.mark().minus(corner)
       if pixel.x >= 58 { continue }
       name = Lettering {
-        text: app.label(index),
+        text: name_of(index),
         at: Point { x: pixel.x, y: 1 + pixel.y.floor_div(2) },
       }
 

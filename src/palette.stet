@@ -99,7 +99,7 @@ pub const heading = Style { color: :yellow, bold: true }
 pub const good = Style { color: :green, bold: true }
 
 // Black lettering on a patch of color.
-pub fn label(paper: Rgb) -> Style { Style { color: black.color(), background: paper.color() } }
+pub fn black_on(paper: Rgb) -> Style { Style { color: black.color(), background: paper.color() } }
 
 // A crop's color before and after it ripens.
 table shades(crop: Crop) -> (Int, Int) {

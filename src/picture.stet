@@ -1,5 +1,6 @@
 // Pictures with two square pixels in each of the terminal's cells.
 import extra/tui { Frame, Style }
+import ./grid { Point }
 import ./land { Cover }
 import ./palette { Rgb, Scheme }
 
@@ -42,6 +43,9 @@ pub fn Picture.set(edit self, x: Int, y: Int, pixel: Pixel) {
 
 // The pixel that a position falls in. One far outside the picture stays outside it.
 pub fn pixel_at(position: F64) -> Int { position.floor().to_int_clamped(-100_000, 100_000) }
+
+// The cell that a pixel is in, counting from the picture's own top left.
+pub fn cell_of(pixel: Point) -> Point { Point { x: pixel.x, y: pixel.y.floor_div(2) } }
 
 // A box stands on (x, y), and is at least one pixel each way.
 pub fn Picture.fill_box(edit self, x: F64, y: F64, width: F64, height: F64, pixel: Pixel) {

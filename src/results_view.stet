@@ -5,7 +5,7 @@ import ./game { Game }
 import ./grid { Point, Rect }
 import ./palette { Rgb, Scheme, hex }
 import ./parish { Parish }
-import ./picture { Picture, Pixel }
+import ./picture { Picture, Pixel, cell_of }
 import ./score { Score }
 import ./villa { Remains }
 
@@ -128,11 +128,9 @@ fn draw_plan(edit frame: Frame, current: Game, site: Parish, earned: Score, sche
   corners = site.villa.corners().map(square => square.minus(corner))
   for i, cell in place_signs(corners, pegs, frame.rows) {
     (sign, paper) = corner_sign(earned.corners[i])
-    frame.put(1 + cell.x, cell.y, sign, palette.label(paper))
+    frame.put(1 + cell.x, cell.y, sign, palette.black_on(paper))
   }
 }
-
-fn cell_of(pixel: Point) -> Point { Point { x: pixel.x, y: pixel.y.floor_div(2) } }
 
 // The cell for each corner's sign. A cell is two pixels high, so where the other one has a peg, the
 // sign moves to the nearest free cell, which is usually on the far side of the corner.
