@@ -3,15 +3,17 @@ import extra/term_ui as ui
 import extra/tui { Frame, Key, Style }
 import ./app { App, Command }
 import ./board_view
+import ./crops
 import ./game { Game }
 import ./gauge_view
 import ./grid { Heading }
 import ./ground_view
+import ./help_view
 import ./lookout_view
-import ./pages
+import ./map_view
 import ./palette
 import ./results_view
-import ./crops
+import ./sketch_view
 
 const min_columns = 80
 const min_rows = 24
@@ -100,9 +102,9 @@ fn draw_body(edit frame: Frame, state: App) {
   }
 
   match (state.page, state.game.lookout) {
-    (some(:help), _) => pages.draw_help(edit frame)
-    (some(:map), _) => pages.draw_map(edit frame, state.game, state.scheme)
-    (some(:sketch), _) => pages.draw_sketch(edit frame, state)
+    (some(:help), _) => help_view.draw(edit frame)
+    (some(:map), _) => map_view.draw(edit frame, state.game, state.scheme)
+    (some(:sketch), _) => sketch_view.draw(edit frame, state)
     (some(:board), _) => board_view.draw(edit frame, state.game, state.board, state.scheme)
     (none, some(viewpoint)) => lookout_view.draw(edit frame, state, viewpoint)
     (none, none) => draw_on_foot(edit frame, state)
