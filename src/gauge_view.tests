@@ -1,7 +1,7 @@
 import random { Rng }
 import ./grid { Heading, Rect }
 import ./land { Landmark, LandmarkKind }
-import ./testing/games { playing, walk_to_corner, with_first_corner_noted }
+import ./testing/games { playing, walk_to_corner, with_first_corner_noted, with_mark_fixed }
 import ./testing/screen { type_keys }
 
 const mark = Point { x: 40, y: 30 }
@@ -162,5 +162,16 @@ test "the panel and the map both give the minutes to each viewpoint" {
     "4 Hare Knoll      71 min",
   ] {
     expect page.contains(line)
+  }
+}
+
+test "both gauges close on the mark, and on no square around it" {
+  var state = with_mark_fixed()
+  for square in Rect.around(state.crosshair, 2).squares() {
+    state.game.walk_to(square)
+    screen = type_keys(edit state, "").text()
+    is_mark = square == state.crosshair
+    expect (screen.count("IN LINE") == 2) == is_mark
+    expect screen.contains("this is it!") == is_mark
   }
 }

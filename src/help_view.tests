@@ -1,7 +1,9 @@
+import ./app { App }
+import ./game
 import ./testing/games { playing }
 import ./testing/screen { type_keys }
 
-// villa.tests finds that only one villa fits a parish's marks, of those that have these sizes.
+// solver.tests finds that only one villa fits a parish's marks, of those that have these sizes.
 test "the help gives all that a player has to know of the villa" {
   var state = playing()
   page = type_keys(edit state, "?").text().words().list().join(" ")
@@ -24,4 +26,11 @@ test "the help is whole at 80 by 24, with its twelve corners and its keys" {
   for key in "1-4 arrows, z. Space Tab g p t hjkl Shift d w m s b ? q".words() {
     expect page.words().has(key)
   }
+}
+
+test "the game opens on the help, and the key that closes it does nothing else" {
+  var state = App.new(1)
+  expect type_keys(edit state, "").text().contains("THE VILLA IN THE BARLEY")
+  expect type_keys(edit state, "k").text().contains("Look for marks in the barley")
+  expect state.game.minutes_left == game.day_minutes
 }

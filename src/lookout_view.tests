@@ -13,6 +13,7 @@ import ./testing/games {
 }
 import ./testing/lettering { Lettering }
 import ./testing/screen { type_keys }
+import ./testing/seen { after }
 
 const picture_width = 80
 const picture_height = 38
@@ -533,4 +534,21 @@ test "wherever the crosshair is, each name is whole and in its place, or left ou
     state.crosshair = square
     check_names(edit state)
   }
+}
+
+test "walls show from a viewpoint, but not on the ground, nor once the crops are past it" {
+  expect ["1", "2", "3", "4"].any(key => after(key, :letters).text.contains("###"))
+  for key in ["1", "2", "3", "4"] {
+    expect not after("{key}d", :letters).text.contains("#")
+    expect not after("{key}wywywywywy", :letters).text.contains("#")
+  }
+}
+
+test "the up arrow moves the crosshair away from the viewpoint, and it stays in the parish" {
+  var state = playing()
+  start = state.crosshair
+  _ = type_keys(edit state, "2kkl")
+  expect state.crosshair.minus(start) == Point { x: -2, y: -1 }
+  _ = type_keys(edit state, "K".repeat(20))
+  expect state.crosshair.x == 0
 }

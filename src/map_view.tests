@@ -6,6 +6,7 @@ import ./testing/cells { rounded_to_256 }
 import ./testing/colors { ColorCheck }
 import ./testing/games { playing, with_first_corner_noted }
 import ./testing/screen { type_keys }
+import ./testing/seen { after }
 
 test "the map is the same whether or not marks have been seen" {
   var seen = with_first_corner_noted(), unseen = playing()
@@ -151,4 +152,10 @@ test "names make way for pegs and the player, and are left out only for want of 
     _ = (check_map(state, (80, 24), 2), check_map(state, (130, 40), 1))
     state.game.toggle_peg()
   }
+}
+
+test "the map says when each crop shows, and a viewpoint can be chosen from it" {
+  expect after("m", :true_color).text.contains("wheat    week 3")
+  expect not after("mm", :true_color).text.contains("When marks show")
+  expect after("m3", :true_color).text.contains("Facing north")
 }

@@ -1,4 +1,4 @@
-// What the notes say of marks, written out apart from the game's own tables.
+// Rule 1 of NOTES.md, written out apart from the game's own tables.
 fn expected_mark(parish: Parish, square: Point, week: Week) -> Mark? {
   limit = match (parish.land.cover_at(square), week) {
     (:crop(:barley), 1) => 50

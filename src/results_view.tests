@@ -1,7 +1,7 @@
 import random
 import extra/tui { Color }
 import ./app { App }
-import ./grid { Rect }
+import ./grid { Heading, Rect }
 import ./testing/cells { Cells, rounded_to_256, trench_pixels }
 import ./testing/colors { is_brown }
 import ./testing/games { first_peg, playing }
@@ -154,4 +154,38 @@ test "at 256 colors, the mosaic has its dolphin, with a color for each kind of t
   }
 
   expect Set.of(colors.values()).size == 6
+}
+
+test "the results count the pegs and show the mosaic" {
+  var state = playing()
+  house = Parish.generate(1).villa
+  for square in [house.corners()[0], house.corners()[1].plus(Heading.east.forward())] {
+    state.game.walk_to(square)
+    _ = type_keys(edit state, "p")
+  }
+
+  state.game.walk_to(house.mosaic().center())
+  screen = type_keys(edit state, "tykp3").text()
+  expect screen.contains("1 exact (✓), 1 near (~), 10 missed (?)")
+  expect screen.contains("A dolphin") and screen.contains("440 of 960 points")
+}
+
+test "the results put each corner's sign where the walls turn" {
+  var state = App { ..playing(), scheme: :letters }
+  house = Parish.generate(1).villa
+  exact = house.corners()[each(0, 7)]
+  state.game.walk_to(exact)
+  cells = Cells.of(type_keys(edit state, "p" + "wy".repeat(6)))
+  (column, row) = cells.find('✓')
+
+  // A cell is two squares high, and the pegged corner is in one of them.
+  expect [0, 1].any(half => house.yard().squares().all(square => {
+    offset = square.minus(exact)
+    letter = cells.at(column + offset.x, row + (offset.y + half).floor_div(2)).letter
+    if house.corners().has(square) {
+      letter is '✓' | '?'
+    } else {
+      house.remains_at(square) is not :wall or letter is '#' | '✓' | '?'
+    }
+  }))
 }

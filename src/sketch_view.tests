@@ -3,9 +3,13 @@ import ./land { Viewpoint }
 import ./palette { Scheme }
 import ./parish { Parish }
 import ./testing/cells { Cells }
-import ./testing/games { playing, with_a_full_notebook, with_first_corner_noted, with_forty_marks }
+import ./testing/games {
+  aim_at_corner, playing, with_a_full_notebook, with_first_corner_noted, with_forty_marks,
+  with_mark_fixed,
+}
 import ./testing/lettering { Lettering }
 import ./testing/screen { type_keys }
+import ./testing/seen { after }
 
 test "the sketch draws each wall dark and each ditch green, north up, around the mark's letter" {
   var state = with_first_corner_noted()
@@ -131,4 +135,20 @@ test "whichever mark is chosen, all that was sketched around it is on the page" 
         or (page.has(pixel) and cells.pixel(pixel.x, pixel.y) != paper_color.color())
     }))
   }
+}
+
+test "the sketch fills in as lines are noted, and doesn't show where the player is" {
+  expect after("s", :true_color).text.contains("The page is blank")
+  var state = App { ..with_mark_fixed(), scheme: :letters }
+  screen = type_keys(edit state, "gs").text()
+  expect screen.contains("####") and screen.contains("A  two lines") and not screen.contains("@")
+}
+
+test "the sketch's line of keys says that 1 to 4 climb, and they do" {
+  var state = playing()
+  keys = copy type_keys(edit state, aim_at_corner + " s").text().lines()[23]
+  expect keys.contains("Tab") and keys.contains("1-4 climb a viewpoint")
+
+  screen = type_keys(edit state, "4").text()
+  expect screen.contains("Up Hare Knoll") and screen.contains(" 10:38,")
 }

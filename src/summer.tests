@@ -1,4 +1,4 @@
-// Rule 7: a whole summer, played by keys alone.
+// Rule 7 of NOTES.md: a whole summer, played by keys alone.
 import ./grid { Heading, Point, Rect }
 import ./testing/player { Dusk, Player, key_for }
 

@@ -1,8 +1,9 @@
 import ./app
 import ./palette { Scheme }
 import ./parish
-import ./testing/cells { Cells }
-import ./testing/games { aim_at_corner, playing, two_marks, with_first_corner_noted }
+import ./testing/games {
+  aim_at_corner, playing, two_marks, with_first_corner_noted, with_mark_fixed,
+}
 import ./testing/screen { type_keys }
 import ./testing/seen { after }
 
@@ -157,51 +158,6 @@ test "trying to resize a small terminal with stty doesn't dig the trench" {
   expect state.game.ending is none
 }
 
-test "walls show from a viewpoint, but not on the ground, nor once the crops are past it" {
-  expect ["1", "2", "3", "4"].any(key => after(key, :letters).text.contains("###"))
-  for key in ["1", "2", "3", "4"] {
-    expect not after("{key}d", :letters).text.contains("#")
-    expect not after("{key}wywywywywy", :letters).text.contains("#")
-  }
-}
-
-test "the up arrow moves the crosshair away from the viewpoint, and it stays in the parish" {
-  var state = playing()
-  start = state.crosshair
-  _ = type_keys(edit state, "2kkl")
-  expect state.crosshair.minus(start) == grid.Point { x: -2, y: -1 }
-  _ = type_keys(edit state, "K".repeat(20))
-  expect state.crosshair.x == 0
-}
-
-// Notes the first pale mark that has crossing lines from the church and the windmill.
-fn with_mark_fixed() -> App {
-  var state = playing()
-  site = parish.Parish.generate(1)
-  state.crosshair = grid.all_squares().first_where(square => {
-    site.mark_at(square, 1) == :pale
-      and site.lines_from(:church, square).first() is some(line)
-      and site.lines_from(:windmill, square).first() is some(other)
-      and line.crosses(other)
-  }) else panic("no mark has two lines")
-
-  expect type_keys(edit state, "3").text().contains("In line with the")
-  expect type_keys(edit state, " ").text().contains("Noted as mark A")
-  expect type_keys(edit state, "2 ").text().contains("Two lines cross at mark A")
-  state
-}
-
-test "both gauges close on the mark, and on no square around it" {
-  var state = with_mark_fixed()
-  for square in grid.Rect.around(state.crosshair, 2).squares() {
-    state.game.walk_to(square)
-    screen = type_keys(edit state, "").text()
-    is_mark = square == state.crosshair
-    expect (screen.count("IN LINE") == 2) == is_mark
-    expect screen.contains("this is it!") == is_mark
-  }
-}
-
 test "g goes down to the first line's near landmark, and p pegs the square" {
   var state = with_mark_fixed()
   near = copy state.game.notes[0].first.near
@@ -243,35 +199,6 @@ test "Space and g explain themselves when there's no line" {
   expect after("g", :true_color).text.contains("haven't noted")
 }
 
-test "the game opens on the help, and the key that closes it does nothing else" {
-  var state = App.new(1)
-  expect type_keys(edit state, "").text().contains("THE VILLA IN THE BARLEY")
-  expect type_keys(edit state, "k").text().contains("Look for marks in the barley")
-  expect state.game.minutes_left == game.day_minutes
-}
-
-test "the map says when each crop shows, and a viewpoint can be chosen from it" {
-  expect after("m", :true_color).text.contains("wheat    week 3")
-  expect not after("mm", :true_color).text.contains("When marks show")
-  expect after("m3", :true_color).text.contains("Facing north")
-}
-
-test "the sketch fills in as lines are noted, and doesn't show where the player is" {
-  expect after("s", :true_color).text.contains("The page is blank")
-  var state = App { ..with_mark_fixed(), scheme: :letters }
-  screen = type_keys(edit state, "gs").text()
-  expect screen.contains("####") and screen.contains("A  two lines") and not screen.contains("@")
-}
-
-test "the sketch's line of keys says that 1 to 4 climb, and they do" {
-  var state = playing()
-  keys = copy type_keys(edit state, aim_at_corner + " s").text().lines()[23]
-  expect keys.contains("Tab") and keys.contains("1-4 climb a viewpoint")
-
-  screen = type_keys(edit state, "4").text()
-  expect screen.contains("Up Hare Knoll") and screen.contains(" 10:38,")
-}
-
 test "the trench is dug only on the ground, and only after y" {
   expect after("3t", :true_color).text.contains("come down first")
   expect not after("tn", :true_color).text.contains("points")
@@ -281,40 +208,6 @@ test "the trench is dug only on the ground, and only after y" {
 test "the harvest ends the game, after a warning" {
   expect after("wy".repeat(5) + "w", :true_color).text.contains("no trench dug?")
   expect after("wy".repeat(6), :true_color).text.contains("The combines came")
-}
-
-test "the results count the pegs and show the mosaic" {
-  var state = playing()
-  house = parish.Parish.generate(1).villa
-  for square in [house.corners()[0], house.corners()[1].plus(Heading.east.forward())] {
-    state.game.walk_to(square)
-    _ = type_keys(edit state, "p")
-  }
-
-  state.game.walk_to(house.mosaic().center())
-  screen = type_keys(edit state, "tykp3").text()
-  expect screen.contains("1 exact (✓), 1 near (~), 10 missed (?)")
-  expect screen.contains("A dolphin") and screen.contains("440 of 960 points")
-}
-
-test "the results put each corner's sign where the walls turn" {
-  var state = App { ..playing(), scheme: :letters }
-  house = parish.Parish.generate(1).villa
-  exact = house.corners()[each(0, 7)]
-  state.game.walk_to(exact)
-  cells = Cells.of(type_keys(edit state, "p" + "wy".repeat(6)))
-  (column, row) = cells.find('✓')
-
-  // A cell is two squares high, and the pegged corner is in one of them.
-  expect [0, 1].any(half => house.yard().squares().all(square => {
-    offset = square.minus(exact)
-    letter = cells.at(column + offset.x, row + (offset.y + half).floor_div(2)).letter
-    if house.corners().has(square) {
-      letter is '✓' | '?'
-    } else {
-      house.remains_at(square) is not :wall or letter is '#' | '✓' | '?'
-    }
-  }))
 }
 
 const some_keys = [

@@ -2,6 +2,7 @@
 import ../app { App }
 import ../grid
 import ../land { Viewpoint }
+import ../parish { Parish }
 import ./screen { type_keys }
 
 // The keys of README.md's first corner, in parish 1. These climb the church tower and aim at it.
@@ -61,5 +62,22 @@ pub fn with_a_full_notebook(number: Int) -> App {
   }
 
   expect state.game.notes.size > 3 * 26
+  state
+}
+
+// Notes the first pale mark that has crossing lines from the church and the windmill.
+pub fn with_mark_fixed() -> App {
+  var state = playing()
+  site = Parish.generate(1)
+  state.crosshair = grid.all_squares().first_where(square => {
+    site.mark_at(square, 1) == :pale
+      and site.lines_from(:church, square).first() is some(line)
+      and site.lines_from(:windmill, square).first() is some(other)
+      and line.crosses(other)
+  }) else panic("no mark has two lines")
+
+  expect type_keys(edit state, "3").text().contains("In line with the")
+  expect type_keys(edit state, " ").text().contains("Noted as mark A")
+  expect type_keys(edit state, "2 ").text().contains("Two lines cross at mark A")
   state
 }
