@@ -14,9 +14,12 @@ pub type Command =
   | climb(Viewpoint)
   | descend
   | zoom
+  // Offers another line from a viewpoint, chooses another mark on the ground or the sketch, and
+  // takes the pencil to another peg on the board.
   | next
-  | next_mark
-  | note
+  | pencil_to_mark
+  // Notes a line from a viewpoint, and starts or finishes a shape on the board.
+  | note_or_draw
   | rub_out
   | go
   | peg
@@ -71,17 +74,18 @@ pub fn App.handle(edit self, command: Command) {
 
   // Work on the board changes nothing but the board.
   spec is_on_board = old @page == :board and old @question is none and old @game.ending is none
-  claim if is_on_board and command is :move(_, _) | :zoom | :next | :next_mark | :note | :rub_out {
+  claim if is_on_board
+      and command is :move(_, _) | :zoom | :next | :pencil_to_mark | :note_or_draw | :rub_out {
     identical(self, App { ..old self, board: @board, message: @message })
   }
 
   // On the board itself, n moves only the pencil. That ends on a plotted mark if there is one, and
   // otherwise stays put, so it can't give a hidden mark's place away.
-  claim if is_on_board and command is :next_mark {
+  claim if is_on_board and command is :pencil_to_mark {
     @board.start == old @board.start and @board.scale == old @board.scale
   }
 
-  claim if is_on_board and command is :next_mark {
+  claim if is_on_board and command is :pencil_to_mark {
     if @game.notes.any(note => @game.plotted(note.first.mark) is not none) {
       @game.has_plotted_mark_on(@board.pencil)
     } else {
@@ -91,7 +95,10 @@ pub fn App.handle(edit self, command: Command) {
 
   // Nobody loses a finished shape except by rubbing it out, and an unfinished one isn't left
   // behind.
-  claim if @board.shapes != old @board.shapes { is_on_board and command is :note | :rub_out }
+  claim if @board.shapes != old @board.shapes {
+    is_on_board and command is :note_or_draw | :rub_out
+  }
+
   claim if is_on_board and @page != :board { @board.start is none }
 
   // From the board, g walks to the pencil at a minute a pace, or else changes nothing.
@@ -140,15 +147,22 @@ fn App.obey(edit self, command: Command) {
     return
   }
 
-  if @page is some(page) and not @leaves_page(page, command) { return }
+  match @page {
+    none => @obey_outdoors(command)
+    some(:board) => @obey_on_board(command)
+    some(:sketch) if command is :next => @select_next_mark()
+    some(page) => @leave_page(page, command)
+  }
+}
 
+fn App.obey_outdoors(edit self, command: Command) {
   match command {
     :move(arrow, paces) => for _ in 0..paces { @move(arrow) }
     :climb(viewpoint) => @climb(viewpoint)
     :descend => @game.descend()
     :zoom => @zoom = @zoom.next()
     :next => @choose_next()
-    :note => @note_line()
+    :note_or_draw => @note_line()
     :go => @go_to_landmark()
     :peg => @game.toggle_peg()
     :open(page) => @open(page)
@@ -158,7 +172,35 @@ fn App.obey(edit self, command: Command) {
     }
     :wait => @question = :wait
     :quit => @question = :quit
-    :next_mark | :rub_out | :yes | :other => {}
+    :pencil_to_mark | :rub_out | :yes | :other => {}
+  }
+}
+
+fn App.obey_on_board(edit self, command: Command) {
+  match command {
+    :move(arrow, paces) => for _ in 0..paces { @board.move_pencil(arrow) }
+    :zoom => @board.switch_scale()
+    :next if @game.pegs.is_empty() => @message = "You haven't put in any pegs yet."
+    :next => @board.move_to_next(@game.pegs)
+    :pencil_to_mark => @move_pencil_to_next_mark()
+    :note_or_draw => @board.start_or_finish()
+    :rub_out => @board.rub_out()
+    :go => {
+      @game.walk_to(@board.pencil)
+      @close_page()
+    }
+    else => @leave_page(:board, command)
+  }
+}
+
+// Any key that a page has no use for closes it. Only a few then have their usual effect too.
+fn App.leave_page(edit self, page: Page, command: Command) {
+  @close_page()
+  if page is :help { @message = week_news(@game) }
+  match command {
+    :open(other) if other != page => @open(other)
+    :climb(_) | :quit => @obey_outdoors(command)
+    else => {}
   }
 }
 
@@ -170,44 +212,6 @@ fn App.open(edit self, page: Page) {
 fn App.close_page(edit self) {
   @page = none
   @board.drop_unfinished()
-}
-
-// Any key that a page has no use for closes it. Returns true if the command should go on to have
-// its usual effect.
-fn App.leaves_page(edit self, page: Page, command: Command) -> Bool {
-  if page is :board and @use_board(command) { return false }
-  if page is :sketch and command is :next {
-    @select_next_mark()
-    return false
-  }
-
-  @close_page()
-  if page is :help { @message = week_news(@game) }
-  match command {
-    :open(other) => other != page
-    :climb(_) | :quit => true
-    else => false
-  }
-}
-
-// Returns false if the command isn't one of the board's.
-fn App.use_board(edit self, command: Command) -> Bool {
-  match command {
-    :move(arrow, paces) => for _ in 0..paces { @board.move_pencil(arrow) }
-    :zoom => @board.switch_scale()
-    :next if @game.pegs.is_empty() => @message = "You haven't put in any pegs yet."
-    :next => @board.move_to_next(@game.pegs)
-    :next_mark => @move_pencil_to_next_mark()
-    :note => @board.start_or_finish()
-    :rub_out => @board.rub_out()
-    :go => {
-      @game.walk_to(@board.pencil)
-      @close_page()
-    }
-    else => return false
-  }
-
-  true
 }
 
 fn App.move_pencil_to_next_mark(edit self) {

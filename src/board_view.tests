@@ -482,7 +482,7 @@ fn with_many_marks() -> App {
     for place in first_ditch().union(first_walls()) {
       state.crosshair = peg.plus(place)
       is_new = state.game.find_note(state.crosshair) is none
-      if is_new and state.game.notes.size < 28 { state.handle(:note) }
+      if is_new and state.game.notes.size < 28 { state.handle(:note_or_draw) }
     }
   }
 

@@ -115,7 +115,7 @@ fn with_lines_noted(edit rng: Rng, count: Int) -> App {
     var state = App { ..start, crosshair: square }
     for viewpoint in Viewpoint.all {
       state.handle(:climb(viewpoint))
-      state.handle(:note)
+      state.handle(:note_or_draw)
       if state.selected_note()?.lines().size == count { return state }
     }
   }

@@ -38,7 +38,7 @@ fn note_mark(edit state: App, mark: Point) {
   for viewpoint in Viewpoint.all {
     if state.game.find_note(mark) is not none { return }
     state.handle(:climb(viewpoint))
-    state.handle(:note)
+    state.handle(:note_or_draw)
   }
 }
 

@@ -65,8 +65,8 @@ fn command_for(key: Key, has_shift: Bool) -> Command {
     :char('d') => :descend
     :char('z') => :zoom
     :tab => :next
-    :char('n') => :next_mark
-    :char(' ') | :enter => :note
+    :char('n') => :pencil_to_mark
+    :char(' ') | :enter => :note_or_draw
     :char('x') => :rub_out
     :char('g') => :go
     :char('p') => :peg

@@ -40,7 +40,7 @@ pub fn note_every_mark(edit state: App, viewpoints: [Viewpoint]) {
       }
 
       state.crosshair = square
-      state.handle(:note)
+      state.handle(:note_or_draw)
     }
   }
 }
