@@ -15,21 +15,36 @@ const panel_columns = 28
 const blank_paper = hex(0xffffd7)
 const blue_pencil = hex(0x005fff)
 
-// What can be on a square, most important first. One that `fills` takes both of the square's cells
-// when it's alone there. A mark has a letter of its own.
-table Sign   | letter: Str | ink: Rgb      | paper: Rgb    | fills: Bool {
-  player     | "@"         | palette.black | palette.white | false
-  peg        | "P"         | palette.white | hex(0xd70000) | false
-  mark       | ""          | palette.black | hex(0xffd700) | false
-  wall       | "#"         | hex(0xd7d7af) | hex(0x3a3a3a) | true
-  ditch      | "o"         | hex(0xafffd7) | hex(0x00875f) | true
-  pencil     | "+"         | palette.black | hex(0x00d7ff) | false
-  dot        | "•"         | blue_pencil   | blank_paper   | false
-  line       | "*"         | blue_pencil   | blank_paper   | true
-  unfinished | "·"         | hex(0xaf00ff) | blank_paper   | true
-  hedge      | ":"         | hex(0x5f8700) | hex(0xafd787) | true
-  outside    | "/"         | hex(0x9e9e9e) | hex(0xd0d0d0) | true
-  blank      | " "         | palette.black | blank_paper   | true
+// What can be on a square. At the ground's scale the first two in this order show, and one that
+// `fills` takes both cells when it's alone. At the sketch's, only the one with least `depth` does.
+table Sign   | ink: Rgb      | paper: Rgb    | fills: Bool | depth: Int {
+  player     | palette.black | palette.white | false       | 0
+  peg        | palette.white | hex(0xd70000) | false       | 1
+  mark(Text) | palette.black | hex(0xffd700) | false       | 11
+  wall       | hex(0xd7d7af) | hex(0x3a3a3a) | true        | 5
+  ditch      | hex(0xafffd7) | hex(0x00875f) | true        | 6
+  pencil     | palette.black | hex(0x00d7ff) | false       | 7
+  dot        | blue_pencil   | blank_paper   | false       | 2
+  line       | blue_pencil   | blank_paper   | true        | 3
+  unfinished | hex(0xaf00ff) | blank_paper   | true        | 4
+  hedge      | hex(0x5f8700) | hex(0xafd787) | true        | 8
+  outside    | hex(0x9e9e9e) | hex(0xd0d0d0) | true        | 9
+  blank      | palette.black | blank_paper   | true        | 10
+}
+
+table letter_of(sign: Sign) -> Str {
+  :player       => "@"
+  :peg          => "P"
+  :mark(letter) => letter
+  :wall         => "#"
+  :ditch        => "o"
+  :pencil       => "+"
+  :dot          => "•"
+  :line         => "*"
+  :unfinished   => "·"
+  :hedge        => ":"
+  :outside      => "/"
+  :blank        => " "
 }
 
 table sign_for(stroke: Stroke) -> Sign {
@@ -39,10 +54,6 @@ table sign_for(stroke: Stroke) -> Sign {
 }
 
 fn Sign.is_pencil_work(self) -> Bool { self is :dot | :line | :unfinished }
-
-fn Sign.text(self, mark_letter: Text?) -> Str {
-  if self is :mark and mark_letter is some(letter) { letter } else { @letter }
-}
 
 // Its color at the sketch's scale.
 fn Sign.pixel(self) -> Rgb {
@@ -73,12 +84,20 @@ pub fn draw(edit frame: Frame, current: Game, sheet: Board, scheme: Scheme) {
   draw_panel(edit frame, split + 2, current, sheet)
 }
 
-// The signs that both scales have, in the order of `Sign.all`. There's always at least one.
-fn signs_at(current: Game, sheet: Board, square: Point) -> List<Sign> {
+// A square's signs, most important first. There's always at least one.
+fn signs_at(current: Game, sheet: Board, square: Point, scheme: Scheme) -> List<Sign> {
   claim if square.is_in_parish() {
     result.has(:wall) == (current.plotted(square) == :pale)
       and result.has(:ditch) == (current.plotted(square) == :green)
       and result.has(:peg) == current.pegs.has(square)
+  }
+
+  // A mark's letter is among them at the ground's scale, and no other letter ever is.
+  claim every letter: Text {
+    result.has(:mark(letter))
+      == (square.is_in_parish()
+        and sheet.scale is :ground
+        and letter_at(current, square, scheme) == letter)
   }
 
   if not square.is_in_parish() { return [:outside] }
@@ -86,6 +105,10 @@ fn signs_at(current: Game, sheet: Board, square: Point) -> List<Sign> {
   if square == current.at { signs.push(:player) }
   if current.pegs.has(square) { signs.push(:peg) }
   if current.plotted(square) is some(mark) {
+    if sheet.scale is :ground and letter_at(current, square, scheme) is some(letter) {
+      signs.push(:mark(letter))
+    }
+
     signs.push(if mark is :pale { :wall } else { :ditch })
   }
 
@@ -100,9 +123,8 @@ fn draw_at_ground_scale(edit frame: Frame, current: Game, sheet: Board, scheme: 
   corner = sheet.pencil.minus(Point { x: across / 2, y: down / 2 })
   for y in 0..down {
     for x in 0..across {
-      square = corner.plus(Point { x, y })
-      letter = letter_at(current, square, scheme)
-      draw_square(edit frame, 2 * x, y, signs_at(current, sheet, square), letter, scheme)
+      signs = signs_at(current, sheet, corner.plus(Point { x, y }), scheme)
+      draw_square(edit frame, 2 * x, y, signs, scheme)
     }
   }
 }
@@ -123,40 +145,30 @@ fn letter_at(current: Game, square: Point, scheme: Scheme) -> Text? {
   }
 
   // Where there are only letters to go by, nobody takes a mark for a peg.
-  claim if scheme is :letters and result is some(letter) { letter != Sign.peg.letter }
+  claim if scheme is :letters and result is some(letter) { letter != letter_of(:peg) }
 
   name = name_of(try current.find_plotted_note(square))
   if name.size > 1 { return none }
-  if name == Sign.peg.letter and not scheme.has_color { name.lower_ascii() } else { name }
+  if name == letter_of(:peg) and not scheme.has_color { name.lower_ascii() } else { name }
 }
 
 // A square is two cells wide, so it has room for its two most important signs.
-fn draw_square(
-  edit frame: Frame,
-  column: Int,
-  row: Int,
-  take signs: List<Sign>,
-  mark_letter: Text?,
-  scheme: Scheme,
-) {
-  if mark_letter is not none {
-    signs.push(:mark)
-    signs.sort_by(sign => Int(sign))
-  }
-
+fn draw_square(edit frame: Frame, column: Int, row: Int, signs: [Sign], scheme: Scheme) {
   left = signs[0]
   right = signs.get(1) else if left.fills { left } else { Sign.blank }
-  var styles = [left.style(scheme), right.style(scheme)]
+  left_out = signs[min(2, signs.size)..]
 
-  // A pencil that there's no room for lights up a cell instead, but never a peg's.
-  if signs.find(:pencil) is some(place) {
-    styles[if place == 0 or (place > 1 and left is :player) { 0 } else { 1 }] = pencil_style(scheme)
-  }
+  // A pencil that's left out lights up a cell instead. That's the player's if they're here, and
+  // otherwise the right one, so it's never a peg's.
+  is_left_lit = left is :pencil or (left_out.has(:pencil) and left is :player)
+  is_right_lit = right is :pencil or (left_out.has(:pencil) and left is not :player)
+  left_style = if is_left_lit { pencil_style(scheme) } else { left.style(scheme) }
+  right_style = if is_right_lit { pencil_style(scheme) } else { right.style(scheme) }
 
-  // Pencil work that there's no room for is an underline.
-  underline = signs.find_where(sign => sign.is_pencil_work()) is some(2..)
-  frame.put(column, row, left.text(mark_letter), Style { ..styles[0], underline })
-  frame.put(column + 1, row, right.text(mark_letter), Style { ..styles[1], underline })
+  // Pencil work that's left out is an underline.
+  underline = left_out.any(sign => sign.is_pencil_work())
+  frame.put(column, row, letter_of(left), Style { ..left_style, underline })
+  frame.put(column + 1, row, letter_of(right), Style { ..right_style, underline })
 }
 
 fn draw_at_sketch_scale(edit frame: Frame, current: Game, sheet: Board, scheme: Scheme) {
@@ -165,31 +177,41 @@ fn draw_at_sketch_scale(edit frame: Frame, current: Game, sheet: Board, scheme: 
   corner = sketch_scale.corner_of_page(walls, sheet.pencil, frame.columns, 2 * frame.rows)
   for y in 0..frame.rows {
     for x in 0..frame.columns {
-      upper = signs_at(current, sheet, corner.plus(Point { x, y: 2 * y }))
-      lower = signs_at(current, sheet, corner.plus(Point { x, y: 2 * y + 1 }))
-      (letter, style) = shared_cell(upper, lower, scheme)
-      frame.put(x, y, letter, style)
+      upper = signs_at(current, sheet, corner.plus(Point { x, y: 2 * y }), scheme)
+      lower = signs_at(current, sheet, corner.plus(Point { x, y: 2 * y + 1 }), scheme)
+      draw_shared_cell(edit frame, x, y, upper, lower, scheme)
     }
   }
 }
 
 // In color each square has half of the cell, unless the player or the pencil needs all of it.
-fn shared_cell(upper: [Sign], lower: [Sign], scheme: Scheme) -> (Str, Style) {
-  chief = topmost(upper + lower)
+fn draw_shared_cell(
+  edit frame: Frame,
+  column: Int,
+  row: Int,
+  upper: [Sign],
+  lower: [Sign],
+  scheme: Scheme,
+) {
+  (top, bottom) = (topmost(upper), topmost(lower))
+  chief = if top.depth <= bottom.depth { top } else { bottom }
   if upper.has(:pencil) or lower.has(:pencil) {
     sign = if chief is :player | :peg { chief } else { Sign.pencil }
-    return (sign.letter, pencil_style(scheme))
+    frame.put(column, row, letter_of(sign), pencil_style(scheme))
+  } else if chief is :player or not scheme.has_color {
+    frame.put(column, row, letter_of(chief), chief.style(scheme))
+  } else {
+    frame.put(column, row, "▀", Style {
+      color: top.pixel().color(),
+      background: bottom.pixel().color(),
+    })
   }
-
-  if chief is :player or not scheme.has_color { return (chief.letter, chief.style(scheme)) }
-  ("▀", Style { color: topmost(upper).pixel().color(), background: topmost(lower).pixel().color() })
 }
 
 // With room for only one sign, pencil work goes over walls and ditches, or a line that was drawn
 // along a wall wouldn't show at all.
-fn topmost(signs: [Sign]) -> Sign {
-  signs.min_by(sign => (not (sign is :player | :peg or sign.is_pencil_work()), Int(sign)))
-    else panic("a square has no sign")
+fn topmost(signs: [Sign]) -> read Sign {
+  signs.min_by(sign => sign.depth) else panic("a square has no sign")
 }
 
 const advice = """
@@ -265,7 +287,7 @@ pub proof fn board_hides_the_rest(a: Game, b: Game, sheet: Board, square: Point,
     (a.notes[index].second is none) == (b.notes[index].second is none)
   }
 
-  claim signs_at(a, sheet, square) == signs_at(b, sheet, square)
+  claim signs_at(a, sheet, square, scheme) == signs_at(b, sheet, square, scheme)
   claim letter_at(a, square, scheme) == letter_at(b, square, scheme)
   claim describe(a, square) == describe(b, square)
 }

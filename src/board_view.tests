@@ -327,7 +327,21 @@ test "at the sketch's scale, pencil work has its own color or letter, and leaves
   expect seen.pixels_of(:line) == Set.of(work + [paces(3, -3)])
   expect seen.pixels_of(:peg) == Set.of([paces(0, 0)])
   expect seen.pixels_of(:wall) == first_walls().difference(Set.of(work))
-  for sign in Sign.all {
+  signs: List<Sign> = [
+    :player,
+    :peg,
+    :mark("A"),
+    :wall,
+    :ditch,
+    :pencil,
+    :dot,
+    :line,
+    :unfinished,
+    :hedge,
+    :outside,
+    :blank,
+  ]
+  for sign in signs {
     expect is_blue(sign.pixel().color()) == sign.is_pencil_work() or sign is :pencil
   }
 
