@@ -135,6 +135,8 @@ pub fn Note.new(take first: Alignment) -> Note { Note { first } }
 
 pub fn Note.mark(self) -> Point { @first.mark }
 
+pub fn Note.has_two_lines(self) -> Bool { @second is not none }
+
 pub fn Note.lines(self) -> List<Alignment> {
   if @second is some(second) { [@first, second] } else { [@first] }
 }
@@ -150,7 +152,7 @@ pub fn Note.goal(self) -> Point {
   claim every line in @lines() { line.error_at(result) == 0 }
   claim if @second is not none { result == @first.mark }
 
-  if @second is not none { return @mark() }
+  if @has_two_lines() { return @mark() }
   grid.all_squares()
       .filter(square => @first.error_at(square) == 0)
       .min_by(square => square.dot(@first.direction()))

@@ -265,10 +265,10 @@ fn App.note_line(edit self) {
   }
 
   @selected = @game.note(line)
-  @message = if @game.notes[@selected].second is none {
-    "Noted as mark {name_of(@selected)}. It needs a second line, to cross this one."
-  } else {
+  @message = if @game.notes[@selected].has_two_lines() {
     "Two lines cross at mark {name_of(@selected)}. Press g to go down and walk them."
+  } else {
+    "Noted as mark {name_of(@selected)}. It needs a second line, to cross this one."
   }
 }
 
@@ -329,7 +329,7 @@ pub fn Question.prompt(self, current: Game) -> Str {
 fn week_news(current: Game) -> Text {
   turning = crops.turning_in(current.week)
     else return "The combines come on Monday. Finish your pegs, and press t to dig."
-  if current.is_after_storm() {
+  if current.is_storm_week() {
     "A storm has wet the soil. The {turning.title} will show marks only on dry ground."
   } else {
     "Hot and dry. Look for marks in the {turning.title} this week."

@@ -259,7 +259,7 @@ fn describe(current: Game, square: Point) -> List<Text> {
 
   if current.pegs.has(square) { lines.push("your peg") }
   if current.find_plotted_note(square) is some(index) {
-    lines.push("mark {name_of(index)}: {current.progress(current.notes[index])}")
+    lines.push("mark {name_of(index)}: {wording.progress(current, current.notes[index])}")
   }
 
   lines

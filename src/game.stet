@@ -1,5 +1,6 @@
-// One summer's play. The parish is private, so the screen learns what's buried only through
-// `visible_mark`, until the game is over.
+// One summer's play. The parish is private, so until the game is over, the screen learns what's
+// buried only from marks: those that show now (`visible_mark`), those that were noted or sketched
+// while they showed (`notes` and `sketch`), and the part of the sketch on the board (`plotted`).
 import ./alignment { Alignment, Note }
 import ./crops { Mark, Week }
 import ./grid { Heading, Point, Rect }
@@ -101,7 +102,7 @@ pub fn Game.land(self) -> read Land { @parish.land }
 // The whole parish, for claims only.
 pub spec fn Game.site(self) -> Parish { @parish.value }
 
-pub fn Game.is_after_storm(self) -> Bool { @week == @parish.weather.storm_week }
+pub fn Game.is_storm_week(self) -> Bool { @week == @parish.weather.storm_week }
 
 pub fn Game.is_damp(self, square: Point) -> Bool { @parish.is_damp(square, @week) }
 
@@ -315,15 +316,7 @@ pub fn Game.toggle_peg(edit self) {
 }
 
 // A peg on a mark with one line doesn't count, since that would give the mark's place away.
-pub fn Game.is_pegged(self, note: Note) -> Bool {
-  note.second is not none and @pegs.has(note.mark())
-}
-
-// With one line, a peg isn't called right or wrong, since that would give the mark's place away.
-pub fn Game.progress(self, note: Note) -> Str {
-  if note.second is none { return "one line" }
-  if @is_pegged(note) { "pegged" } else { "two lines" }
-}
+pub fn Game.is_pegged(self, note: Note) -> Bool { note.has_two_lines() and @pegs.has(note.mark()) }
 
 // What the drawing board shows of the sketch. A pegged mark ties what's around it to the ground.
 pub fn Game.plotted(self, square: Point) -> Mark? {

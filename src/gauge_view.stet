@@ -29,14 +29,14 @@ pub fn draw(edit frame: Frame, state: App) {
   if note.is_fixed_at(state.game.at) {
     frame.put(2, 0, " {title}: this is it! ", Style { ..palette.good, reverse: true })
   } else {
-    frame.put(2, 0, "{title}: {state.game.progress(note)}", palette.heading)
+    frame.put(2, 0, "{title}: {wording.progress(state.game, note)}", palette.heading)
   }
 
   for i, line in note.lines() {
     draw_gauge(edit frame, 2 + i * gauge_rows, line, note.goal(), state)
   }
 
-  if note.second is none {
+  if not note.has_two_lines() {
     advice = [
       "One line can't fix a mark.",
       "Cross it with another,",

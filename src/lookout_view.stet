@@ -148,7 +148,7 @@ fn draw_labels(edit frame: Frame, lens: Camera, current: Game, crosshair: Point)
   )
   area = Rect { left: 0, top: 0, right: frame.columns - 1, bottom: frame.rows - caption_rows - 1 }
   for name in mark_names.lay_out(names.reversed(), area, [cell_of(lens, crosshair)]) {
-    paper = if current.notes[name.index].second is none { palette.sighted } else { palette.white }
+    paper = if current.notes[name.index].has_two_lines() { palette.white } else { palette.sighted }
     frame.put(name.start.x, name.start.y, name.text, palette.black_on(paper))
   }
 }
@@ -175,7 +175,7 @@ fn draw_caption(edit frame: Frame, state: App, viewpoint: Viewpoint) {
 fn describe_lines(state: App) -> Text {
   noted = state.game.find_note(state.crosshair)
   if noted is some(index)
-      and state.game.notes[index].second is not none
+      and state.game.notes[index].has_two_lines()
       and state.new_lines().is_empty() {
     return "Mark {name_of(index)} is fixed by two lines."
   }

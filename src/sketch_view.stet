@@ -7,6 +7,7 @@ import ./mark_names { Name, name_of }
 import ./palette
 import ./picture { Picture, Pixel }
 import ./sketch_scale
+import ./wording
 
 const list_columns = 22
 const list_margin = 2
@@ -63,7 +64,7 @@ fn list_marks(edit frame: Frame, column: Int, state: App) {
   frame.put(column, 0, "Sketch, north up", palette.heading)
   first = max(0, state.selected - (frame.rows - 3))
   for row, note in state.game.notes[first..] {
-    text = "{name_of(first + row).pad_end(3)}{state.game.progress(note)}"
+    text = "{name_of(first + row).pad_end(3)}{wording.progress(state.game, note)}"
     frame.put(column, 2 + row, text, Style { reverse: first + row == state.selected })
   }
 }

@@ -1,7 +1,14 @@
 // Words that more than one screen uses.
+import ./alignment { Note }
 import ./game { Game }
 import ./grid { Heading, Point }
 import ./land { Viewpoint }
+
+// How far the player has got with a mark.
+pub fn progress(current: Game, note: Note) -> Str {
+  if not note.has_two_lines() { return "one line" }
+  if current.is_pegged(note) { "pegged" } else { "two lines" }
+}
 
 pub table arrow(heading: Heading) -> Str {
   :north => "↑"
