@@ -6,6 +6,7 @@ import ./game { Game }
 import ./grid { Point }
 import ./land { Cover, LandmarkKind }
 import ./palette { Rgb, Scheme }
+import ./parish
 
 // A square is two columns wide, which makes it about as wide as it's tall.
 data Tile { text: Str, ink: Rgb, paper: Rgb }
@@ -105,10 +106,19 @@ pub fn whereabouts(current: Game) -> Text {
   }
 }
 
-// A square looks the same on foot whatever is buried, and whatever has been sketched.
+// A square looks the same on foot whatever is buried, whatever has been sketched, and whenever a
+// storm is still to come.
 pub proof fn tiles_hide_marks(a: Game, b: Game, note: Note?, square: Point, scheme: Scheme) {
   require identical(a.land(), b.land()), a.week == b.week, a.at == b.at, a.pegs == b.pegs
-  require a.site().weather == b.site().weather
+  require a.site().storm_by(a.week) == b.site().storm_by(b.week)
 
-  claim identical(tile_at(a, note, square, scheme), tile_at(b, note, square, scheme))
+  claim if tile_at(a, note, square, scheme) returns one
+      and tile_at(b, note, square, scheme) returns other {
+    identical(one, other)
+  }
+
+  // The weather reaches a tile only through whether its square is damp.
+  if square.is_in_parish() {
+    parish.damp_hides_the_rest(a.site(), b.site(), square, a.week)
+  }
 }

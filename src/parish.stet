@@ -73,7 +73,8 @@ pub fn Parish.is_damp(self, square: Point, today: Week) -> Bool {
 
   :crop(crop) = @land.cover_at(square) else return false
   week = crop.week else return false
-  moisture = if today < week { crops.usual_moisture(week) } else { @weather.moisture(week) }
+  has_storm_come = today >= @weather.storm_week
+  moisture = if has_storm_come { @weather.moisture(week) } else { crops.usual_moisture(week) }
   moisture + @land.dampness_at(square) >= crop.thirsty_below
 }
 
