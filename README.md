@@ -1,9 +1,14 @@
 # The Villa in the Barley
 
+The Villa in the Barley is a puzzle game for the terminal, written in Stet.
+
 A Roman villa lies under a farming parish. In a dry summer its walls turn the crop pale and its
-ditches keep it green, but each crop shows them in a different week, and only from high ground.
-You have six Saturdays to peg out its twelve corners, and to choose one trench. The mosaic is in
-the middle of the largest room.
+ditches keep it green, but each crop shows these marks in a different week, and only from high
+ground. From a viewpoint you note which trees and gateposts line up with a mark, and then you come
+down and walk those lines to find it. You have six Saturdays to peg out the villa's twelve corners,
+and to choose one trench. The mosaic is in the middle of the largest room.
+
+To build the game and start it, run these from the top of the project:
 
     stet build
     tmp/main        # a parish chosen at random
@@ -42,15 +47,17 @@ crop damp. At 256 colors, damp ground is a bluish patch.
 Marks are named A to Z, then A2 and so on. On the sketch and from a viewpoint, a name that has no
 room is left out. Choosing a mark with Tab always brings its name up on the sketch.
 
-For a first corner in parish 1:
+A corner earns 50 points for a peg that's exactly on it, 30 for one a square away and 10 for two.
+Each of the trench's nine squares earns 40 for mosaic, 10 for wall, 5 for floor and 2 for ditch.
+
+### A first corner
+
+Start parish 1 with `tmp/main 1`, and press Space to close the help.
 
 1. Press `3` to climb the church tower, and `z` for the field glasses.
 2. Aim at the nearest corner of the pale marks with `HHHhJJjjj`, and press Space.
 3. Press `4` for Hare Knoll, and Space again.
 4. Press `g`, walk `kkhk` until both lines say IN LINE, and press `p`.
-
-A corner earns 50 points for a peg that's exactly on it, 30 for one a square away and 10 for two.
-Each of the trench's nine squares earns 40 for mosaic, 10 for wall, 5 for floor and 2 for ditch.
 
 ### The drawing board
 
@@ -78,108 +85,54 @@ are black on gold, and without it mark P is written `p`, so that it can't pass f
 Shapes are drawn with `*`, or `·` until they're finished. A room whose sides are both an even number
 of paces gets a `•` in its middle. A square that's too full to show your drawing is underlined.
 
-## What's proved
+## What's proved and what's only tested
 
-The proofs are about the game's rules. For every rule below, two things are only tested: that each
-key makes the move that it should, and that the screen shows the outcome in the right words, colors
-and places. It isn't proved that the program never crashes. Any other gap is given with its rule.
+    stet prove --thorough            # proves the claims in the code
+    stet test --thorough --scripts   # runs the tests, and plays the built game on a terminal
 
-- **Marks.** A square has a pale mark exactly when there's a wall under it, it's that crop's week,
-  and the soil is dry enough for the crop. A ditch makes a green mark in the same way. No two crops
-  share a week. What's under each square, how moist it is, and each crop's week and need for water
-  are only tested.
-- **Damp ground.** A crop is damp exactly where a wall under it wouldn't show in its own week,
-  counting a storm only once it has come. Pasture never is. Damp ground never shows a mark, and
-  other crop that's plain in its own week has no wall or ditch under it. Whether a square is damp
-  gives away nothing that's buried, and no storm that's still to come. How wet the weather and the
-  ponds make the soil is only tested, and so is that the game asks about the week that you're in.
-- **Seeing them.** On the ground, no mark shows, and a square looks the same whatever is under it.
-  From a viewpoint, exactly the marks within 50 paces show, though a tree, a hill or a tower may
-  stand in front of one.
-- **Lines.** You can note a line only through a mark that shows. It runs exactly through two of the
-  parish's landmarks, each within 24 paces of the mark. That the lines on offer are all the ones
-  that you can note, and no others, is only tested.
-- **Walking a line.** A gauge says IN LINE on its line and nowhere else, and only there does the gap
-  between its landmarks close. Off the line, its arrow points toward the line, and never sends you
-  in circles. Once a mark has two lines, the arrows lead toward it, and it's the only square that's
-  on both.
-- **The notebook.** Noting a line leaves other marks' notes alone, and sketches exactly the marks
-  that show within 7 squares. The sketch has pale marks only over walls, and green ones only over
-  ditches. Walking, climbing, waiting and digging leave your notes, sketch and pegs alone.
-- **Marks' names.** Of the names that are picked for the sketch or a view, no two share a cell, and
-  none runs off the picture or under the crosshair. One that has room is left out only for another
-  that comes before it and is in its way. Each name's place, which comes first, and where the edges
-  and the crosshair are, are only tested.
-- **Going to a line.** The walk ends at the near landmark of the chosen mark's first line. From a
-  viewpoint, a noted mark under the crosshair becomes the chosen one. Otherwise, or if the walk is
-  refused, the choice stays. That you do walk whenever there's time is only tested.
-- **The board's plot.** A square is plotted exactly when you sketched it, and it's within 7 squares
-  of a mark that has two lines and a peg on it. What's plotted as a wall or a ditch really is one.
-  Neither a square nor the panel's words for it give away anything else that's buried. That the
-  board's scrolling gives nothing away is only tested, and so is that pencil work can't hide or pass
-  for a wall, a ditch or a peg.
-- **The board's letters.** No mark is noted twice. Each of the first 26 marks gets its letter on its
-  own square once that's plotted, and no other square gets one. Without color, mark P is `p`, and no
-  letter is a peg's `P`. That each mark has a name of its own, and that the sketch and the panel use
-  the same one, is only tested.
-- **Going to a mark.** On the board, `n` changes only the pencil's place and the message. The pencil
-  ends on a plotted mark if there is one, and otherwise stays put. That it takes the marks in order
-  is only tested.
-- **Pencil work.** Using the pencil or the scale changes nothing in the game, nor the chosen mark.
-  Finishing a shape adds one shape, unless it ends where it began. Rubbing out drops an unfinished
-  shape, or else just the newest one under the pencil. Nothing else changes the finished shapes, and
-  leaving the board drops an unfinished one. Finished work is on just the squares of the shapes'
-  sides and middles, and the pencil stays in the parish. That a shape runs between the two squares
-  that you chose is only tested, and so is where the arrows and Tab take the pencil.
-- **Going to the pencil.** If there's a minute left for each pace, `g` closes the board and puts you
-  on the ground at the pencil, that much later, with the same mark chosen. Otherwise nothing changes
-  but the message.
-- **The clock.** Each week starts with nine hours, and no move wins time back. A step, a long walk,
-  a climb, a note, a peg and the trench each take the time that NOTES.md gives. None is refused for
-  want of daylight while that much is left.
-- **The score.** Each corner earns the points above for your best peg, and no peg scores for two
-  corners. The trench earns the points above for the nine squares around where you dug. The total is
-  their sum, from 0 to 960. Each corner is on one of the villa's walls. That the walls turn there,
-  and that no ring ditch cuts through them, is only tested.
-- **The villa.** Nothing that you do changes the villa, or anything else in the parish.
-- **Refusals.** A move that's refused changes nothing in the game. A walk with Shift is five moves,
-  so it can stop partway.
-- **The end.** Digging ends the game, and so does waiting past the sixth week. Nothing changes the
-  game after that. You pass a week, dig or quit mid-game only by saying yes when you're asked,
-  though Ctrl-C quits without asking.
+A change has to pass both, which takes a few minutes. The proofs are about the rules, which NOTES.md
+lists. It's only tested that each key makes its move, and that the screen shows the outcome in the
+right words, colors and places, mostly in parish 1 at 80 by 24. It isn't proved that the program
+never crashes.
 
-## What's checked or tested
+**You can trust the marks.** It's proved that a mark is pale over a wall and green over a ditch,
+exactly when it's the crop's week and the soil is dry enough. A viewpoint shows those in range,
+though something may stand in front of one, and the ground shows none. A crop is damp exactly where
+a wall wouldn't show in its week, going by the weather so far, and that gives away nothing buried
+and no coming storm. What's under each square, how moist it is, each crop's week and need for water,
+and that the game asks about damp for the current week are only tested.
 
-Each parish is checked as it's made, and drawn again unless every corner either can be fixed by two
-lines or lies between two corners that can, and the marks show the size and place of each room that
-juts out. It's only tested that no other villa with the help page's sizes fits what the captions say,
-in 66 parishes, that a good parish turns up quickly, and that four parishes haven't changed.
+**A noted line holds on the ground.** It's proved that a line runs exactly through two landmarks and
+a mark that showed. A gauge says IN LINE only on its line, and elsewhere its arrow points toward the
+line and never sends you in circles. A mark's two lines meet only on that mark. That you're offered
+every line that can be noted, and that `g` walks to one whenever there's time, are only tested.
 
-Having enough daylight is only tested too. Two scripted players get every point:
+**The sketch and the board don't mislead you.** It's proved that each wall or ditch on them is real,
+that a square is plotted exactly as described above, and that neither a square of the board nor the
+panel's words for it give away anything else that's buried. The letters A to Z are on their own
+plotted marks, and without color none is a peg's `P`. Names on the sketch and in a view never
+overlap or run off the picture. Where those names and the picture's edges are, the map's names, that
+the board's scrolling gives nothing away, and that pencil work can't pass for a wall, a ditch or a
+peg are only tested.
 
-- One only presses keys and reads the screen, in 20 parishes. It follows the gauges, walks through
-  hedges, and works out the hidden corners and the mosaic from its own pegs.
-- A faster one makes the same kinds of move without a screen, in 60 parishes.
+**Your work is safe.** It's proved that walking, climbing, waiting and digging leave your notes,
+sketch and pegs alone, and that pencil work changes nothing in the game. Only rubbing out removes a
+finished shape. A refused move changes nothing in the game, though a walk with Shift is five moves.
+You pass a week, dig or quit mid-game only by saying yes, or quit by Ctrl-C. Where the arrows and
+Tab take the pencil, and the order in which `n` visits the marks, are only tested.
 
-Both are told which marks are corners, so nothing tests how hard a person finds it to pick those
-out. In one longer run, outside the usual tests, the first won parishes 1 to 2,000, and the second 1
-to 100,000, which includes all that are chosen at random. In each of those, only one villa fit what
-the captions say, for a player who can tell a ring ditch from the yard's.
+**The clock and the score are fair.** It's proved that each move takes the time that NOTES.md gives,
+and isn't refused for want of daylight while that much is left. The villa never moves, pegs and the
+trench earn the points above, no peg counts for two corners, and nothing changes once the game has
+ended. Each corner is on one of the villa's walls, but that the walls turn there, and that no ring
+ditch cuts through them, is only tested.
 
-The view from high ground is compared pixel by pixel with the squares under it, in color and in
-letters, from each viewpoint, in each week and at each zoom. That's in parish 1, at 80 by 24, as are
-most of the other tests of screens and keys. At 256 colors, the tests read the colors that the
-terminal is sent. They check that crops are flat, and bluer exactly where they're damp, that hedges,
-trees, woods and hills are green, and that both kinds of mark stand out from each crop in its week.
-Trenches across three yards are compared with the plan, pixel by pixel.
-
-The map's names are only tested: at both sizes in 100 parishes, and among pegs in 40. The marks'
-names are read back from the sketch and from each viewpoint, with more than 78 marks noted.
-
-The board is read back from the screen in true color, 256 colors and letters, and the built program
-draws 2,000 rooms on it. Its letters and `n` are tested with 28 marks, which takes in P and two past
-Z. That the results show each near miss beside its corner's sign is tested for misses on every side,
-and with all twelve pegs round one corner.
+**Your parish can be solved.** This isn't proved. Each parish is checked as it's made, and drawn
+again unless every corner can be fixed by two lines or lies between two that can, and the marks show
+the size and place of each room that juts out. The tests find that only one villa fits the captions
+in 66 parishes, for a player who can tell a ring ditch from the yard's. Scripted players get every
+point in time, in 20 parishes by keys and screen alone and in 60 without a screen. They're told
+which marks are corners, so nothing tests how hard those are to pick out.
 
 ## The code
 
@@ -187,6 +140,14 @@ and with all twelve pegs round one corner.
 |-|-|
 | grid, villa, crops, land, parish | The world, and how it's made from a number |
 | alignment, score, game | The rules of play |
-| app, board, view, main | The interface's state, the drawing, the keys and layout, and the terminal |
-| ground_view, gauge_view, lookout_view, board_view, pages, results_view | The screens |
-| camera, picture, sprites, palette, map_names, mark_names | Drawing |
+| app, board, view, main | The interface's state, the board's state, the keys and layout, and the terminal |
+| ground_view, gauge_view, lookout_view, results_view | The screens on foot, from a viewpoint and at the end |
+| help_view, map_view, sketch_view, board_view | The pages of the notebook |
+| palette | The three ways to draw, and their colors |
+| camera, picture, sprites, sketch_scale | Pictures, and which squares are in them |
+| wording, mark_names, map_names | Words that the screens share, and where names go |
+| testing/ | The tests' helpers |
+
+A module's tests are beside it, in a .tests file of the same name or at its own end. summer.tests
+plays whole games by keys, solver.tests works out the villa from the captions, and test/run.stet
+plays the first corner in the built program.
