@@ -2,12 +2,12 @@ import ./app { App }
 import ./grid { Rect }
 import ./land { Viewpoint }
 import ./parish { Parish }
+import ./sketch_scale
 import ./testing/cells { Cell }
 import ./testing/colors { brightness, is_blue, is_green, parts_of }
 import ./testing/games { aim_at_corner, first_peg, note_corner, two_marks, walk_to_corner }
 import ./testing/screen { type_keys }
 import ./testing/seen { Seen, after, going_on }
-import ./sketch_scale
 
 // The player is on mark A, pegged and chosen, at 11:51. Mark B has two lines, 6 paces east.
 const two_close_marks: Text = "{two_marks}4 Jj {walk_to_corner}p"
